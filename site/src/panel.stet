@@ -1,0 +1,40 @@
+// A panel is one row of pegs. Each peg posts its odds, and the same few repeat along the row like
+// the teeth of a saw.
+
+pub const shortest_tooth = 2
+pub const longest_tooth = 5
+
+// How many balls in ten a peg sends to the right. No peg is certain.
+pub type Odds = Int where 1 <= it <= 9
+
+pub type Tooth = List<Odds> where shortest_tooth <= it.size <= longest_tooth
+
+pub data Panel { tooth: Tooth }
+
+// Column 0 is the middle of the board, and a tooth begins there.
+pub fn Panel.odds_at(self, column: Int) -> Odds { @tooth[column.floor_mod(@tooth.size)] }
+
+// Which of a pair's two panels something is.
+pub table Kind | letter: Str {
+  a            | "A"
+  b            | "B"
+}
+
+pub fn Kind.other(self) -> Kind {
+  if self == :a { :b } else { :a }
+}
+
+pub data Pair { a: Panel, b: Panel }
+
+pub fn Pair.new(take a: Tooth, take b: Tooth) -> Pair {
+  Pair { a: Panel { tooth: a }, b: Panel { tooth: b } }
+}
+
+pub fn Pair.panel(self, kind: Kind) -> read Panel {
+  if kind == :a { @a } else { @b }
+}
+
+test "a tooth repeats on both sides of the middle" {
+  panel = Panel { tooth: [1, 5, 7] }
+  expect [-4, -3, -2, -1, 0, 1, 2, 3].map(at => panel.odds_at(at)) == [7, 1, 5, 7, 1, 5, 7, 1]
+}
