@@ -1,0 +1,63 @@
+// A drop is five hundred balls that fall through one board, and the count of those that have
+// landed.
+import random
+import ./ball { Ball, ticket_count }
+import ./board { Bin, Board, bin_of, pocket_count }
+
+pub const ball_count = 500
+
+pub type Drop {
+  // These land in order, so the first `landed` of them are in the tray.
+  pub readonly balls: List<Ball>,
+  pub readonly landed: Int,
+  pub readonly in_pocket: List<Int>,
+  pub readonly lost: Int,
+  pub readonly won: Int,
+}
+  claim @balls.size == ball_count and 0 <= @landed <= ball_count
+  claim @in_pocket.size == pocket_count
+  // Each pocket and each bin counts just the balls that fell into it.
+  claim every pocket in 0..pocket_count {
+    @in_pocket[pocket] == @balls[..@landed].count(ball => ball.pocket == pocket)
+  }
+  claim @lost == @balls[..@landed].count(ball => bin_of(ball.pocket) == :losing)
+  claim @won == @balls[..@landed].count(ball => bin_of(ball.pocket) == :winning)
+  // No ball goes missing, and none is counted twice.
+  claim @lost + @won == @landed and @in_pocket.sum() == @landed
+
+pub fn Drop.new(board: Board, seed: u64) -> Drop {
+  claim result.landed == 0
+
+  var luck = random.new(seed)
+  var balls = List<Ball>()
+  for _ in 0..ball_count { balls.push(Ball(board, luck.below(ticket_count))) }
+  Drop { balls, landed: 0, in_pocket: List.filled(pocket_count, 0), lost: 0, won: 0 }
+}
+
+pub fn Drop.is_over(self) -> Bool { @landed == ball_count }
+
+pub fn Drop.in_bin(self, bin: Bin) -> Int {
+  if bin == :losing { @lost } else { @won }
+}
+
+// Lands balls until `count` of them are down, or all of them are.
+pub fn Drop.land(edit self, count: Int) {
+  claim @landed == max(old @landed, min(count, ball_count))
+  claim identical(@balls, old @balls)
+
+  while @landed < min(count, ball_count) { @land_next() }
+}
+
+fn Drop.land_next(edit self) {
+  require @landed < ball_count
+  claim @landed == old @landed + 1 and identical(@balls, old @balls)
+
+  pocket = @balls[@landed].pocket
+  @in_pocket[pocket] += 1
+  match bin_of(pocket) {
+    :losing => @lost += 1
+    :winning => @won += 1
+  }
+
+  @landed += 1
+}
