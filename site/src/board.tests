@@ -1,7 +1,7 @@
-import ./helpers { ripsaw, stacked }
+import ./helpers { ramps, stacked }
 
 test "a ball meets the peg of its own row's panel, in its own column" {
-  board = stacked(ripsaw, "AB", aim: 1)
+  board = stacked(ramps, "AB", aim: 1)
   expect board.odds(0, 0) == 5
   expect [0, 1].map(rights => board.odds(1, rights)) == [8, 1]
   expect [0, 1, 2].map(rights => board.odds(2, rights)) == [7, 5, 1]
