@@ -1,0 +1,23 @@
+import ./board { spell }
+import ./helpers { zigzag }
+
+test "a pair that loses alone and wins together is offered, with its best stack" {
+  best = inspect(zigzag).survey.best
+  expect spell(best.order) == "BABABABABABAB" and best.aim == 0
+  expect best_alone(zigzag, :a) == 2_381_355_375_112
+}
+
+test "a panel that wins alone is refused, and so is one that only ties" {
+  expect inspect(Pair([6, 7], [7, 1])) fails Refusal.does_not_lose(:a)
+  expect inspect(Pair([1, 7], [5, 5])) fails Refusal.does_not_lose(:b)
+}
+
+test "a panel that loses from the middle is refused if it wins from another aim" {
+  pair = Pair([1, 9], [7, 1])
+  expect verdict(Board.alone(pair, :a, 0)) == :loses
+  expect inspect(pair) fails Refusal.does_not_lose(:a)
+}
+
+test "two losers that no order can rescue are refused" {
+  expect inspect(Pair([1, 7], [1, 7])) fails Refusal.no_mixture_wins(2_381_355_375_112)
+}

@@ -1,0 +1,22 @@
+// The pairs that the stall comes with, from the easiest to the hardest.
+import ./offer { Offer, inspect }
+import ./panel { Pair }
+
+pub data Puzzle { name: Text, clue: Text, offer: Offer }
+
+// These are inspected while the page is built, so one that didn't pass would stop the build.
+pub const puzzles: List<Puzzle> = [
+  stock("Zigzag", Pair([1, 7], [7, 1]), "Every generous peg drops a ball on a mean one. Unless…"),
+  stock("Ripsaw", Pair([1, 3, 3, 8], [7, 1, 5, 5]), "The teeth are longer, so mind your aim."),
+  stock(
+    "Two-Step",
+    Pair([1, 7, 6, 3], [6, 3, 1, 7]),
+    "Taking turns won't do. Find another rhythm.",
+  ),
+  stock("Misfits", Pair([1, 5, 5, 7], [5, 5, 4, 1, 7]), "These teeth only mesh in one place."),
+]
+
+fn stock(name: Str, pair: Pair, clue: Str) -> Puzzle {
+  offer = inspect(pair) catch _ { panic("{name} doesn't pass inspection") }
+  Puzzle { name, clue, offer }
+}
