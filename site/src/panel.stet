@@ -7,6 +7,14 @@ pub const longest_tooth = 5
 // How many balls in ten a peg sends to the right. No peg is certain.
 pub type Odds = Int where 1 <= it <= 9
 
+pub type Mood = mean | fair | generous
+
+pub table mood_of(odds: Odds) -> Mood {
+  1..=4 => :mean
+  5     => :fair
+  else  => :generous
+}
+
 pub type Tooth = List<Odds> where shortest_tooth <= it.size <= longest_tooth
 
 pub data Panel { tooth: Tooth }

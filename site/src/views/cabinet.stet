@@ -1,0 +1,52 @@
+// The cabinet holds the canvas, and keeps it painted.
+import browser
+import ../board { spell }
+import ../game
+import ../picture/layout { Layout }
+import ../picture/scene
+
+pub view Cabinet() {
+  <section class="cabinet" aria-label="The board">
+    <div class="glass"><Picture/></div>
+  </section>
+}
+
+view Picture() {
+  var canvas: HTMLCanvasElement? = none
+  var width = 0.0
+
+  fn watch(element: HTMLCanvasElement) {
+    @canvas = element
+    ResizeObserver(_ => @width = element.get_bounding_client_rect().width).observe(element)
+  }
+
+  task repaint {
+    restart on @width, game.board
+
+    pen = sharp_pen(@canvas else return, @width) else return
+    scene.paint(pen, Layout { width: @width }, game.board)
+  }
+
+  <canvas
+    role="img"
+    aria-label="A peg board, with its panels stacked {spell(game.board.order)}"
+    style.height="{layout.height}px"
+    on.mount={watch(element)}
+  ></canvas>
+}
+
+// Gives the canvas a pixel for each of the screen's, and returns a pen that draws in CSS pixels.
+fn sharp_pen(canvas: HTMLCanvasElement, width: F64) -> CanvasRenderingContext2D? {
+  if width < 1.0 { return none }
+  ratio = window.device_pixel_ratio
+  across = (width * ratio).round().to_int_clamped(1, 8192)
+  down = (layout.height * ratio).round().to_int_clamped(1, 8192)
+  if canvas.width != across or canvas.height != down {
+    canvas.width = across
+    canvas.height = down
+  }
+
+  pen = try canvas.get_context("2d")
+  pen.set_transform(F64(across) / width, 0, 0, F64(down) / layout.height, 0, 0)
+  pen
+}
