@@ -41,6 +41,7 @@ body::before {
 }
 
 main { background: none; max-width: 1260px; margin-inline: auto; padding: 24px 24px 64px }
+h1, h2, h3, p { margin: 0 }
 h1 { color: var(--brass); font-size: 1.9rem; line-height: 1.1; text-shadow: 0 2px 0 #8a2438 }
 
 .stall {
@@ -50,6 +51,21 @@ h1 { color: var(--brass); font-size: 1.9rem; line-height: 1.1; text-shadow: 0 2p
 }
 
 .stall > header { grid-area: header; display: grid; gap: 10px }
+.counter { grid-area: counter; display: flex; flex-direction: column; gap: 14px }
+
+.kind-a { --kind: var(--panel-a) }
+.kind-b { --kind: var(--panel-b) }
+
+.letter {
+  display: inline-grid;
+  place-content: center;
+  width: 1.6em;
+  height: 1.6em;
+  border-radius: 6px;
+  background: var(--kind);
+  color: var(--night);
+  font-weight: 700;
+}
 
 @media (max-width: 960px) {
   main { padding: 16px 14px 48px }

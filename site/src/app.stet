@@ -1,4 +1,6 @@
+import widgets/tooltips
 import ./views/cabinet { Cabinet }
+import ./views/stacking { Stacking }
 
 view Page() {
   <main class="dark">
@@ -11,6 +13,8 @@ view Page() {
         </p>
       </header>
       <Cabinet/>
+      <div class="counter"><Stacking/></div>
     </div>
+    <tooltips.Tooltips/>
   </main>
 }

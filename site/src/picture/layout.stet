@@ -10,6 +10,7 @@ pub const height = tray_floor + 76.0
 
 // The tray's outer wall reaches this column when the chute is aimed furthest.
 pub const last_column = widest_aim + row_count + 1
+pub const column_count = 2 * last_column + 1
 
 pub const ball_radius = 2.8
 
@@ -24,13 +25,18 @@ pub fn Point.toward(self, other: Point, share: F64) -> Point {
 
 pub data Layout { width: F64 }
 
-pub fn Layout.column_width(self) -> F64 { @width / F64(2 * last_column + 1) }
+pub fn Layout.column_width(self) -> F64 { @width / F64(column_count) }
 
 pub fn Layout.x(self, column: Int) -> F64 { @width / 2.0 + F64(column) * @column_width() }
 
 pub fn Layout.peg_radius(self) -> F64 { min(9.5, 0.72 * @column_width()) }
 
 pub fn row_top(row: Int) -> F64 { chute_height + F64(row) * row_height }
+
+pub fn row_at(y: F64) -> Int? {
+  row = try ((y - chute_height) / row_height).floor().to_int()
+  if 0 <= row < row_count { row } else { none }
+}
 
 pub fn Layout.peg(self, row: Int, column: Int) -> Point {
   Point { x: @x(column), y: row_top(row) + 0.55 * row_height }

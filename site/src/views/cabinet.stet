@@ -4,10 +4,13 @@ import ../board { spell }
 import ../game
 import ../picture/layout { Layout }
 import ../picture/scene
+import ./aim { AimControls }
+import ./rack { Rack }
 
 pub view Cabinet() {
   <section class="cabinet" aria-label="The board">
-    <div class="glass"><Picture/></div>
+    <Rack/>
+    <div class="glass"><Picture/><AimControls/></div>
   </section>
 }
 
@@ -32,6 +35,7 @@ view Picture() {
     aria-label="A peg board, with its panels stacked {spell(game.board.order)}"
     style.height="{layout.height}px"
     on.mount={watch(element)}
+    on.click={if layout.row_at(event.y) is some(row) { game.swap_panel(row) }}
   ></canvas>
 }
 

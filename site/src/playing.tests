@@ -1,0 +1,24 @@
+// Steps and questions that the page tests share.
+import test_tabs { BrowserTab, TestColor, css, wait }
+
+pub const mean_color = TestColor { r: 0xf7, g: 0x70, b: 0x8a, a: 255 }
+pub const generous_color = TestColor { r: 0x56, g: 0xdd, b: 0xa3, a: 255 }
+pub const expected_color = TestColor { r: 0xff, g: 0xd1, b: 0x66, a: 255 }
+
+pub fn order_shown(tab: BrowserTab) -> Text { tab.texts(css(".rack .letter")).join("") }
+
+pub fn repeat(tab: BrowserTab, pattern: Str) {
+  tab.type("Pattern", pattern)
+  tab.click("Repeat")
+}
+
+// The canvas is 33 columns wide, and column 0 is in the middle.
+pub fn color_in(tab: BrowserTab, column: Int, y: F64, nudge: F64 = 0.0) -> TestColor {
+  width = tab.bounding_box(css("canvas")).width
+  tab.color_at(css("canvas"), width / 2.0 + F64(column) * width / 33.0 + nudge, y)
+}
+
+// This looks to one side of the peg's digit.
+pub fn peg_color(tab: BrowserTab, row: Int, column: Int) -> TestColor {
+  color_in(tab, column, 81.0 + 31.0 * F64(row), nudge: -7.0)
+}

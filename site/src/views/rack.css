@@ -1,0 +1,35 @@
+.rack { flex: none; width: 72px; background: var(--card); border-right: 1px solid var(--border) }
+
+p {
+  display: grid;
+  place-content: end center;
+  height: var(--chute-height);
+  padding-bottom: 6px;
+  color: var(--muted-foreground);
+  font-size: 12px;
+  line-height: 1.2;
+  text-align: center;
+}
+
+.rack :global(ul) { gap: 0; margin: 0; padding: 0 }
+
+.rack :global(li) {
+  gap: 0;
+  height: var(--row-height);
+  min-height: 0;
+  margin: 0;
+  padding: 0 2px;
+  border: 0;
+  background: none;
+  box-shadow: none;
+}
+
+.rack :global(li > button:not(.letter)) { width: 24px; min-width: 0; height: 27px; min-height: 0; margin: 0; padding: 6px 7px }
+.letter { display: grid; width: 38px; height: 27px; min-height: 0 }
+.letter:hover { filter: brightness(1.2) }
+
+@media (max-width: 600px) {
+  .rack { width: 52px }
+  .rack :global(li > button:not(.letter)) { width: 18px; padding-inline: 4px }
+  .letter { width: 28px }
+}
