@@ -1,5 +1,6 @@
 import widgets/tooltips
 import ./views/cabinet { Cabinet }
+import ./views/result { Release, Result }
 import ./views/stacking { Stacking }
 
 view Page() {
@@ -13,7 +14,7 @@ view Page() {
         </p>
       </header>
       <Cabinet/>
-      <div class="counter"><Stacking/></div>
+      <div class="counter"><Stacking/><Release/><Result/></div>
     </div>
     <tooltips.Tooltips/>
   </main>

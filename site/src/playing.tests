@@ -22,3 +22,16 @@ pub fn color_in(tab: BrowserTab, column: Int, y: F64, nudge: F64 = 0.0) -> TestC
 pub fn peg_color(tab: BrowserTab, row: Int, column: Int) -> TestColor {
   color_in(tab, column, 81.0 + 31.0 * F64(row), nudge: -7.0)
 }
+
+pub fn release_and_skip(tab: BrowserTab) {
+  tab.click("Release 500 balls")
+  tab.click("Skip")
+}
+
+// How many balls the page says have lost, and how many have won.
+pub fn landed(tab: BrowserTab) -> (Int, Int) {
+  counts = numbers_in(tab.texts(css(".tally"))[1])
+  (counts[0], counts[1])
+}
+
+pub fn numbers_in(text: Str) -> List<Int> { text.words().list().filter_map(word => word.to_int()) }

@@ -34,7 +34,7 @@ pub fn disc(pen: Pen, center: Point, radius: F64, color: Str) {
 }
 
 pub fn label(pen: Pen, text: Str, center: Point, size: F64, color: Str) {
-  pen.font = "700 {size}px system-ui, Arial, sans-serif"
+  pen.font = "700 {size}px Arial, sans-serif"
   pen.text_align = :center
   pen.text_baseline = :alphabetic
   pen.fill_style = color

@@ -51,6 +51,10 @@ pub fn Layout.perch(self, board: Board, row: Int, rights: Int) -> Point {
 // The arc from one peg to the next, as a quadratic curve.
 pub data Hop { from: Point, control: Point, to: Point }
 
+pub fn Hop.at(self, share: F64) -> Point {
+  @from.toward(@control, share).toward(@control.toward(@to, share), share)
+}
+
 pub fn Layout.hop(self, board: Board, row: Int, rights: Int, next_rights: Int) -> Hop {
   (from, to) = (@perch(board, row, rights), @perch(board, row + 1, next_rights))
   Hop { from, control: Point { x: from.toward(to, 0.62).x, y: from.y - bounce }, to }

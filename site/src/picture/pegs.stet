@@ -4,7 +4,7 @@ import ../board { Board, row_count }
 import ../forecast { spread }
 import ../panel { mood_of }
 import ./ink { Pen, brass, cream, disc, faded, kind_color, label, mood_color, night }
-import ./layout { Hop, Layout, chute_height, last_column, row_height, row_top }
+import ./layout { Hop, Layout, Point, chute_height, last_column, row_height, row_top }
 
 pub fn paint_panel(pen: Pen, space: Layout, board: Board, row: Int) {
   kind = board.order[row]
@@ -69,7 +69,7 @@ fn paint_stream(pen: Pen, space: Layout, hop: Hop, share: F64) {
   pen.stroke()
 }
 
-pub fn paint_chute(pen: Pen, space: Layout, board: Board) {
+pub fn paint_chute(pen: Pen, space: Layout, board: Board, balls_left: Int) {
   x = space.x(board.aim)
   mouth = chute_height - 14.0
   shine = pen.create_linear_gradient(x - 30.0, 0, x + 30.0, 0)
@@ -82,4 +82,5 @@ pub fn paint_chute(pen: Pen, space: Layout, board: Board) {
   for (reach, y) in right_side { pen.line_to(x + reach, y) }
   for (reach, y) in reverse right_side { pen.line_to(x - reach, y) }
   pen.fill()
+  label(pen, "{balls_left}", Point { x, y: 20.0 }, 14.0, night)
 }

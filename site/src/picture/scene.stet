@@ -1,26 +1,48 @@
 // Paints the whole board, from the back to the front.
 import browser
-import ../board { Board, row_count }
+import ../board { Bin, Board, row_count }
+import ../drop { Drop, ball_count }
 import ../figures { expected_balls }
 import ../forecast { spread }
+import ./balls
+import ./flight
 import ./ink { Pen, night }
 import ./layout { Layout, height }
 import ./pegs
 import ./pile { Scale }
 import ./tray
 
-pub fn paint(pen: Pen, space: Layout, board: Board) {
+pub fn paint(pen: Pen, space: Layout, board: Board, drop: Drop?, seconds: F64) {
   expected = spread(board, row_count).map(expected_balls)
-  scale = Scale.fitting(expected.max() else 0.0)
+  scale = Scale.fitting(max(expected.max() else 0.0, F64(drop?.in_pocket.max() else 0)))
+  is_falling = drop is some(released) and not released.is_over()
 
   pen.fill_style = night
   pen.fill_rect(0, 0, space.width, height)
   for row in 0..row_count { pegs.paint_panel(pen, space, board, row) }
-  tray.paint_bin(pen, space, board, :losing, "LOSE")
-  tray.paint_bin(pen, space, board, :winning, "WIN")
+  for bin in Bin.all { tray.paint_bin(pen, space, board, bin, sign(bin, drop)) }
   tray.paint_plumb_line(pen, space, board)
+
+  // The streams fade while there are real balls to watch.
+  pen.global_alpha = if is_falling { 0.3 } else { 1.0 }
   pegs.paint_streams(pen, space, board)
+  pen.global_alpha = 1
   pegs.paint_pegs(pen, space, board)
+  if drop is some(released) {
+    balls.paint(pen, space, board, released, seconds, scale)
+    tray.paint_counts(pen, space, board, released.in_pocket)
+  }
+
   tray.paint_expected(pen, space, board, expected, scale)
-  pegs.paint_chute(pen, space, board)
+  pegs.paint_chute(pen, space, board, left_in_chute(drop, seconds))
+}
+
+fn sign(bin: Bin, drop: Drop?) -> Text {
+  word = if bin == :losing { "LOSE" } else { "WIN" }
+  if drop is some(released) { "{word}  {released.in_bin(bin)}" } else { word }
+}
+
+fn left_in_chute(drop: Drop?, seconds: F64) -> Int {
+  released = drop else return ball_count
+  if released.is_over() { 0 } else { ball_count - flight.released_by(seconds) }
 }

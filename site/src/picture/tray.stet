@@ -50,10 +50,21 @@ pub fn paint_expected(pen: Pen, space: Layout, board: Board, expected: [F64], sc
     top = scale.top_of(balls)
     pen.fill_style = faded(brass, 0.16)
     pen.fill_rect(x - half_width, top, 2.0 * half_width, tray_floor - top)
+    pen.fill_style = night
+    pen.fill_rect(x - half_width, top - 2.5, 2.0 * half_width, min(5.0, tray_floor - top))
     pen.fill_style = brass
     pen.fill_rect(x - half_width, top - 1.5, 2.0 * half_width, 3)
 
     figure = balls.to_fixed(if half_width < 16.0 { 0 } else { 1 })
-    label(pen, figure, Point { x, y: tray_floor + 29.0 }, space.peg_radius() + 1.5, brass)
+    label(pen, figure, Point { x, y: tray_floor + 29.0 }, figure_size(space), brass)
   }
 }
+
+pub fn paint_counts(pen: Pen, space: Layout, board: Board, in_pocket: [Int]) {
+  for pocket, count in in_pocket {
+    center = Point { x: space.x(board.column(row_count, pocket)), y: tray_floor + 13.0 }
+    label(pen, "{count}", center, figure_size(space) + 1.0, cream)
+  }
+}
+
+fn figure_size(space: Layout) -> F64 { min(11.0, 0.82 * space.column_width()) }

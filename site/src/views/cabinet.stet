@@ -17,6 +17,7 @@ pub view Cabinet() {
 view Picture() {
   var canvas: HTMLCanvasElement? = none
   var width = 0.0
+  live in_pocket = game.drop?.in_pocket
 
   fn watch(element: HTMLCanvasElement) {
     @canvas = element
@@ -24,10 +25,10 @@ view Picture() {
   }
 
   task repaint {
-    restart on @width, game.board
+    restart on @width, game.board, game.seconds_falling, @in_pocket
 
     pen = sharp_pen(@canvas else return, @width) else return
-    scene.paint(pen, Layout { width: @width }, game.board)
+    scene.paint(pen, Layout { width: @width }, game.board, game.drop, game.seconds_falling)
   }
 
   <canvas

@@ -1,4 +1,4 @@
-.rack { flex: none; width: 72px; background: var(--card); border-right: 1px solid var(--border) }
+.rack { position: relative; flex: none; width: 72px; background: var(--card); border-right: 1px solid var(--border) }
 
 p {
   display: grid;
@@ -28,8 +28,12 @@ p {
 .letter { display: grid; width: 38px; height: 27px; min-height: 0 }
 .letter:hover { filter: brightness(1.2) }
 
+.key { position: absolute; right: 6px; font-size: 12px; line-height: 16px; text-align: right }
+.key span { color: var(--brass) }
+
 @media (max-width: 600px) {
   .rack { width: 52px }
+  .key { right: 3px; font-size: 10.5px }
   .rack :global(li > button:not(.letter)) { width: 18px; padding-inline: 4px }
   .letter { width: 28px }
 }

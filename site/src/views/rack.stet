@@ -31,6 +31,11 @@ pub view Rack() {
     >
       view row(id) { <Tab row={row_of(id)}/> }
     </Sortable>
+    <div class="key" style.top="{layout.tray_floor + 5.0}px" aria-hidden="true">
+      if game.drop is not none { "Landed" }
+      <br/>
+      <span>"Expected"</span>
+    </div>
   </div>
 }
 

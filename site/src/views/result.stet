@@ -1,0 +1,66 @@
+// The button that releases the balls, and how they did beside how they were expected to.
+import ../ball { ticket_count }
+import ../drop { ball_count }
+import ../figures { expected_balls, percent }
+import ../forecast { Verdict, chance, judge, verdict }
+import ../game
+
+pub view Release() {
+  <div class="release">
+    <button class="primary" aria-disabled={game.is_falling} on.click={game.release()}>
+      "Release {ball_count} balls"
+    </button>
+    <button disabled={not game.is_falling} on.click={game.land_all()}>"Skip"</button>
+  </div>
+}
+
+pub view Result() {
+  live to_win = chance(game.board, :winning)
+  live to_lose = chance(game.board, :losing)
+  live expected = verdict(game.board)
+
+  <section class="result {@expected.name}" aria-label="Result">
+    <p class="chance"><b>{percent(@to_win, ticket_count)}</b> " chance that a ball wins"</p>
+    <Split
+      label="Expected"
+      lost={expected_balls(@to_lose)}
+      won={expected_balls(@to_win)}
+      decimals={1}
+    />
+    <Split label="Landed" lost={F64(game.drop?.lost else 0)} won={F64(game.drop?.won else 0)}/>
+    <p class="remark" role="status">
+      match game.drop {
+        none => "{before_drop(@expected)}"
+        some(drop) if drop.is_over() => "{after_drop(@expected, judge(drop.lost, drop.won))}"
+        some(_) => "There they go…"
+      }
+    </p>
+  </section>
+}
+
+// The two bins fill a bar from its ends, and the one that passes the middle has the most.
+view Split(label: Str, lost: F64, won: F64, decimals: Int = 0) {
+  <div class="tally">
+    <span>{label}</span>
+    <b class="lost">{lost.to_fixed(decimals)} <span class="sr-only">" lose"</span></b>
+    <div class="bar">
+      <i class="lost" style.width="{100.0 * lost / F64(ball_count)}%"></i>
+      <i class="won" style.width="{100.0 * won / F64(ball_count)}%"></i>
+    </div>
+    <b class="won">{won.to_fixed(decimals)} <span class="sr-only">" win"</span></b>
+  </div>
+}
+
+table before_drop(expected: Verdict) -> Str {
+  :loses => "This stack should lose. Swap panels until more than half the balls would win."
+  :ties  => "This stack is exactly even."
+  :wins  => "This stack should win! Release the balls and see."
+}
+
+table after_drop(expected: Verdict, seen: Verdict) -> Str {
+  :wins  | :wins  => "You win! Two losers have made a winner."
+  _      | :wins  => "You win, but only by luck. The odds weren't on your side."
+  :loses | :loses => "The stall wins, as expected. Try another order, or another aim."
+  _      | :loses => "The stall wins, but only by luck. Release them again."
+  _      | :ties  => "A dead heat! Release them again."
+}

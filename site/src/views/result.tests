@@ -1,0 +1,73 @@
+import test_tabs { BrowserTab, TestColor, css, open_tab, wait }
+import ../playing { color_in, landed, release_and_skip, repeat }
+
+with test_tabs
+
+test "the forecast follows the stack" {
+  tab = open_tab("/")
+  expect tab.texts(css(".chance b")) == ["11.6%"]
+  expect tab.texts(css(".tally")) == ["Expected 442.2 lose 57.8 win", "Landed 0 lose 0 win"]
+  expect tab.has_text(css(".remark"), "should lose")
+  repeat(tab, "BA")
+  expect tab.texts(css(".chance b")) == ["93.8%"] and tab.has_text(css(".remark"), "should win")
+  won = tab.bounding_boxes(css("i.won"))[0].width / tab.bounding_boxes(css(".bar"))[0].width
+  expect 0.93 < won < 0.945
+}
+
+test "the balls land over a few seconds, and a second press doesn't start them again" {
+  tab = open_tab("/")
+  tab.set_frame_rate(10)
+  tab.click("Release 500 balls")
+  wait(2s)
+  expect landed(tab) == (0, 0) and tab.is_visible("There they go…")
+  tab.press("enter")
+  wait(4s)
+  expect 100 < landed(tab).0 + landed(tab).1 < 300
+  wait(3s)
+  (lost, won) = landed(tab)
+  expect lost + won == 500 and 30 < won < 90
+  expect tab.has_text(css(".remark"), "The stall wins, as expected") and tab.is_disabled("Skip")
+}
+
+test "a hidden tab keeps its balls in the air" {
+  tab = open_tab("/")
+  tab.click("Release 500 balls")
+  wait(100ms)
+  tab.hide()
+  wait(1m)
+  tab.show()
+  wait(100ms)
+  expect landed(tab) == (0, 0) and tab.is_enabled("Skip")
+}
+
+test "someone who wants less motion gets the result at once" {
+  tab = open_tab("/")
+  tab.set_reduced_motion(true)
+  tab.click("Release 500 balls")
+  expect landed(tab).0 + landed(tab).1 == 500
+}
+
+// Whether a pile of balls reaches 40 pixels above the tray's floor.
+fn has_pile(tab: BrowserTab, column: Int) -> Bool {
+  [0.0, 1.5, 3.0, 4.5].any(step => color_in(tab, column, 567.0 + step, nudge: step).b > 200)
+}
+
+test "the balls pile up on the winning side, and are cleared when the board changes" {
+  tab = open_tab("/")
+  repeat(tab, "BA")
+  release_and_skip(tab)
+  wait(50ms)
+  expect landed(tab).1 > 440 and tab.has_text(css(".remark"), "You win!")
+  expect has_pile(tab, 5) and not has_pile(tab, -5)
+
+  // Asking for the same stack again isn't a change.
+  tab.click("Repeat")
+  expect has_pile(tab, 5)
+  tab.click("Swap panel 1, now B")
+  expect landed(tab) == (0, 0) and not has_pile(tab, 5)
+}
+
+test "an upset is put down to luck" {
+  expect after_drop(:loses, :wins).starts_with("You win, but only by luck")
+  expect after_drop(:wins, :loses).starts_with("The stall wins, but only by luck")
+}
