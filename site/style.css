@@ -50,7 +50,7 @@ h1 { color: var(--brass); font-size: 1.9rem; line-height: 1.1; text-shadow: 0 2p
   gap: 14px 28px;
 }
 
-.stall > header { grid-area: header; display: grid; gap: 10px }
+.stall > header { grid-area: header; display: grid; grid-template-columns: minmax(0, 1fr); gap: 8px }
 .counter { grid-area: counter; display: flex; flex-direction: column; gap: 14px }
 
 .kind-a { --kind: var(--panel-a) }
@@ -64,6 +64,22 @@ h1 { color: var(--brass); font-size: 1.9rem; line-height: 1.1; text-shadow: 0 2p
   border-radius: 6px;
   background: var(--kind);
   color: var(--night);
+  font-weight: 700;
+}
+
+.mean { --mood: var(--mean) }
+.fair { --mood: var(--fair) }
+.generous { --mood: var(--generous) }
+
+.peg {
+  display: inline-grid;
+  place-content: center;
+  width: 21px;
+  height: 21px;
+  border-radius: 50%;
+  background: var(--mood);
+  color: var(--night);
+  font-size: 13px;
   font-weight: 700;
 }
 

@@ -1,5 +1,6 @@
 import widgets/tooltips
 import ./views/cabinet { Cabinet }
+import ./views/pairs { Pairs }
 import ./views/result { Release, Result }
 import ./views/stacking { Stacking }
 
@@ -12,6 +13,7 @@ view Page() {
           "Alone, either panel carries balls left, into the losing bin. "
           "Stack them in the right order and they win."
         </p>
+        <Pairs/>
       </header>
       <Cabinet/>
       <div class="counter"><Stacking/><Release/><Result/></div>

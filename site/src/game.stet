@@ -3,43 +3,55 @@ import ./board { Aim, Board, Order, row_count }
 import ./drop { Drop, ball_count }
 import ./panel { Kind }
 import ./picture/flight
-import ./shelf { puzzles }
+import ./shelf { Puzzle }
 
-pub var board = Board.alone(puzzles[0].offer.pair, :a, 0)
+pub live puzzles = shelf.puzzles
+pub var puzzle = shelf.puzzles[0]
+var order: Order = List.filled(row_count, Kind.a)
+var aim: Aim = 0
+
+// The panels can only come from an Offer, so no other pair can be played.
+pub live board = Board { pair: @puzzle.offer.pair, order: @order, aim: @aim }
 
 // Any balls here were released on `board`, since `set_up` clears them whenever that changes.
 pub var drop: Drop? = none
 pub var seconds_falling = 0.0
 pub live is_falling = @drop is some(drop) and not drop.is_over()
 
-pub fn stack(take order: Order) { set_up(Board { ..@board, order }) }
+pub fn choose(name: Str) {
+  if name == @puzzle.name { return }
+  chosen = @puzzles.first_where(other => other.name == name) else return
+  set_up(chosen, List.filled(row_count, Kind.a), 0)
+}
 
-pub fn aim_at(aim: Int) { set_up(Board { ..@board, aim: Aim.of(aim) else return }) }
+pub fn stack(take kinds: Order) { set_up(@puzzle, kinds, @aim) }
+
+pub fn aim_at(column: Int) { set_up(@puzzle, @order, Aim.of(column) else return) }
 
 pub fn swap_panel(row: Int) {
-  var order = @board.order
-  order[row] = order[row].other()
-  stack(order)
+  var kinds = @order
+  kinds[row] = kinds[row].other()
+  stack(kinds)
 }
 
 pub fn move_panel(from: Int, to: Int) {
-  var order: List<Kind> = @board.order
-  kind = order.remove(from)
-  order.insert(to, kind)
-  stack(order)
+  var kinds: List<Kind> = @order
+  kind = kinds.remove(from)
+  kinds.insert(to, kind)
+  stack(kinds)
 }
 
 pub fn stack_at_random() {
   stack(List.filled_by(row_count, _ => Kind.all[Random.below(Kind.all.size)]))
 }
 
-fn set_up(take next: Board) {
-  if next == @board { return }
+fn set_up(take chosen: Puzzle, take kinds: Order, column: Aim) {
+  if chosen == @puzzle and kinds == @order and column == @aim { return }
 
   // Balls that are in the air finish on the board that they started on.
   land_all()
   @drop = none
-  @board = next
+  (@puzzle, @order, @aim) = (chosen, kinds, column)
 }
 
 pub fn release() {

@@ -1,0 +1,27 @@
+import test_tabs { css, open_tab, wait }
+import ../playing { landed, order_shown, repeat }
+
+with test_tabs
+
+test "each pair posts its odds, and how its panels do alone" {
+  tab = open_tab("/")
+  expect tab.texts(css(".panel-card .peg")) == ["1", "7", "7", "1"]
+  tab.click("Ripsaw")
+  expect tab.texts(css(".panel-card .peg")).join("") == "13387155"
+  expect tab.texts(css(".panel-card small"))
+    == ["Alone, at most 41.6% win", "Alone, at most 44.0% win"]
+}
+
+test "another pair starts afresh, even in the middle of a drop" {
+  tab = open_tab("/")
+  repeat(tab, "BA")
+  tab.click("Zigzag")
+  expect order_shown(tab) == "BABABABABABAB"
+  tab.click("Release 500 balls")
+  wait(200ms)
+  tab.click("Two-Step")
+  expect order_shown(tab) == "AAAAAAAAAAAAA" and tab.is_disabled("Skip") and landed(tab) == (0, 0)
+  repeat(tab, "BBAA")
+  tab.click("Aim left")
+  expect tab.texts(css(".chance b")) == ["59.9%"]
+}
