@@ -1,5 +1,6 @@
 import widgets/tooltips
 import ./views/cabinet { Cabinet }
+import ./views/help { Help }
 import ./views/pairs { Pairs }
 import ./views/result { Release, Result }
 import ./views/stacking { Stacking }
@@ -16,7 +17,7 @@ view Page() {
         <Pairs/>
       </header>
       <Cabinet/>
-      <div class="counter"><Stacking/><Release/><Result/></div>
+      <div class="counter"><Stacking/><Release/><Result/><Help/></div>
     </div>
     <tooltips.Tooltips/>
   </main>

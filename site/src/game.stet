@@ -45,6 +45,11 @@ pub fn stack_at_random() {
   stack(List.filled_by(row_count, _ => Kind.all[Random.below(Kind.all.size)]))
 }
 
+pub fn show_best() {
+  best = @puzzle.offer.survey.best
+  set_up(@puzzle, best.order, best.aim)
+}
+
 fn set_up(take chosen: Puzzle, take kinds: Order, column: Aim) {
   if chosen == @puzzle and kinds == @order and column == @aim { return }
 

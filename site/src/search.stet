@@ -4,7 +4,14 @@ import ./board { Board, row_count, widest_aim }
 import ./forecast { judge, pass_row, total_in }
 import ./panel { Kind, Pair }
 
-pub data Survey { best: Board, best_chance: Int = 0, tried: Int = 0, winners: Int = 0 }
+pub data Survey {
+  best: Board,
+  best_chance: Int = 0,
+  // A board that's as good as the best, for each aim that has one.
+  best_by_aim: List<Board> = [],
+  tried: Int = 0,
+  winners: Int = 0,
+}
 
 pub fn survey(pair: Pair) -> Survey {
   var found = Survey { best: Board.alone(pair, :a, 0) }
@@ -35,6 +42,9 @@ fn Survey.consider(edit self, board: Board, pockets: [Int]) {
   won = total_in(:winning, pockets)
   @tried += 1
   if judge(total_in(:losing, pockets), won) == :wins { @winners += 1 }
+  if won < @best_chance { return }
+  if won > @best_chance { @best_by_aim.clear() }
+  if @best_by_aim.last()?.aim != board.aim { @best_by_aim.push(board) }
 
   // Of two that are as good, the one that's aimed nearer the middle is kept.
   if (won, -board.aim.abs()) > (@best_chance, -@best.aim.abs()) {

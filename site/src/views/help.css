@@ -1,0 +1,3 @@
+.help { display: grid; gap: 8px }
+.row { --gap: 6px }
+p { font-size: 13px }

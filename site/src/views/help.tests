@@ -1,0 +1,23 @@
+import test_tabs { css, open_tab }
+import ../playing { order_shown, repeat }
+
+with test_tabs
+
+test "a move swaps one panel or aims the chute" {
+  tab = open_tab("/")
+  repeat(tab, "BABABABBBABAB")
+  tab.click("Make one move")
+  expect order_shown(tab) == "BABABABABABAB" and tab.is_disabled("Make one move")
+  repeat(tab, "AB")
+  tab.click("Make one move")
+  expect order_shown(tab) == "ABABABABABABA" and tab.texts(css(".aimed")) == ["Chute 1 left"]
+}
+
+test "the best stack is as good as the page promised" {
+  tab = open_tab("/")
+  tab.click("Misfits")
+  expect tab.is_visible("Only 269 of 40,960 set-ups win. The best reaches 61.9%.")
+  tab.click("Show the best")
+  expect order_shown(tab) == "AABABABABABAA" and tab.texts(css(".chance b")) == ["61.9%"]
+  expect tab.has_text(css(".help"), "None beats this one.")
+}
