@@ -43,6 +43,8 @@ body::before {
 main { background: none; max-width: 1260px; margin-inline: auto; padding: 24px 24px 64px }
 h1, h2, h3, p { margin: 0 }
 h1 { color: var(--brass); font-size: 1.9rem; line-height: 1.1; text-shadow: 0 2px 0 #8a2438 }
+h2 { font-size: 1.35rem }
+h3 { font-size: 1rem }
 
 .stall {
   display: grid;
@@ -52,6 +54,7 @@ h1 { color: var(--brass); font-size: 1.9rem; line-height: 1.1; text-shadow: 0 2p
 
 .stall > header { grid-area: header; display: grid; grid-template-columns: minmax(0, 1fr); gap: 8px }
 .counter { grid-area: counter; display: flex; flex-direction: column; gap: 14px }
+.notebook { margin-top: 40px }
 
 .kind-a { --kind: var(--panel-a) }
 .kind-b { --kind: var(--panel-b) }

@@ -4,6 +4,7 @@ import ./views/help { Help }
 import ./views/pairs { Pairs }
 import ./views/result { Release, Result }
 import ./views/stacking { Stacking }
+import ./views/why { Why }
 
 view Page() {
   <main class="dark">
@@ -19,6 +20,7 @@ view Page() {
       <Cabinet/>
       <div class="counter"><Stacking/><Release/><Result/><Help/></div>
     </div>
+    <div class="notebook"><Why/></div>
     <tooltips.Tooltips/>
   </main>
 }

@@ -1,0 +1,81 @@
+// Explains the player's stack, by comparing it with each panel alone.
+import ../board { Board }
+import ../figures { percent }
+import ../forecast { verdict }
+import ../game
+import ../insight { bounce_count, bounces_off, bounces_right }
+import ../panel { Kind, Mood }
+import ./handover { Handovers }
+
+pub view Why() {
+  live is_mixed = Kind.all.all(kind => game.board.order.has(kind))
+  live is_winner = verdict(game.board) == :wins
+  live drifts_right = 2 * bounces_right(game.board) > bounce_count
+
+  <div class="why">
+    <section class="overall">
+      <div class="words">
+        <h2>"A panel also decides which peg comes next"</h2>
+        <p class="muted">
+          "Each panel has mean pegs and generous ones, and every bounce moves a ball one column "
+          "along. Under a copy of itself, a panel takes back more than it gives. But the other "
+          "panel's teeth are set differently, so it can be generous just where the first one "
+          "leaves the balls. Two losing games that add up to a win are called Parrondo's paradox."
+        </p>
+        <p class="diagnosis">"{diagnosis(@is_mixed, @is_winner, @drifts_right)}"</p>
+      </div>
+      <div class="words">
+        <h3>"The pegs that the balls meet, from this chute"</h3>
+        for kind in Kind.all {
+          <Diet
+            name="{kind.letter} alone"
+            board={Board.alone(game.board.pair, kind, game.board.aim)}
+          />
+        }
+        <Diet name="Your stack" board={game.board}/>
+        <p class="legend muted">
+          <span class="mean">"Mean, 1–4"</span>
+          <span class="fair">"Fair, 5"</span>
+          <span class="generous">"Generous, 6–9"</span>
+        </p>
+      </div>
+    </section>
+    <Handovers board={game.board}/>
+  </div>
+}
+
+view Diet(name: Str, board: Board) {
+  <div class="diet">
+    <p>
+      <span>{name}</span> " "
+      <span><b>{percent(bounces_right(board), bounce_count)}</b> " of bounces go right"</span>
+    </p>
+    <div class="moods">
+      for mood in Mood.all {
+        share = 100.0 * F64(bounces_off(board, mood)) / F64(bounce_count)
+        <span class={mood.name} style.width="{share}%">
+          if share >= 10.0 {
+            "{share.to_fixed(0)}%" <span class="sr-only">" {mood.name}"</span>
+          }
+        </span>
+      }
+    </div>
+  </div>
+}
+
+fn diagnosis(is_mixed: Bool, is_winner: Bool, drifts_right: Bool) -> Text {
+  if not is_mixed {
+    return "Your stack is all one panel, so it loses. Try slipping in the other."
+  }
+
+  match (is_winner, drifts_right) {
+    (true, true) => "Your stack makes that reversal. No peg has changed, but the balls are handed "
+      + "to better ones, so most bounces go right."
+    (true, false) => "Your stack wins without drifting right. It gathers most balls just past the "
+      + "line, while the losers fall further from it."
+    (false, true) => "Your stack is close. Most bounces go right, but too many balls still finish "
+      + "just left of the line."
+    (false, false) => "Your stack is a mixture, but it still hands too many balls to mean pegs. "
+      + "The chart below shows where."
+  }
+}
