@@ -9,7 +9,7 @@
   --brass: #ffd166;
   --panel-a: #ffa143;
   --panel-b: #5cb2ff;
-  --mean: #f7708a;
+  --stingy: #f7708a;
   --fair: #bdb5d6;
   --generous: #56dda3;
 
@@ -70,7 +70,7 @@ h3 { font-size: 1rem }
   font-weight: 700;
 }
 
-.mean { --mood: var(--mean) }
+.stingy { --mood: var(--stingy) }
 .fair { --mood: var(--fair) }
 .generous { --mood: var(--generous) }
 

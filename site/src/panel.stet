@@ -7,10 +7,10 @@ pub const longest_tooth = 5
 // How many balls in ten a peg sends to the right. No peg is certain.
 pub type Odds = Int where 1 <= it <= 9
 
-pub type Mood = mean | fair | generous
+pub type Mood = stingy | fair | generous
 
 pub table mood_of(odds: Odds) -> Mood {
-  1..=4 => :mean
+  1..=4 => :stingy
   5     => :fair
   else  => :generous
 }

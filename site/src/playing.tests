@@ -1,7 +1,7 @@
 // Steps and questions that the page tests share.
 import test_tabs { BrowserTab, TestColor, css, wait }
 
-pub const mean_color = TestColor { r: 0xf7, g: 0x70, b: 0x8a, a: 255 }
+pub const stingy_color = TestColor { r: 0xf7, g: 0x70, b: 0x8a, a: 255 }
 pub const generous_color = TestColor { r: 0x56, g: 0xdd, b: 0xa3, a: 255 }
 pub const expected_color = TestColor { r: 0xff, g: 0xd1, b: 0x66, a: 255 }
 

@@ -6,7 +6,7 @@ pub data Puzzle { name: Text, clue: Text, offer: Offer }
 
 // These are inspected while the page is built, so one that didn't pass would stop the build.
 pub const puzzles: List<Puzzle> = [
-  stock("Zigzag", Pair([1, 7], [7, 1]), "Every generous peg drops a ball on a mean one. Unless…"),
+  stock("Zigzag", Pair([1, 7], [7, 1]), "Every generous peg drops a ball on a stingy one. Unless…"),
   stock("Ripsaw", Pair([1, 3, 3, 8], [7, 1, 5, 5]), "The teeth are longer, so mind your aim."),
   stock(
     "Two-Step",

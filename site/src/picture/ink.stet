@@ -17,13 +17,13 @@ pub table kind_color(kind: Kind) -> Str {
 }
 
 pub table mood_color(mood: Mood) -> Str {
-  :mean     => "#f7708a"
+  :stingy   => "#f7708a"
   :fair     => "#bdb5d6"
   :generous => "#56dda3"
 }
 
 pub fn bin_color(bin: Bin) -> Str {
-  mood_color(if bin == :losing { :mean } else { :generous })
+  mood_color(if bin == :losing { :stingy } else { :generous })
 }
 
 pub fn disc(pen: Pen, center: Point, radius: F64, color: Str) {

@@ -1,6 +1,6 @@
 import test_tabs { css, open_tab, wait }
 import ../playing {
-  color_in, expected_color, generous_color, mean_color, order_shown, peg_color, repeat,
+  color_in, expected_color, generous_color, stingy_color, order_shown, peg_color, repeat,
 }
 
 with test_tabs
@@ -10,7 +10,7 @@ test "a panel is swapped by its tab, or by a click on its pegs" {
   wait(50ms)
   expect peg_color(tab, 1, 1) == generous_color
   tab.click("Swap panel 2, now A")
-  expect order_shown(tab) == "ABAAAAAAAAAAA" and peg_color(tab, 1, 1) == mean_color
+  expect order_shown(tab) == "ABAAAAAAAAAAA" and peg_color(tab, 1, 1) == stingy_color
 
   // The last tab is level with the last row, and a click in the tray swaps nothing.
   last_tab = tab.bounding_box("Swap panel 13, now A")
@@ -62,7 +62,7 @@ test "the pegs and the expected spread follow the chute" {
   tab = open_tab("/")
   tab.click("Aim right")
   wait(50ms)
-  expect peg_color(tab, 0, 1) == generous_color and peg_color(tab, 1, 2) == mean_color
+  expect peg_color(tab, 0, 1) == generous_color and peg_color(tab, 1, 2) == stingy_color
 
   // The tray's floor is at 607, and a ball adds 0.8 pixels to a pile.
   for (column, balls) in [(-4, 78.8), (0, 133.8), (2, 83.0), (4, 29.2)] {

@@ -16,4 +16,4 @@ em { display: block; margin-top: 2px; color: var(--cream) }
 .tooth { display: flex; flex-wrap: wrap; align-items: center; gap: 3px }
 .letter { margin-right: 6px }
 small { font-size: 13px }
-small b { color: var(--mean) }
+small b { color: var(--stingy) }

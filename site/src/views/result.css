@@ -24,7 +24,7 @@
 .result.wins { border-color: var(--generous) }
 .chance { color: var(--muted-foreground) }
 .chance b { margin-right: 4px; font: 700 1.8rem var(--font-heading) }
-.loses .chance b, .lost { color: var(--mean) }
+.loses .chance b, .lost { color: var(--stingy) }
 .wins .chance b, .won { color: var(--generous) }
 .remark { min-height: 2lh; margin-top: 2px }
 

@@ -17,7 +17,7 @@ pub view Why() {
       <div class="words">
         <h2>"A panel also decides which peg comes next"</h2>
         <p class="muted">
-          "Each panel has mean pegs and generous ones, and every bounce moves a ball one column "
+          "Each panel has stingy pegs and generous ones, and every bounce moves a ball one column "
           "along. Under a copy of itself, a panel takes back more than it gives. But the other "
           "panel's teeth are set differently, so it can be generous just where the first one "
           "leaves the balls. Two losing games that add up to a win are called Parrondo's paradox."
@@ -34,7 +34,7 @@ pub view Why() {
         }
         <Diet name="Your stack" board={game.board}/>
         <p class="legend muted">
-          <span class="mean">"Mean, 1–4"</span>
+          <span class="stingy">"Stingy, 1–4"</span>
           <span class="fair">"Fair, 5"</span>
           <span class="generous">"Generous, 6–9"</span>
         </p>
@@ -75,7 +75,7 @@ fn diagnosis(is_mixed: Bool, is_winner: Bool, drifts_right: Bool) -> Text {
       + "line, while the losers fall further from it."
     (false, true) => "Your stack is close. Most bounces go right, but too many balls still finish "
       + "just left of the line."
-    (false, false) => "Your stack is a mixture, but it still hands too many balls to mean pegs. "
+    (false, false) => "Your stack is a mixture, but it still hands too many balls to stingy pegs. "
       + "The chart below shows where."
   }
 }

@@ -7,7 +7,7 @@ test "the explanation compares the stack with each panel alone" {
   tab = open_tab("/")
   expect tab.has_text(css(".diagnosis"), "all one panel")
   repeat(tab, "AB")
-  expect tab.has_text(css(".diagnosis"), "too many balls to mean pegs")
+  expect tab.has_text(css(".diagnosis"), "too many balls to stingy pegs")
   tab.click("Aim right")
   expect tab.has_text(css(".diagnosis"), "makes that reversal")
 
