@@ -1,10 +1,10 @@
 import widgets/tooltips
 import ./views/cabinet { Cabinet }
 import ./views/help { Help }
+import ./views/notebook { Notebook }
 import ./views/pairs { Pairs }
 import ./views/result { Release, Result }
 import ./views/stacking { Stacking }
-import ./views/why { Why }
 
 view Page() {
   <main class="dark">
@@ -20,7 +20,7 @@ view Page() {
       <Cabinet/>
       <div class="counter"><Stacking/><Release/><Result/><Help/></div>
     </div>
-    <div class="notebook"><Why/></div>
+    <Notebook/>
     <tooltips.Tooltips/>
   </main>
 }

@@ -6,6 +6,11 @@ pub fn expected_balls(tickets: Int) -> F64 { F64(tickets * ball_count) / F64(tic
 
 expect expected_balls(ticket_count / 4) == 125.0
 
+pub fn exact_percent(tickets: Int) -> Text {
+  one_percent = ticket_count / 100
+  "{tickets / one_percent}.{(tickets % one_percent).zero_pad(11)}%"
+}
+
 pub fn column_words(column: Int) -> Text {
   if column == 0 { "middle" } else if column < 0 { "{-column} left" } else { "{column} right" }
 }

@@ -18,6 +18,10 @@ pub var drop: Drop? = none
 pub var seconds_falling = 0.0
 pub live is_falling = @drop is some(drop) and not drop.is_over()
 
+pub data Round { number: Int, puzzle: Puzzle, board: Board, won: Int }
+
+pub var history: List<Round> = []
+
 pub fn choose(name: Str) {
   if name == @puzzle.name { return }
   chosen = @puzzles.first_where(other => other.name == name) else return
@@ -50,6 +54,8 @@ pub fn show_best() {
   set_up(@puzzle, best.order, best.aim)
 }
 
+pub fn restack(round: Round) { set_up(round.puzzle, round.board.order, round.board.aim) }
+
 fn set_up(take chosen: Puzzle, take kinds: Order, column: Aim) {
   if chosen == @puzzle and kinds == @order and column == @aim { return }
 
@@ -69,7 +75,13 @@ pub fn release() {
 pub fn land_all() { land(ball_count) }
 
 fn land(count: Int) {
+  if not @is_falling { return }
   if edit @drop is some(drop) { drop.land(count) }
+  if @drop is some(drop) and drop.is_over() { finish(drop.won) }
+}
+
+fn finish(won: Int) {
+  @history.push(Round { number: @history.size + 1, puzzle: @puzzle, board: @board, won })
 }
 
 task fall {

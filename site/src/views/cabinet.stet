@@ -8,7 +8,7 @@ import ./aim { AimControls }
 import ./rack { Rack }
 
 pub view Cabinet() {
-  <section class="cabinet" aria-label="The board">
+  <section id="cabinet" class="cabinet" aria-label="The board">
     <Rack/>
     <div class="glass"><Picture/><AimControls/></div>
   </section>

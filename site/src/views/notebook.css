@@ -1,0 +1,4 @@
+.notebook { margin-top: 14px }
+
+/* The least height keeps the page from jumping when a short topic is chosen. */
+.topic { display: flex; flex-direction: column; gap: 12px; min-height: 36rem; margin: 0; padding-top: 22px }

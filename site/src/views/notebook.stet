@@ -1,0 +1,34 @@
+// The part of the page below the board, for those who want to know more.
+import widgets/tabs
+import ./history { History }
+import ./pockets { Pockets }
+import ./why { Why }
+
+table Topic | title: Str {
+  why       | "Why it works"
+  pockets   | "Exact spread"
+  history   | "Your drops"
+}
+
+pub view Notebook() {
+  var topic = Topic.why
+
+  <div class="notebook">
+    <tabs.Tabs
+      id="topics"
+      aria-label="Details"
+      items={Topic.all}
+      selected={@topic}
+      on.select={@topic = value}
+    >
+      view label(item) { {item.title} }
+    </tabs.Tabs>
+    <tabs.Panel id="topics" class="topic">
+      match @topic {
+        :why => <Why/>
+        :pockets => <Pockets/>
+        :history => <History/>
+      }
+    </tabs.Panel>
+  </div>
+}

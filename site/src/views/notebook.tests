@@ -1,0 +1,43 @@
+import test_tabs { css, open_tab, wait }
+import ../playing { landed, numbers_in, order_shown, release_and_skip, repeat }
+
+with test_tabs
+
+test "the exact spread lists every pocket, and accounts for every ball" {
+  tab = open_tab("/")
+  repeat(tab, "BA")
+  release_and_skip(tab)
+  tab.click("Exact spread")
+  lines = tab.texts(css("tbody tr"))
+  counts = lines.map(line => numbers_in(line)[1])
+  expect counts.size == 14 and counts.sum() == 500 and counts[7..].sum() == landed(tab).1
+
+  // These are 0.3 and 0.7 to the power of 13.
+  expect lines[0] == "13 left Lose 0 0.00 0.00001594323%"
+  expect lines[13] == "13 right Win {counts[13]} 4.84 0.96889010407%"
+}
+
+test "each drop is noted once, and can be stacked again" {
+  tab = open_tab("/")
+  tab.click("Your drops")
+  expect tab.is_visible("Release some balls, and they'll be noted here.")
+  repeat(tab, "AB")
+  tab.click("Aim left")
+  release_and_skip(tab)
+  (_, won) = landed(tab)
+  tab.click("Ripsaw")
+  expect tab.texts(css("tbody tr")) == ["1 Zigzag ABABABABABABA 1 left {won} 468.8 Restack"]
+  tab.click("Restack drop 1")
+  expect order_shown(tab) == "ABABABABABABA" and tab.texts(css(".chance b")) == ["93.8%"]
+}
+
+test "balls that are in the air when the board changes finish on the old one" {
+  tab = open_tab("/")
+  repeat(tab, "BA")
+  tab.click("Release 500 balls")
+  wait(300ms)
+  tab.click(each("All A", "Aim left", "Misfits"))
+  tab.click("Your drops")
+  [line] = tab.texts(css("tbody tr")) else panic("there should be one drop")
+  expect line.starts_with("1 Zigzag BABABABABABAB middle") and numbers_in(line)[1] > 440
+}
