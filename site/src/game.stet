@@ -1,8 +1,10 @@
 // What the player has set up, and the balls that are on it.
 import ./board { Aim, Board, Order, row_count }
 import ./drop { Drop, ball_count }
+import ./forecast { verdict }
 import ./panel { Kind }
 import ./picture/flight
+import ./prizes
 import ./shelf { Puzzle }
 
 pub live puzzles = shelf.puzzles
@@ -18,14 +20,16 @@ pub var drop: Drop? = none
 pub var seconds_falling = 0.0
 pub live is_falling = @drop is some(drop) and not drop.is_over()
 
+// A prize takes both a winning drop and a stack that deserved it.
+pub live has_earned_prize =
+  @drop is some(drop) and drop.is_over() and drop.won > drop.lost and verdict(@board) == :wins
+
 pub data Round { number: Int, puzzle: Puzzle, board: Board, won: Int }
 
 pub var history: List<Round> = []
 
-pub fn choose(name: Str) {
-  if name == @puzzle.name { return }
-  chosen = @puzzles.first_where(other => other.name == name) else return
-  set_up(chosen, List.filled(row_count, Kind.a), 0)
+pub fn choose(chosen: Puzzle) {
+  if chosen != @puzzle { set_up(chosen, List.filled(row_count, Kind.a), 0) }
 }
 
 pub fn stack(take kinds: Order) { set_up(@puzzle, kinds, @aim) }
@@ -82,6 +86,7 @@ fn land(count: Int) {
 
 fn finish(won: Int) {
   @history.push(Round { number: @history.size + 1, puzzle: @puzzle, board: @board, won })
+  if @has_earned_prize { prizes.award(@board.pair) }
 }
 
 task fall {

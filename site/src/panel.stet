@@ -42,6 +42,11 @@ pub fn Pair.panel(self, kind: Kind) -> read Panel {
   if kind == :a { @a } else { @b }
 }
 
+// Writes both teeth, as in "17-71".
+pub fn Pair.spelling(self) -> Text {
+  Kind.all.map(kind => @panel(kind).tooth.map(odds => "{odds}").join("")).join("-")
+}
+
 test "a tooth repeats on both sides of the middle" {
   panel = Panel { tooth: [1, 5, 7] }
   expect [-4, -3, -2, -1, 0, 1, 2, 3].map(at => panel.odds_at(at)) == [7, 1, 5, 7, 1, 5, 7, 1]

@@ -5,12 +5,17 @@ import ../game
 import ../picture/layout { Layout }
 import ../picture/scene
 import ./aim { AimControls }
+import ./confetti { Confetti }
 import ./rack { Rack }
 
 pub view Cabinet() {
   <section id="cabinet" class="cabinet" aria-label="The board">
     <Rack/>
-    <div class="glass"><Picture/><AimControls/></div>
+    <div class="glass">
+      <Picture/>
+      <AimControls/>
+      if game.has_earned_prize { <Confetti/> }
+    </div>
   </section>
 }
 

@@ -1,5 +1,6 @@
 .pairs :global([role=tablist]) { gap: 0; justify-content: space-between }
 .pairs :global([role=tab]) { gap: 3px; padding-inline: 4px }
+.star { color: var(--brass); fill: currentColor }
 .posted { display: grid; grid-template-columns: 1fr 1fr; gap: 8px; margin: 0; padding: 10px 0 0 }
 .posted > p { grid-column: 1 / -1 }
 em { display: block; margin-top: 2px; color: var(--cream) }

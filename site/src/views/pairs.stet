@@ -1,23 +1,29 @@
 // The choice of pairs, and the posted odds of the one that's in use.
+import icons { Icon }
 import widgets/tabs
 import ../ball { ticket_count }
 import ../figures { percent }
 import ../game
 import ../offer { best_alone }
 import ../panel { Kind, Odds, mood_of }
+import ../prizes
 
 pub view Pairs() {
-  live names = game.puzzles.map(puzzle => puzzle.name)
-
   <div class="pairs">
     <tabs.Tabs
       id="pairs"
       aria-label="Pairs of panels"
-      items={@names}
-      selected={game.puzzle.name}
+      items={game.puzzles}
+      selected={game.puzzle}
       on.select={game.choose(value)}
     >
-      view label(name) { {name} }
+      view label(puzzle) {
+        {puzzle.name}
+        if prizes.has_beaten(puzzle.offer.pair) {
+          <Icon name={icons.star} class="star"/>
+          <span class="sr-only">" beaten"</span>
+        }
+      }
     </tabs.Tabs>
     <tabs.Panel id="pairs" class="posted">
       for kind in Kind.all { <Card kind={kind}/> }
