@@ -54,6 +54,7 @@ h3 { font-size: 1rem }
 
 .stall > header { grid-area: header; display: grid; grid-template-columns: minmax(0, 1fr); gap: 8px }
 .counter { grid-area: counter; display: flex; flex-direction: column; gap: 14px }
+.counter .row { --gap: 6px }
 
 .kind-a { --kind: var(--panel-a) }
 .kind-b { --kind: var(--panel-b) }

@@ -1,5 +1,6 @@
 import widgets/tooltips
 import ./views/cabinet { Cabinet }
+import ./views/extras { Extras }
 import ./views/help { Help }
 import ./views/notebook { Notebook }
 import ./views/pairs { Pairs }
@@ -18,7 +19,13 @@ view Page() {
         <Pairs/>
       </header>
       <Cabinet/>
-      <div class="counter"><Stacking/><Release/><Result/><Help/></div>
+      <div class="counter">
+        <Stacking/>
+        <Release/>
+        <Result/>
+        <Help/>
+        <Extras/>
+      </div>
     </div>
     <Notebook/>
     <tooltips.Tooltips/>

@@ -7,7 +7,8 @@ import ./picture/flight
 import ./prizes
 import ./shelf { Puzzle }
 
-pub live puzzles = shelf.puzzles
+// The stall's own puzzles, and then the last one that the player made.
+pub var puzzles = shelf.puzzles
 pub var puzzle = shelf.puzzles[0]
 var order: Order = List.filled(row_count, Kind.a)
 var aim: Aim = 0
@@ -66,6 +67,7 @@ fn set_up(take chosen: Puzzle, take kinds: Order, column: Aim) {
   // Balls that are in the air finish on the board that they started on.
   land_all()
   @drop = none
+  if not @puzzles.has(chosen) { @puzzles = shelf.puzzles + [chosen] }
   (@puzzle, @order, @aim) = (chosen, kinds, column)
 }
 

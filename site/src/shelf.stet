@@ -13,10 +13,19 @@ pub const puzzles: List<Puzzle> = [
     Pair([1, 7, 6, 3], [6, 3, 1, 7]),
     "Taking turns won't do. Find another rhythm.",
   ),
-  stock("Misfits", Pair([1, 5, 5, 7], [5, 5, 4, 1, 7]), "These teeth only mesh in one place."),
+  stock(
+    "Misfits",
+    Pair([1, 5, 5, 7], [5, 5, 4, 1, 7]),
+    "Four pegs meet five, and mesh best off to one side.",
+  ),
 ]
 
 fn stock(name: Str, pair: Pair, clue: Str) -> Puzzle {
   offer = inspect(pair) catch _ { panic("{name} doesn't pass inspection") }
   Puzzle { name, clue, offer }
+}
+
+pub fn puzzle_for(offer: Offer) -> Puzzle {
+  puzzles.first_where(puzzle => puzzle.offer.pair == offer.pair)
+    else Puzzle { name: "Yours", clue: "This pair is home-made, and has passed inspection.", offer }
 }

@@ -1,0 +1,14 @@
+// Things to do once the stall's own puzzles are solved.
+import icons { Icon }
+import ./workshop { Workshop }
+
+pub view Extras() {
+  var is_making = false
+
+  <div class="row">
+    <button class="small" on.click={@is_making = true}>
+      <Icon name={icons.hammer}/>"Make a pair"
+    </button>
+    if @is_making { <Workshop on.close={@is_making = false}/> }
+  </div>
+}

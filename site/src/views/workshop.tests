@@ -1,0 +1,58 @@
+import test_tabs { css, open_tab }
+import ../playing { release_and_skip }
+
+with test_tabs
+
+test "a pair that passes all three checks can be played, and stays on the shelf" {
+  tab = open_tab("/")
+  tab.click("Make a pair")
+  tab.type("A, peg 2", "8")
+  expect tab.count(css(".checks .passed")) == 3
+  expect tab.texts(css(".checks li"))[1] == "B loses alone. At its best aim, 23.8% win."
+  tab.click("Play this pair")
+  expect tab.texts(css(".panel-card .peg")).join("") == "1871"
+  tab.click("Ripsaw")
+  tab.click("Yours")
+  expect tab.texts(css(".panel-card .peg")).join("") == "1871"
+}
+
+test "a pair is refused if a panel doesn't lose alone, or if no mixture wins" {
+  tab = open_tab("/")
+  tab.click("Make a pair")
+  tab.type("B, peg 2", "7")
+  expect tab.texts(css(".checks li"))[1] == "B doesn't lose alone. At its best aim, 93.8% win."
+  expect tab.is_disabled("Play this pair")
+  tab.type("B, peg 1", "1")
+  expect tab.texts(css(".checks li"))[2] == "No mixture wins. The best reaches 23.8%."
+  expect tab.is_disabled("Play this pair")
+}
+
+test "a tooth has two to five pegs, and a draft that's left changes nothing" {
+  tab = open_tab("/")
+  tab.click("Make a pair")
+  expect tab.is_disabled("Remove a peg from A")
+  for _ in 0..3 { tab.click("Add a peg to A") }
+  expect tab.is_disabled("Add a peg to A")
+  tab.click("Remove a peg from A")
+  expect tab.texts(css(".editor .peg")).join("") == "175571"
+  tab.press("escape")
+  expect tab.texts(css(".panel-card .peg")).join("") == "1771"
+
+  // A pair that the stall already has keeps its own name.
+  tab.click("Make a pair")
+  tab.click("Play this pair")
+  expect not tab.is_visible("Yours")
+}
+
+test "restacking an earlier home-made pair puts it back on the shelf" {
+  tab = open_tab("/")
+  for peg in ["A, peg 2", "B, peg 1"] {
+    tab.click("Make a pair")
+    tab.type(peg, "8")
+    tab.click("Play this pair")
+    release_and_skip(tab)
+  }
+
+  for label in ["Your drops", "Restack drop 1", "Zigzag", "Yours"] { tab.click(label) }
+  expect tab.texts(css(".panel-card .peg")).join("") == "1871"
+}
