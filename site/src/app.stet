@@ -1,3 +1,4 @@
+import widgets/toasts
 import widgets/tooltips
 import ./views/cabinet { Cabinet }
 import ./views/extras { Extras }
@@ -28,6 +29,7 @@ view Page() {
       </div>
     </div>
     <Notebook/>
+    <toasts.ToastList/>
     <tooltips.Tooltips/>
   </main>
 }

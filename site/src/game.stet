@@ -61,7 +61,7 @@ pub fn show_best() {
 
 pub fn restack(round: Round) { set_up(round.puzzle, round.board.order, round.board.aim) }
 
-fn set_up(take chosen: Puzzle, take kinds: Order, column: Aim) {
+pub fn set_up(take chosen: Puzzle, take kinds: Order, column: Aim) {
   if chosen == @puzzle and kinds == @order and column == @aim { return }
 
   // Balls that are in the air finish on the board that they started on.

@@ -1,5 +1,6 @@
 // Things to do once the stall's own puzzles are solved.
 import icons { Icon }
+import ../sharing
 import ./workshop { Workshop }
 
 pub view Extras() {
@@ -8,6 +9,9 @@ pub view Extras() {
   <div class="row">
     <button class="small" on.click={@is_making = true}>
       <Icon name={icons.hammer}/>"Make a pair"
+    </button>
+    <button class="small" on.click={sharing.copy_link()}>
+      <Icon name={icons.link}/>"Copy link"
     </button>
     if @is_making { <Workshop on.close={@is_making = false}/> }
   </div>

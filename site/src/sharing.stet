@@ -1,0 +1,43 @@
+// Keeps the board in the page's address, so that it outlasts a reload and can be sent to a friend.
+import browser
+import router
+import widgets/toasts
+import ./game
+import ./link
+import ./offer { inspect }
+import ./shelf { puzzle_for }
+
+task open_link {
+  text = router.query("board") else return
+  board = link.parse(text) else {
+    toasts.show("That link doesn't describe a board.", kind: :warning)
+    return
+  }
+
+  // Anyone can write a link, so its pair is inspected like any other.
+  passed = inspect(board.pair) catch _ {
+    toasts.show("The pair in that link didn't pass inspection.", kind: :warning)
+    return
+  }
+
+  game.set_up(puzzle_for(passed), board.order, board.aim)
+}
+
+task update_address {
+  restart on game.board
+
+  // Some browsers limit how often an address may change.
+  await sleep(300ms)
+  router.replace("?board={link.write(game.board)}")
+}
+
+pub action copy_link() {
+  skip if running
+
+  address = "{window.location.origin}{window.location.pathname}?board={link.write(game.board)}"
+  if await Clipboard.write(address) {
+    toasts.show("Copied a link to this stack.", kind: :success)
+  } else {
+    toasts.show("This browser wouldn't copy it, but it's in the address bar.", kind: :warning)
+  }
+}
