@@ -89,5 +89,6 @@ h3 { font-size: 1rem }
 @media (max-width: 960px) {
   main { padding: 16px 14px 48px }
   h1 { font-size: 1.6rem }
-  .stall { grid-template: "header" "cabinet" "counter" / minmax(0, 1fr) }
+  .stall { display: flex; flex-direction: column }
+  .counter { display: contents }
 }

@@ -1,9 +1,31 @@
-import test_tabs { css, open_tab }
+import test_tabs { css, open_tab, wait }
+import ./playing { release_and_skip }
 
 with test_tabs
 
-test "the page fits a phone" {
-  tab = open_tab("/")
+test "the page fits a phone, with the longest teeth and every topic" {
+  tab = open_tab("/?board=14557-45571_BA_-2")
   tab.resize(each(320, 390), 800)
-  expect not tab.overflows_horizontally(css("html"))
+  release_and_skip(tab)
+  for label in ["Look at row 13", "Exact spread", "Your drops", "Make a pair"] {
+    tab.click(label)
+    expect not tab.overflows_horizontally(css("html"))
+  }
+
+  expect not tab.overflows_horizontally(css("dialog"))
+}
+
+test "on a phone the button is on the first screen, and brings the tray into view" {
+  tab = open_tab("/")
+  tab.resize(390, 800)
+  expect tab.bounding_box("Release 500 balls").y < 760.0
+  tab.click("Release 500 balls")
+  wait(1s)
+  canvas = tab.bounding_box(css("canvas"))
+  expect 0.0 <= canvas.y and canvas.y + canvas.height <= tab.bounding_box("Release 500 balls").y
+}
+
+test "the page survives someone who presses things at random" {
+  set_time_limit(120s)
+  open_tab("/").run_random_steps(60)
 }

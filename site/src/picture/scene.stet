@@ -1,9 +1,10 @@
 // Paints the whole board, from the back to the front.
 import browser
+import ../ball { ticket_count }
 import ../board { Bin, Board, row_count }
 import ../drop { Drop, ball_count }
-import ../figures { expected_balls }
-import ../forecast { spread }
+import ../figures { expected_balls, percent }
+import ../forecast { chance, spread }
 import ./balls
 import ./flight
 import ./ink { Pen, night }
@@ -20,7 +21,10 @@ pub fn paint(pen: Pen, space: Layout, board: Board, drop: Drop?, seconds: F64) {
   pen.fill_style = night
   pen.fill_rect(0, 0, space.width, height)
   for row in 0..row_count { pegs.paint_panel(pen, space, board, row) }
-  for bin in Bin.all { tray.paint_bin(pen, space, board, bin, sign(bin, drop)) }
+  for bin in Bin.all {
+    tray.paint_bin(pen, space, board, bin, sign(board, bin, drop))
+  }
+
   tray.paint_plumb_line(pen, space, board)
 
   // The streams fade while there are real balls to watch.
@@ -37,9 +41,11 @@ pub fn paint(pen: Pen, space: Layout, board: Board, drop: Drop?, seconds: F64) {
   pegs.paint_chute(pen, space, board, left_in_chute(drop, seconds))
 }
 
-fn sign(bin: Bin, drop: Drop?) -> Text {
+// A bin shows its chance until there are balls to count.
+fn sign(board: Board, bin: Bin, drop: Drop?) -> Text {
   word = if bin == :losing { "LOSE" } else { "WIN" }
-  if drop is some(released) { "{word}  {released.in_bin(bin)}" } else { word }
+  released = drop else return "{word}  {percent(chance(board, bin), ticket_count)}"
+  "{word}  {released.in_bin(bin)}"
 }
 
 fn left_in_chute(drop: Drop?, seconds: F64) -> Int {

@@ -1,6 +1,6 @@
 .cabinet {
   grid-area: cabinet;
-  align-self: start;
+  scroll-margin-bottom: 60px;
   display: flex;
   border: 3px solid #b9853a;
   border-radius: 16px;

@@ -6,8 +6,15 @@ import ../forecast { Verdict, chance, judge, verdict }
 import ../game
 
 pub view Release() {
+  fn release() {
+    game.release()
+
+    // On a narrow screen, the button can be in view when the tray isn't.
+    if Window.matches_media("(max-width: 960px)") { Window.scroll_into_view("cabinet") }
+  }
+
   <div class="release">
-    <button class="primary" aria-disabled={game.is_falling} on.click={game.release()}>
+    <button class="primary" aria-disabled={game.is_falling} on.click={release()}>
       "Release {ball_count} balls"
     </button>
     <button disabled={not game.is_falling} on.click={game.land_all()}>"Skip"</button>
