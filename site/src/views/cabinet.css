@@ -11,6 +11,7 @@
 
 .glass { position: relative; flex: 1; min-width: 0 }
 canvas { display: block; width: 100% }
+.over-panel { cursor: pointer }
 
 @media (max-width: 600px) {
   .cabinet { margin-inline: -14px; border-inline: 0; border-radius: 0; box-shadow: none }

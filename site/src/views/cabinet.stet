@@ -22,17 +22,21 @@ pub view Cabinet() {
 view Picture() {
   var canvas: HTMLCanvasElement? = none
   var width = 0.0
+  var pixel_ratio = 1.0
+  var is_over_panel = false
   live in_pocket = game.drop?.in_pocket
 
   fn watch(element: HTMLCanvasElement) {
     @canvas = element
     ResizeObserver(_ => @width = element.get_bounding_client_rect().width).observe(element)
+    @pixel_ratio = window.device_pixel_ratio
+    window.on_resize(_ => @pixel_ratio = window.device_pixel_ratio)
   }
 
   task repaint {
-    restart on @width, game.board, game.seconds_falling, @in_pocket
+    restart on @width, @pixel_ratio, game.board, game.seconds_falling, @in_pocket
 
-    pen = sharp_pen(@canvas else return, @width) else return
+    pen = sharp_pen(@canvas else return, @width, @pixel_ratio) else return
     scene.paint(pen, Layout { width: @width }, game.board, game.drop, game.seconds_falling)
   }
 
@@ -41,14 +45,15 @@ view Picture() {
     aria-label="A peg board, with its panels stacked {spell(game.board.order)}"
     style.height="{layout.height}px"
     on.mount={watch(element)}
+    class.over-panel={@is_over_panel}
+    on.pointermove={@is_over_panel = layout.row_at(event.y) is not none}
     on.click={if layout.row_at(event.y) is some(row) { game.swap_panel(row) }}
   ></canvas>
 }
 
 // Gives the canvas a pixel for each of the screen's, and returns a pen that draws in CSS pixels.
-fn sharp_pen(canvas: HTMLCanvasElement, width: F64) -> CanvasRenderingContext2D? {
+fn sharp_pen(canvas: HTMLCanvasElement, width: F64, ratio: F64) -> CanvasRenderingContext2D? {
   if width < 1.0 { return none }
-  ratio = window.device_pixel_ratio
   across = (width * ratio).round().to_int_clamped(1, 8192)
   down = (layout.height * ratio).round().to_int_clamped(1, 8192)
   if canvas.width != across or canvas.height != down {

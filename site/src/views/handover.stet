@@ -14,7 +14,8 @@ pub view Handovers(board: Board) {
     <h3>"Row by row"</h3>
     <p class="muted">
       "The share of the arriving balls that each panel would send right. "
-      "The solid bar is the one you stacked. Pick a row to look closer."
+      "The solid bar is the one you stacked. Taller isn't always better, since each row also sets "
+      "up the next, and at the end only the balls near the line matter. Pick a row to look closer."
     </p>
     <div class="rows">
       for row, stacked in board.order key row {

@@ -19,7 +19,7 @@ pub view Help() {
   <div class="help">
     <div class="row">
       <button class="small" disabled={@step is none} on.click={take_step()}>
-        <Icon name={icons.lightbulb}/>"Make one move"
+        <Icon name={icons.lightbulb}/>"Take a hint"
       </button>
       <button class="small" disabled={@step is none} on.click={game.show_best()}>
         <Icon name={icons.eye}/>"Show the best"

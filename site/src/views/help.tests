@@ -3,13 +3,13 @@ import ../playing { order_shown, repeat }
 
 with test_tabs
 
-test "a move swaps one panel or aims the chute" {
+test "a hint swaps one panel or aims the chute" {
   tab = open_tab("/")
   repeat(tab, "BABABABBBABAB")
-  tab.click("Make one move")
-  expect order_shown(tab) == "BABABABABABAB" and tab.is_disabled("Make one move")
+  tab.click("Take a hint")
+  expect order_shown(tab) == "BABABABABABAB" and tab.is_disabled("Take a hint")
   repeat(tab, "AB")
-  tab.click("Make one move")
+  tab.click("Take a hint")
   expect order_shown(tab) == "ABABABABABABA" and tab.texts(css(".aimed")) == ["Chute 1 left"]
 }
 
