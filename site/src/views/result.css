@@ -45,5 +45,5 @@
 
 /* On a narrow screen the button stays in reach while the board is in view. */
 @media (max-width: 960px) {
-  .release { position: sticky; bottom: 8px; z-index: 1 }
+  .release { position: sticky; bottom: 0; z-index: 1; margin: -6px -14px; padding: 6px 14px; background: var(--background) }
 }

@@ -20,11 +20,12 @@ input {
   width: 22px;
   height: 140px;
   margin: 0;
+  border-radius: 4px;
   background: linear-gradient(var(--generous), var(--fair), var(--stingy)) center / 3px 100% no-repeat;
 }
 
 input::-webkit-slider-runnable-track { width: 22px; height: 100%; background: none }
-input::-webkit-slider-thumb { width: 22px; height: 14px; margin: 0; border-radius: 4px; background: var(--kind) }
+input::-webkit-slider-thumb { width: 22px; height: 14px; margin: 0; border: 0; border-radius: 4px; background: var(--kind) }
 input::-moz-range-track, input::-moz-range-progress { background: none }
 input::-moz-range-thumb { width: 22px; height: 14px; border-radius: 4px; background: var(--kind) }
 
