@@ -1,16 +1,27 @@
 // A burst of paper from the winning bin. It plays once, when it appears.
-import ../panel { Kind }
+
+data Scrap { across: Int, up: Int, spin: Int, milliseconds: Int }
+
+fn random_scrap() -> Scrap {
+  Scrap {
+    across: Random.below(620) - 420,
+    up: 180 + Random.below(400),
+    spin: 360 + Random.below(900),
+    milliseconds: 1800 + Random.below(1100),
+  }
+}
 
 pub view Confetti() {
+  var scraps = List.filled_by(90, _ => random_scrap())
+
   <div class="confetti" aria-hidden="true">
-    for scrap in 0..70 {
-      // These multipliers have no meaning, and only scatter the scraps.
+    for index, scrap in @scraps key index {
       <i
-        class="kind-{Kind.all[scrap % 2].name}"
-        style.--across="{scrap * 137 % 620 - 420}px"
-        style.--up="{-180 - scrap * 89 % 400}px"
-        style.--spin="{360 + scrap * 53 % 900}deg"
-        style.animation-duration="{1800 + scrap * 211 % 1100}ms"
+        class={if index % 2 == 0 { "kind-a" } else { "kind-b" }}
+        style.--across="{scrap.across}px"
+        style.--up="{-scrap.up}px"
+        style.--spin="{scrap.spin}deg"
+        style.animation-duration="{scrap.milliseconds}ms"
       ></i>
     }
   </div>
