@@ -1,0 +1,50 @@
+import test_tabs { BrowserTab, open_tab, wait }
+import ../helpers { stacked, zigzag }
+import ../playing { color_in, generous_color, stingy_color }
+
+test "each bin's sign gives its chance, and then its count" {
+  board = stacked(zigzag, "BA")
+  expect Bin.all.map(bin => sign(board, bin, none)) == ["LOSE  6.2%", "WIN  93.8%"]
+  var drop = Drop(board, 1)
+  expect left_in_chute(none, 9.0) == 500 and left_in_chute(drop, 0.0) == 499
+  drop.land(500)
+  expect sign(board, :winning, drop) == "WIN  {drop.won}" and left_in_chute(drop, 0.0) == 0
+}
+
+test "the losing bin is on the left" with test_tabs {
+  tab = open_tab("/")
+  wait(50ms)
+  expect color_in(tab, -13, 660.0) == stingy_color and color_in(tab, 13, 660.0) == generous_color
+}
+
+test "a sawtooth peaks at its generous pegs, in its panel's color" with test_tabs {
+  tab = open_tab("/")
+  wait(50ms)
+  expect color_in(tab, 9, 87.0).r > 70 and color_in(tab, 10, 87.0).r < 50
+  tab.click("All B")
+  expect color_in(tab, 10, 87.0).b > 90 and color_in(tab, 9, 87.0).b < 70
+}
+
+test "a stream is widest on the side that its peg favors" with test_tabs {
+  tab = open_tab("/")
+  wait(50ms)
+
+  // These points are three pixels from the middle of each stream that leaves the first peg.
+  expect color_in(tab, 0, 67.0, nudge: -14.5).g > 120 and color_in(tab, 0, 67.0, nudge: 14.5).g < 60
+}
+
+fn has_ball_under_chute(tab: BrowserTab) -> Bool {
+  [-2.0, 0.0, 2.0].any(
+    nudge => [52.0, 55.0, 58.0].any(y => color_in(tab, 0, y, nudge: nudge).b > 200)
+  )
+}
+
+test "balls are seen to leave the chute" with test_tabs {
+  tab = open_tab("/")
+  tab.set_frame_rate(10)
+  wait(200ms)
+  expect not has_ball_under_chute(tab)
+  tab.click("Release 500 balls")
+  wait(2s)
+  expect has_ball_under_chute(tab)
+}
