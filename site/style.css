@@ -21,6 +21,8 @@
   --accent: #332959;
   --secondary: #2a2148;
   --muted-foreground: #bdb5d6;
+  --primary-text: #ffd166;
+  --sidebar: #1e1737;
   --border: #382e5c;
   --font-heading: Rockwell, "Roboto Slab", Georgia, "DejaVu Serif", serif;
   --font-sans: -apple-system, "Segoe UI", Roboto, Arial, sans-serif;

@@ -1,12 +1,16 @@
 // The pairs that the player has beaten, which the browser remembers.
+import json { Json }
 import storage
 import ./panel { Pair }
 
-live beaten = storage.slot("peg-boards.beaten", List<Text>())
+data Prizes { beaten: List<Text> = [] }
+Prizes is Json
 
-pub fn has_beaten(pair: Pair) -> Bool { @beaten.value.has(pair.spelling()) }
+live saved = storage.slot("peg-boards.prizes", Prizes {})
+
+pub fn has_beaten(pair: Pair) -> Bool { @saved.value.beaten.has(pair.spelling()) }
 
 pub fn award(pair: Pair) {
   spelling = pair.spelling()
-  @beaten.change(it => if not it.has(spelling) { it.push(spelling) })
+  @saved.change(it => if not it.beaten.has(spelling) { it.beaten.push(spelling) })
 }

@@ -40,15 +40,20 @@ view Picture() {
     scene.paint(pen, Layout { width: @width }, game.board, game.drop, game.seconds_falling)
   }
 
-  <canvas
-    role="img"
-    aria-label="A peg board, with its panels stacked {spell(game.board.order)}"
-    style.height="{layout.height}px"
-    on.mount={watch(element)}
+  // Clicking a panel is a shortcut for its tab in the rack, which the keyboard can reach.
+  <div
+    role="presentation"
     class.over-panel={@is_over_panel}
     on.pointermove={@is_over_panel = layout.row_at(event.y) is not none}
     on.click={if layout.row_at(event.y) is some(row) { game.swap_panel(row) }}
-  ></canvas>
+  >
+    <canvas
+      role="img"
+      aria-label="A peg board, with its panels stacked {spell(game.board.order)}"
+      style.height="{layout.height}px"
+      on.mount={watch(element)}
+    ></canvas>
+  </div>
 }
 
 // Gives the canvas a pixel for each of the screen's, and returns a pen that draws in CSS pixels.

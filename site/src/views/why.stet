@@ -17,7 +17,7 @@ pub view Why() {
       <div class="words">
         <h2>"A panel also decides which peg comes next"</h2>
         <p class="muted">
-          "Each panel has stingy pegs and generous ones, and every bounce moves a ball one column "
+          "Some pegs are stingy and some are generous, and every bounce moves a ball one column "
           "along. Under a copy of itself, a panel takes back more than it gives. But the other "
           "panel's teeth are set differently, so it can be generous just where the first one "
           "leaves the balls. Two losing games that add up to a win are called Parrondo's paradox."
