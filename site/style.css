@@ -13,17 +13,16 @@
   --fair: #bdb5d6;
   --generous: #56dda3;
 
-  --background: #0f0b1e;
-  --foreground: #fff4dc;
-  --card: #1e1737;
-  --popover: #1e1737;
-  --muted: #2a2148;
-  --accent: #332959;
-  --secondary: #2a2148;
-  --muted-foreground: #bdb5d6;
-  --primary-text: #ffd166;
-  --sidebar: #1e1737;
-  --border: #382e5c;
+  /* Only a printout uses the light colors. */
+  --background: light-dark(white, #0f0b1e);
+  --foreground: light-dark(black, #fff4dc);
+  --card: light-dark(white, #1e1737);
+  --popover: light-dark(white, #1e1737);
+  --muted: light-dark(white, #2a2148);
+  --accent: light-dark(white, #302653);
+  --secondary: light-dark(white, #2a2148);
+  --muted-foreground: light-dark(#444, #bdb5d6);
+  --border: light-dark(silver, #382e5c);
   --font-heading: Rockwell, "Roboto Slab", Georgia, "DejaVu Serif", serif;
   --font-sans: -apple-system, "Segoe UI", Roboto, Arial, sans-serif;
 }
