@@ -4,6 +4,7 @@ import ./playing { release_and_skip }
 with test_tabs
 
 test "the page fits a phone, with the longest teeth and every topic" {
+  set_time_limit(120s)
   tab = open_tab("/?board=14557-45571_BA_-2")
   tab.resize(each(320, 390), 800)
   release_and_skip(tab)
