@@ -1,5 +1,6 @@
 import widgets/toasts
 import widgets/tooltips
+import ./picture/lettering { CanvasLettering, Lettering }
 import ./views/cabinet { Cabinet }
 import ./views/extras { Extras }
 import ./views/help { Help }
@@ -7,6 +8,8 @@ import ./views/notebook { Notebook }
 import ./views/pairs { Pairs }
 import ./views/result { Release, Result }
 import ./views/stacking { Stacking }
+
+with Lettering = CanvasLettering {}
 
 view Page() {
   <main class="dark">

@@ -33,14 +33,6 @@ pub fn disc(pen: Pen, center: Point, radius: F64, color: Str) {
   pen.fill()
 }
 
-pub fn label(pen: Pen, text: Str, center: Point, size: F64, color: Str) {
-  pen.font = "700 {size}px Arial, sans-serif"
-  pen.text_align = :center
-  pen.text_baseline = :alphabetic
-  pen.fill_style = color
-  pen.fill_text(text, center.x, center.y + 0.36 * size)
-}
-
 // One of the colors above, made partly clear.
 pub fn faded(color: Str, opacity: F64) -> Text {
   "{color}{(255.0 * opacity).to_int_clamped(0, 255).hex(2)}"

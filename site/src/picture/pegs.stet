@@ -3,8 +3,9 @@ import browser
 import ../board { Board, row_count }
 import ../forecast { spread }
 import ../panel { mood_of }
-import ./ink { Pen, brass, cream, disc, faded, kind_color, label, mood_color, night }
+import ./ink { Pen, brass, cream, disc, faded, kind_color, mood_color, night }
 import ./layout { Hop, Layout, Point, chute_height, last_column, row_height, row_top }
+import ./lettering { label }
 
 pub fn paint_panel(pen: Pen, space: Layout, board: Board, row: Int) {
   kind = board.order[row]

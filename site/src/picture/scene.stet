@@ -7,8 +7,9 @@ import ../figures { expected_balls, percent }
 import ../forecast { chance, spread }
 import ./balls
 import ./flight
-import ./ink { Pen, night }
-import ./layout { Layout, height }
+import ./ink { Pen }
+import ./layout { Layout }
+import ./lettering { Lettering }
 import ./pegs
 import ./pile { Scale }
 import ./tray
@@ -18,8 +19,7 @@ pub fn paint(pen: Pen, space: Layout, board: Board, drop: Drop?, seconds: F64) {
   scale = Scale.fitting(max(expected.max() else 0.0, F64(drop?.in_pocket.max() else 0)))
   is_falling = drop is some(released) and not released.is_over()
 
-  pen.fill_style = night
-  pen.fill_rect(0, 0, space.width, height)
+  Lettering.wipe(pen, space)
   for row in 0..row_count { pegs.paint_panel(pen, space, board, row) }
   for bin in Bin.all {
     tray.paint_bin(pen, space, board, bin, sign(board, bin, drop))

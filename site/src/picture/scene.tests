@@ -1,6 +1,6 @@
 import test_tabs { BrowserTab, open_tab, wait }
 import ../helpers { stacked, zigzag }
-import ../playing { color_in, generous_color, stingy_color }
+import ../playing { color_in, generous_color, release_and_skip, stingy_color }
 
 test "each bin's sign gives its chance, and then its count" {
   board = stacked(zigzag, "BA")
@@ -47,4 +47,34 @@ test "balls are seen to leave the chute" with test_tabs {
   tab.click("Release 500 balls")
   wait(2s)
   expect has_ball_under_chute(tab)
+}
+
+// How many of the 81 pixels around a point are dark.
+fn dark_pixels(tab: BrowserTab, column: Int, y: F64) -> Int {
+  var count = 0
+  for down in -4..=4 {
+    for across in -4..=4 {
+      color = color_in(tab, column, y + F64(down), nudge: F64(across))
+      if max(color.r, color.g) < 130 { count += 1 }
+    }
+  }
+
+  count
+}
+
+// lettering.tests reads what the figures say, but its fake can't show that they're really painted,
+// or that nothing is then painted over them.
+test "every kind of figure can be seen" with test_tabs {
+  set_time_limit(120s)
+  tab = open_tab("/?board=1338-7155_AAB_-1")
+  release_and_skip(tab)
+  wait(50ms)
+
+  // These are the chute, the first peg, a pocket's two figures, and the two signs.
+  for (column, y) in [(-1, 20.0), (-1, 81.0), (-4, 620.0), (-4, 636.0), (-8, 661.5), (6, 661.5)] {
+    expect 8 <= dark_pixels(tab, column, y) <= 73
+  }
+
+  // The first peg's 8 takes more ink than the 1 below it.
+  expect dark_pixels(tab, -1, 81.0) > dark_pixels(tab, 0, 112.0) > 0
 }

@@ -1,8 +1,9 @@
 // Paints the two bins, their pockets, and the number of balls that each pocket expects.
 import browser
 import ../board { Bin, Board, bin_of, pocket_count, row_count }
-import ./ink { Pen, bin_color, brass, cream, faded, label, night }
+import ./ink { Pen, bin_color, brass, cream, faded, night }
 import ./layout { Layout, Point, chute_height, tray_floor, tray_top }
+import ./lettering { label }
 import ./pile { Scale }
 
 pub fn paint_bin(pen: Pen, space: Layout, board: Board, bin: Bin, sign: Str) {
