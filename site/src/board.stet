@@ -36,6 +36,10 @@ pub fn Board.column(self, row: Int, rights: Int) -> Int {
 pub fn Board.odds(self, row: Int, rights: Int) -> Odds {
   require 0 <= rights <= row < row_count
 
+  // It's the peg of that row's own panel, in the column that the ball has bounced to.
+  spec panel = if @order[row] == :a { @pair.a } else { @pair.b }
+  claim result == panel.odds_at(@aim + 2 * rights - row)
+
   @pair.panel(@order[row]).odds_at(@column(row, rights))
 }
 

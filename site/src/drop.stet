@@ -7,6 +7,7 @@ import ./board { Bin, Board, bin_of, pocket_count }
 pub const ball_count = 500
 
 pub type Drop {
+  pub readonly board: Board,
   // These land in order, so the first `landed` of them are in the tray.
   pub readonly balls: List<Ball>,
   pub readonly landed: Int,
@@ -15,6 +16,7 @@ pub type Drop {
   pub readonly won: Int,
 }
   claim @balls.size == ball_count and 0 <= @landed <= ball_count
+  claim every ball in @balls { ball.fell_through(@board) }
   claim @in_pocket.size == pocket_count
   // Each pocket and each bin counts just the balls that fell into it.
   claim every pocket in 0..pocket_count {
@@ -26,12 +28,12 @@ pub type Drop {
   claim @lost + @won == @landed and @in_pocket.sum() == @landed
 
 pub fn Drop.new(board: Board, seed: u64) -> Drop {
-  claim result.landed == 0
+  claim result.board == board and result.landed == 0
 
   var luck = random.new(seed)
   var balls = List<Ball>()
   for _ in 0..ball_count { balls.push(Ball(board, luck.below(ticket_count))) }
-  Drop { balls, landed: 0, in_pocket: List.filled(pocket_count, 0), lost: 0, won: 0 }
+  Drop { board, balls, landed: 0, in_pocket: List.filled(pocket_count, 0), lost: 0, won: 0 }
 }
 
 pub fn Drop.is_over(self) -> Bool { @landed == ball_count }
@@ -43,7 +45,7 @@ pub fn Drop.in_bin(self, bin: Bin) -> Int {
 // Lands balls until `count` of them are down, or all of them are.
 pub fn Drop.land(edit self, count: Int) {
   claim @landed == max(old @landed, min(count, ball_count))
-  claim identical(@balls, old @balls)
+  claim identical(@balls, old @balls) and identical(@board, old @board)
 
   while @landed < min(count, ball_count) { @land_next() }
 }

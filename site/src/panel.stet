@@ -22,6 +22,11 @@ pub data Panel { tooth: Tooth }
 // Column 0 is the middle of the board, and a tooth begins there.
 pub fn Panel.odds_at(self, column: Int) -> Odds { @tooth[column.floor_mod(@tooth.size)] }
 
+pub proof fn the_posted_tooth_repeats(panel: Panel, column: i32) {
+  claim if 0 <= column < panel.tooth.size { panel.odds_at(column) == panel.tooth[column] }
+  claim panel.odds_at(column + panel.tooth.size) == panel.odds_at(column)
+}
+
 // Which of a pair's two panels something is.
 pub table Kind | letter: Str {
   a            | "A"
