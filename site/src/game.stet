@@ -1,50 +1,44 @@
 // What the player has set up, and the balls that are on it.
-import ./board { Aim, Board, Order, row_count }
-import ./drop { Drop, ball_count }
+import ./board { Aim, Order, row_count }
+import ./drop { ball_count }
 import ./forecast { verdict }
 import ./panel { Kind }
 import ./picture/flight
 import ./prizes
 import ./shelf { Puzzle }
+import ./stall { Round, Stall }
 
 // The stall's own puzzles, and then the last one that the player made.
 pub var puzzles = shelf.puzzles
-pub var puzzle = shelf.puzzles[0]
-var order: Order = List.filled(row_count, Kind.a)
-var aim: Aim = 0
-
-// The panels can only come from an Offer, so no other pair can be played.
-pub live board = Board { pair: @puzzle.offer.pair, order: @order, aim: @aim }
-
-// Any balls here were released on `board`, since `set_up` clears them whenever that changes.
-pub var drop: Drop? = none
+var stall = Stall(shelf.puzzles[0])
 pub var seconds_falling = 0.0
-pub live is_falling = @drop is some(drop) and not drop.is_over()
+
+pub live puzzle = @stall.puzzle
+pub live board = @stall.board
+pub live drop = @stall.drop
+pub live history = @stall.history
+pub live is_falling = @stall.is_falling()
 
 // A prize takes both a winning drop and a stack that deserved it.
 pub live has_earned_prize =
   @drop is some(drop) and drop.is_over() and drop.won > drop.lost and verdict(@board) == :wins
 
-pub data Round { number: Int, puzzle: Puzzle, board: Board, won: Int }
-
-pub var history: List<Round> = []
-
 pub fn choose(chosen: Puzzle) {
   if chosen != @puzzle { set_up(chosen, List.filled(row_count, Kind.a), 0) }
 }
 
-pub fn stack(take kinds: Order) { set_up(@puzzle, kinds, @aim) }
+pub fn stack(take kinds: Order) { set_up(@puzzle, kinds, @board.aim) }
 
-pub fn aim_at(column: Int) { set_up(@puzzle, @order, Aim.of(column) else return) }
+pub fn aim_at(column: Int) { set_up(@puzzle, @board.order, Aim.of(column) else return) }
 
 pub fn swap_panel(row: Int) {
-  var kinds = @order
+  var kinds = @board.order
   kinds[row] = kinds[row].other()
   stack(kinds)
 }
 
 pub fn move_panel(from: Int, to: Int) {
-  var kinds: List<Kind> = @order
+  var kinds: List<Kind> = @board.order
   kind = kinds.remove(from)
   kinds.insert(to, kind)
   stack(kinds)
@@ -62,33 +56,24 @@ pub fn show_best() {
 pub fn restack(round: Round) { set_up(round.puzzle, round.board.order, round.board.aim) }
 
 pub fn set_up(take chosen: Puzzle, take kinds: Order, column: Aim) {
-  if chosen == @puzzle and kinds == @order and column == @aim { return }
-
-  // Balls that are in the air finish on the board that they started on.
-  land_all()
-  @drop = none
   if not @puzzles.has(chosen) { @puzzles = shelf.puzzles + [chosen] }
-  (@puzzle, @order, @aim) = (chosen, kinds, column)
+  reward(@stall.set_up(chosen, kinds, column))
 }
 
 pub fn release() {
   if @is_falling { return }
-  @drop = Drop(@board, Random.bytes(8).load_le64(0))
+  @stall.release(Random.bytes(8).load_le64(0))
   @seconds_falling = 0.0
   if Window.matches_media("(prefers-reduced-motion: reduce)") { land_all() }
 }
 
 pub fn land_all() { land(ball_count) }
 
-fn land(count: Int) {
-  if not @is_falling { return }
-  if edit @drop is some(drop) { drop.land(count) }
-  if @drop is some(drop) and drop.is_over() { finish(drop.won) }
-}
+fn land(count: Int) { reward(@stall.land(count)) }
 
-fn finish(won: Int) {
-  @history.push(Round { number: @history.size + 1, puzzle: @puzzle, board: @board, won })
-  if @has_earned_prize { prizes.award(@board.pair) }
+fn reward(finished: Round?) {
+  round = finished else return
+  if 2 * round.won > ball_count and verdict(round.board) == :wins { prizes.award(round.board.pair) }
 }
 
 task fall {

@@ -5,6 +5,7 @@ import ../board { spell }
 import ../figures { column_words, expected_balls }
 import ../forecast { chance }
 import ../game
+import ../stall { Round }
 
 data Line { number: Int, pair: Text, order: Text, aim: Int, won: Int, expected: F64 }
 Line is fields.Fields
@@ -59,7 +60,7 @@ pub view History() {
   if @table.page_count > 1 { <data_table.Footer table={@table}/> }
 }
 
-fn restack(round: game.Round) {
+fn restack(round: Round) {
   game.restack(round)
   Window.scroll_into_view("cabinet")
 }

@@ -41,3 +41,27 @@ test "balls that are in the air when the board changes finish on the old one" {
   [line] = tab.texts(css("tbody tr")) else panic("there should be one drop")
   expect line.starts_with("1 Zigzag BABABABABABAB middle") and numbers_in(line)[1] > 440
 }
+
+test "drops are noted once each, whether they run out, are skipped or are cut short" {
+  tab = open_tab("/")
+  tab.set_frame_rate(10)
+  tab.click("Your drops")
+  tab.click("Release 500 balls")
+  wait(4s)
+  expect tab.is_visible("Release some balls, and they'll be noted here.")
+  wait(5s)
+  (_, first) = landed(tab)
+
+  // Frames are still on their way when each of these presses comes.
+  tab.click("Release 500 balls")
+  wait(300ms)
+  tab.click("Skip")
+  (_, second) = landed(tab)
+  tab.click("Release 500 balls")
+  wait(300ms)
+  expect landed(tab) == (0, 0)
+  tab.click("All B")
+  wait(1s)
+  lines = tab.texts(css("tbody tr")).map(line => numbers_in(line))
+  expect lines[0][0] == 3 and lines[1..] == [[2, second], [1, first]]
+}
