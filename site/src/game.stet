@@ -1,12 +1,12 @@
 // What the player has set up, and the balls that are on it.
 import ./board { Aim, Order, row_count }
 import ./drop { ball_count }
-import ./forecast { verdict }
 import ./panel { Kind }
 import ./picture/flight
 import ./prizes
+import ./round { Round }
 import ./shelf { Puzzle }
-import ./stall { Round, Stall }
+import ./stall { Stall }
 
 // The stall's own puzzles, and then the last one that the player made.
 pub var puzzles = shelf.puzzles
@@ -18,10 +18,7 @@ pub live board = @stall.board
 pub live drop = @stall.drop
 pub live history = @stall.history
 pub live is_falling = @stall.is_falling()
-
-// A prize takes both a winning drop and a stack that deserved it.
-pub live has_earned_prize =
-  @drop is some(drop) and drop.is_over() and drop.won > drop.lost and verdict(@board) == :wins
+pub live has_earned_prize = @stall.has_earned_star()
 
 pub fn choose(chosen: Puzzle) {
   if chosen != @puzzle { set_up(chosen, List.filled(row_count, Kind.a), 0) }
@@ -72,8 +69,7 @@ pub fn land_all() { land(ball_count) }
 fn land(count: Int) { reward(@stall.land(count)) }
 
 fn reward(finished: Round?) {
-  round = finished else return
-  if 2 * round.won > ball_count and verdict(round.board) == :wins { prizes.award(round.board.pair) }
+  if finished is some(round) and round.earns_star() { prizes.award(round) }
 }
 
 task fall {

@@ -2,6 +2,7 @@
 import json { Json }
 import storage
 import ./panel { Pair }
+import ./round { Round }
 
 data Prizes { beaten: List<Text> = [] }
 Prizes is Json
@@ -10,7 +11,9 @@ live saved = storage.slot("peg-boards.prizes", Prizes {})
 
 pub fn has_beaten(pair: Pair) -> Bool { @saved.value.beaten.has(pair.spelling()) }
 
-pub fn award(pair: Pair) {
-  spelling = pair.spelling()
+pub fn award(round: Round) {
+  proved require round.earns_star()
+
+  spelling = round.board.pair.spelling()
   @saved.change(it => if not it.beaten.has(spelling) { it.beaten.push(spelling) })
 }

@@ -1,4 +1,4 @@
-import test_tabs { css, open_tab, role }
+import test_tabs { css, open_tab, role, wait }
 import ./playing { landed, release_and_skip, repeat }
 
 with test_tabs
@@ -27,4 +27,53 @@ test "a lucky drop earns no star" {
 
   expect tab.has_text(css(".remark"), "You win, but only by luck")
   expect tab.count(css(".star")) == 0
+}
+
+test "a stack that should win gets no star for a tie or a loss, even by one ball" {
+  set_time_limit(120s)
+  tab = open_tab("/?board=1338-7155_ABABBBABBABAA_-1")
+  tab.set_reduced_motion(true)
+  expect tab.texts(css(".chance b")) == ["50.001%"]
+  var unseen: List<Int> = [249, 250, 251]
+  for _ in 0..300 {
+    tab.click("Release 500 balls")
+    (_, won) = landed(tab)
+    stars = if won > 250 { 1 } else { 0 }
+    expect tab.count(css(".star")) == stars and tab.count(css(".glass:has(.confetti)")) == stars
+    expect tab.has_text(css(".remark"), match won {
+      0..=249 => "The stall wins, but only by luck"
+      250 => "A dead heat!"
+      else => "You win!"
+    })
+
+    // The star is taken back, so that the next drop has to earn its own.
+    if won > 250 { tab.store(:local, "peg-boards.prizes", none) }
+    unseen.retain(count => count != won)
+    if unseen.is_empty() { break }
+  }
+
+  expect unseen.is_empty()
+}
+
+test "a drop that's cut short earns a star by its own board, and for its own pair" {
+  tab = open_tab("/")
+  tab.click("Release 500 balls")
+  tab.click("Show the best")
+  expect tab.count(css(".star")) == 0
+  tab.click("Release 500 balls")
+  tab.click("Ripsaw")
+  expect tab.texts(css("[role=tab]:has(.star)")) == ["Zigzag beaten"]
+  expect tab.count(css(".confetti")) == 0
+}
+
+test "the star waits for the last ball, and the confetti goes at the next release" {
+  tab = open_tab("/?board=17-71_BA_0")
+  tab.set_frame_rate(10)
+  tab.click("Release 500 balls")
+  wait(7500ms)
+  expect landed(tab).1 > 250 and tab.count(css(".star")) == 0 and tab.count(css(".confetti")) == 0
+  wait(1s)
+  expect tab.count(css(".star")) == 1 and tab.count(css(".confetti")) == 1
+  tab.click("Release 500 balls")
+  expect tab.count(css(".star")) == 1 and tab.count(css(".confetti")) == 0
 }

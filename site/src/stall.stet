@@ -2,10 +2,9 @@
 // that its claims can tie them together, whatever the player does and in whatever order.
 import ./board { Aim, Board, Order, bin_of }
 import ./drop { Drop, ball_count }
+import ./forecast { verdict }
+import ./round { Round }
 import ./shelf { Puzzle }
-
-// The note of a drop.
-pub data Round { number: Int, puzzle: Puzzle, board: Board, won: Int }
 
 pub type Stall {
   pub readonly puzzle: Puzzle,
@@ -41,6 +40,17 @@ pub fn Stall.new(take puzzle: Puzzle) -> Stall {
 }
 
 pub fn Stall.is_falling(self) -> Bool { is_in_air(@drop) }
+
+// Whether the drop on show has earned a star.
+pub fn Stall.has_earned_star(self) -> Bool {
+  claim result
+    == (@drop is some(drop)
+      and drop.is_over()
+      and drop.won > drop.lost
+      and verdict(@board) == :wins)
+
+  @drop is some(drop) and drop.is_over() and @history[@history.size - 1].earns_star()
+}
 
 // This does nothing while balls are falling.
 pub fn Stall.release(edit self, seed: u64) {

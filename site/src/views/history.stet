@@ -5,7 +5,7 @@ import ../board { spell }
 import ../figures { column_words, expected_balls }
 import ../forecast { chance }
 import ../game
-import ../stall { Round }
+import ../round { Round }
 
 data Line { number: Int, pair: Text, order: Text, aim: Int, won: Int, expected: F64 }
 Line is fields.Fields

@@ -1,0 +1,17 @@
+import ./helpers { stacked, zigzag }
+import ./panel { Pair }
+import ./shelf { puzzles }
+
+fn earns_star(board: Board, won: Int) -> Bool {
+  Round { number: 1, puzzle: puzzles[0], board, won }.earns_star()
+}
+
+test "a stack that should win needs 251 balls for its star" {
+  board = stacked(zigzag, "BA")
+  expect [0, 200, 249, 250, 251, 500].filter(won => earns_star(board, won)) == [251, 500]
+}
+
+test "no luck earns a star for a stack that should lose or tie" {
+  expect not earns_star(stacked(zigzag, "AB"), 500)
+  expect not earns_star(stacked(Pair([1, 5], [5, 1]), "BA"), 500)
+}
