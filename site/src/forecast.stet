@@ -22,6 +22,15 @@ pub spec fn tickets_for(rows: Int) -> Int {
   if rows <= 0 { 1 } else { 10 * tickets_for(rows - 1) }
 }
 
+// Whether these are the tickets that lead to each place, after the rows that it takes to have so
+// many places.
+pub spec fn is_spread(board: Board, places: [Int]) -> Bool {
+  rows = places.size - 1
+  0 <= rows <= row_count and places.sum() == tickets_for(rows) and every rights in 0..=rows {
+    places[rights] == tickets_to(board, rows, rights, tickets_for(rows))
+  }
+}
+
 // How many tickets lead to each place, from left to right, after the first `rows` rows.
 pub fn spread(board: Board, rows: Int) -> List<Int> {
   require 0 <= rows <= row_count
@@ -31,10 +40,6 @@ pub fn spread(board: Board, rows: Int) -> List<Int> {
   }
 
   if rows == 0 { return [1] }
-  prove every rights in 0..=rows { splits(board, rows - 1, rights, tickets_for(rows - 1)) } by {
-    each_peg_splits_its_tickets(board, rows - 1, rights, tickets_for(rows - 1))
-  }
-
   pass_row(board, spread(board, rows - 1))
 }
 
@@ -43,8 +48,13 @@ pub fn pass_row(board: Board, arriving: [Int]) -> List<Int> {
   require 1 <= arriving.size <= row_count
   claim result.size == arriving.size + 1 and result.sum() == 10 * arriving.sum()
   claim every rights in 0..result.size { result[rights] == inflow(board, arriving, rights) }
+  claim if is_spread(board, arriving) { is_spread(board, result) }
 
   row = arriving.size - 1
+  prove every rights in 0..=row + 1 { splits(board, row, rights, tickets_for(row)) } by {
+    each_peg_splits_its_tickets(board, row, rights, tickets_for(row))
+  }
+
   var leaving = List<Int>(), from_left = 0
   for rights, tickets in arriving {
     odds: Int = board.odds(row, rights)
