@@ -1,6 +1,7 @@
 // The stall only plays with an Offer, and only a pair that passes inspection can be one.
+import ./ball { ticket_count }
 import ./board { Board, widest_aim }
-import ./forecast { chance, verdict }
+import ./forecast { chance, tickets_into, verdict }
 import ./panel { Kind, Pair }
 import ./search { Survey, survey }
 
@@ -11,23 +12,45 @@ pub type Offer { pub readonly pair: Pair, pub readonly survey: Survey }
   }
   // Some stack of these same panels wins.
   claim @survey.best.pair == @pair and verdict(@survey.best) == :wins
+  // The figures that the page quotes are this pair's own.
+  claim @survey.has_best_of(@pair) and @survey.has_counts_of(@pair)
 
 pub type Refusal = does_not_lose(Kind) | no_mixture_wins(best_chance: Int)
+
+pub spec fn Refusal.is_true_of(self, pair: Pair) -> Bool {
+  match self {
+    :does_not_lose(kind) => any aim in -widest_aim..=widest_aim {
+      2 * tickets_into(Board.alone(pair, kind, aim), :losing) <= ticket_count
+    }
+    :no_mixture_wins(best) => 2 * best <= ticket_count and is_best_chance(pair, best)
+  }
+}
+
+// Some set-up of this pair has this chance of winning, and none has more.
+pub spec fn is_best_chance(pair: Pair, best: Int) -> Bool {
+  is_reached = any board: Board { board.pair == pair and tickets_into(board, :winning) == best }
+  is_beaten = any board: Board { board.pair == pair and tickets_into(board, :winning) > best }
+  is_reached and not is_beaten
+}
 
 pub fn inspect(pair: Pair) -> Offer {
   claim if succeeds { result.pair == pair }
 
+  // Since every refusal is true, no good pair is turned away.
+  claim if fails refusal { refusal.is_true_of(pair) }
+
   if not loses_alone(pair, :a) { fail Refusal.does_not_lose(:a) }
   if not loses_alone(pair, :b) { fail Refusal.does_not_lose(:b) }
-
-  // Nothing is proved of the search, so its best order is calculated again, with these panels.
   found = survey(pair)
-  best = Board { ..found.best, pair }
-  if verdict(best) != :wins { fail Refusal.no_mixture_wins(found.best_chance) }
-  Offer { pair, survey: Survey { ..found, best } }
+  if verdict(found.best) != :wins { fail Refusal.no_mixture_wins(found.best_chance) }
+  Offer { pair, survey: found }
 }
 
 pub fn loses_alone(pair: Pair, kind: Kind) -> Bool {
+  claim result == every aim in -widest_aim..=widest_aim {
+    2 * tickets_into(Board.alone(pair, kind, aim), :losing) > ticket_count
+  }
+
   for aim in -widest_aim..=widest_aim {
     if verdict(Board.alone(pair, kind, aim)) != :loses { return false }
   }
@@ -37,6 +60,14 @@ pub fn loses_alone(pair: Pair, kind: Kind) -> Bool {
 
 // The chance of winning with one kind of panel, at the aim that suits it best.
 pub fn best_alone(pair: Pair, kind: Kind) -> Int {
+  claim any aim in -widest_aim..=widest_aim {
+    tickets_into(Board.alone(pair, kind, aim), :winning) == result
+  }
+
+  claim every aim in -widest_aim..=widest_aim {
+    tickets_into(Board.alone(pair, kind, aim), :winning) <= result
+  }
+
   var best = 0
   for aim in -widest_aim..=widest_aim {
     best = max(best, chance(Board.alone(pair, kind, aim), :winning))

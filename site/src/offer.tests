@@ -21,3 +21,8 @@ test "a panel that loses from the middle is refused if it wins from another aim"
 test "two losers that no order can rescue are refused" {
   expect inspect(Pair([1, 7], [1, 7])) fails Refusal.no_mixture_wins(2_381_355_375_112)
 }
+
+test "a pair whose best mixture only ties is refused, and one notch more is offered" {
+  expect inspect(Pair([1, 5], [5, 1])) fails Refusal.no_mixture_wins(5_000_000_000_000)
+  expect inspect(Pair([1, 6], [5, 1])).survey.winners == 70
+}
