@@ -1,6 +1,6 @@
-import test_tabs { BrowserTab, open_tab, wait }
+import test_tabs { BrowserTab, css, open_tab, wait }
 import ../helpers { stacked, zigzag }
-import ../playing { color_in, generous_color, release_and_skip, stingy_color }
+import ../playing { color_in, generous_color, numbers_in, release_and_skip, stingy_color }
 
 test "each bin's sign gives its chance, and then its count" {
   board = stacked(zigzag, "BA")
@@ -77,4 +77,29 @@ test "every kind of figure can be seen" with test_tabs {
 
   // The first peg's 8 takes more ink than the 1 below it.
   expect dark_pixels(tab, -1, 81.0) > dark_pixels(tab, 0, 112.0) > 0
+}
+
+// Whether there's a ball in this column, within eight pixels below `y`.
+fn has_ball_below(tab: BrowserTab, column: Int, y: F64) -> Bool {
+  [0.0, 2.0, 4.0, 6.0, 8.0].any(
+    down => [0.0, 2.5].any(nudge => color_in(tab, column, y + down, nudge: nudge).b > 180)
+  )
+}
+
+test "each pile stands in its own pocket, as high as its count" with test_tabs {
+  tab = open_tab("/?board=1557-55417_AABABABABABAA_2")
+  release_and_skip(tab)
+  tab.click("Exact spread")
+  counts = tab.texts(css("tbody tr")).map(line => numbers_in(line)[1])
+  expect counts.sum() == 500
+
+  // The tray's floor is at 607, and 120 pixels hold 150 balls, or the tallest pile.
+  pixels_per_ball = 120.0 / F64(max(150, counts.max() else 0))
+  for pocket, count in counts {
+    (column, top) = (2 * pocket - 11, 607.0 - pixels_per_ball * F64(count))
+    expect not has_ball_below(tab, column, top - 15.0)
+
+    // A pile of a few balls may not reach the middle of its pocket.
+    if count >= 20 { expect has_ball_below(tab, column, top + 2.0) }
+  }
 }

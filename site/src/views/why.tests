@@ -40,3 +40,12 @@ test "the chart's solid bars are the panels that were stacked" {
   bars = tab.bounding_boxes(css(".bars .stacked"))
   expect bars.map(bar => (bar.height / 19.0).to_fixed(0)).join("") == "1777171717171"
 }
+
+// A separate program has the first at 55.2% with a drift of -0.12, and the second at 43.4% with
+// 0.04.
+test "the explanation tells winning from drifting right" {
+  tab = open_tab("/?board=1763-6317_BBBAABBAABBAB_0")
+  expect tab.has_text(css(".diagnosis"), "wins without drifting right")
+  tab.visit("/?board=1763-6317_ABBAABBAABBAB_-2")
+  expect tab.has_text(css(".diagnosis"), "Your stack is close")
+}

@@ -56,3 +56,17 @@ test "restacking an earlier home-made pair puts it back on the shelf" {
   for label in ["Your drops", "Restack drop 1", "Zigzag", "Yours"] { tab.click(label) }
   expect tab.texts(css(".panel-card .peg")).join("") == "1871"
 }
+
+// These came from a separate program.
+test "the workshop quotes the draft's own figures, and the stall then quotes the same" {
+  tab = open_tab("/")
+  tab.click("Make a pair")
+  tab.type("A, peg 2", "8")
+  expect tab.texts(css(".checks li")) == [
+    "A loses alone. At its best aim, 41.5% win.",
+    "B loses alone. At its best aim, 23.8% win.",
+    "A mixture wins. The best reaches 97.8%.",
+  ]
+  tab.click("Play this pair")
+  expect tab.is_visible("Only 9,845 of 40,960 set-ups win. The best reaches 97.8%.")
+}
