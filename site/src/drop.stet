@@ -36,7 +36,11 @@ pub fn Drop.new(board: Board, seed: u64) -> Drop {
   Drop { board, balls, landed: 0, in_pocket: List.filled(pocket_count, 0), lost: 0, won: 0 }
 }
 
-pub fn Drop.is_over(self) -> Bool { @landed == ball_count }
+pub fn Drop.is_over(self) -> Bool {
+  claim result == (@lost + @won == 500)
+
+  @landed == ball_count
+}
 
 pub fn Drop.in_bin(self, bin: Bin) -> Int {
   if bin == :losing { @lost } else { @won }

@@ -26,6 +26,8 @@ fn stock(name: Str, pair: Pair, clue: Str) -> Puzzle {
 }
 
 pub fn puzzle_for(offer: Offer) -> Puzzle {
+  claim result.offer.pair == offer.pair
+
   puzzles.first_where(puzzle => puzzle.offer.pair == offer.pair)
     else Puzzle { name: "Yours", clue: "This pair is home-made, and has passed inspection.", offer }
 }

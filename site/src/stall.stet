@@ -39,7 +39,11 @@ pub fn Stall.new(take puzzle: Puzzle) -> Stall {
   Stall { board: Board.alone(puzzle.offer.pair, :a, 0), puzzle }
 }
 
-pub fn Stall.is_falling(self) -> Bool { is_in_air(@drop) }
+pub fn Stall.is_falling(self) -> Bool {
+  claim result == (@drop is some(drop) and drop.landed < drop.balls.size)
+
+  is_in_air(@drop)
+}
 
 // Whether the drop on show has earned a star.
 pub fn Stall.has_earned_star(self) -> Bool {
