@@ -85,7 +85,9 @@ pub fn chance(board: Board, bin: Bin) -> Int {
   claim result == tickets_into(board, bin)
   claim tickets_into(board, :losing) + tickets_into(board, :winning) == ticket_count
 
-  total_in(bin, spread(board, row_count))
+  pockets = spread(board, row_count)
+  proof bins_share_all_tickets(board, pockets)
+  total_in(bin, pockets)
 }
 
 pub type Verdict = loses | ties | wins

@@ -1,7 +1,10 @@
 // Tries every order of a pair's panels, at every aim.
 import ./ball { place_after, ticket_count }
 import ./board { Aim, Board, row_count, widest_aim }
-import ./forecast { is_spread, judge, pass_row, tickets_for, tickets_into, tickets_to, total_in }
+import ./forecast {
+  bins_share_all_tickets, is_spread, judge, pass_row, tickets_for, tickets_into, tickets_to,
+  total_in,
+}
 import ./panel { Kind, Pair }
 
 part proofs/search
@@ -95,9 +98,7 @@ fn Survey.consider(edit self, board: Board, pockets: [Int]) {
   claim @winners == old @winners + Int(2 * tickets_into(board, :winning) > ticket_count)
 
   (lost, won) = (total_in(:losing, pockets), total_in(:winning, pockets))
-  prove tickets_for(row_count) == ticket_count
-  prove lost + won == pockets.sum()
-  prove won == tickets_into(board, :winning)
+  proof bins_share_all_tickets(board, pockets)
   @tried += 1
   if judge(lost, won) == :wins { @winners += 1 }
   if won < @best_chance { return }

@@ -55,3 +55,13 @@ proof fn count_last_digits(board: Board, row: Int, to: Int, start: Int, digits: 
 
   if digits > 0 { count_last_digits(board, row, to, start, digits - 1) }
 }
+
+pub proof fn bins_share_all_tickets(board: Board, pockets: [Int]) {
+  require pockets.size == pocket_count and is_spread(board, pockets)
+  claim tickets_for(row_count) == ticket_count
+  claim tickets_into(board, :losing) + tickets_into(board, :winning) == ticket_count
+
+  prove tickets_for(row_count) == ticket_count
+  prove tickets_into(board, :losing) == pockets[..pocket_count / 2].sum()
+  prove tickets_into(board, :winning) == pockets[pocket_count / 2..].sum()
+}
