@@ -28,18 +28,26 @@ There are four pairs, each with hints. You get a pair's star when more than half
 
 ## The rules, and how they're kept
 
-The proofs are about calls that return. That the code doesn't panic is only tested.
+The proofs are about calls that return. That the code ends and doesn't panic is only tested, and ranges and `require` lines that the compiler couldn't prove are checked at run time. The proofs stop at values: what a control asks for, and what the page then shows, are only tested.
 
 **Every ball ends in exactly one bin** (ball.stet, drop.stet). It's proved that a drop has 500 balls, that each goes one column left or right in every row, and that each pocket and bin counts just the landed balls whose paths end there. When all have landed, the two bins add up to 500. That the animation follows those paths, and goes on until all have landed, is only tested.
 
-**Expected results come from the odds that the balls use** (forecast.stet). A ball's path is settled by a ticket of thirteen digits. It's proved that the forecast for each pocket, and for each bin, is exactly how many of the 10¹³ tickets would take a ball there. Both ask one function for a peg's odds. It's only tested that this finds the peg that's posted, and that a drop uses the board on show and draws its tickets evenly.
+**Expected results come from the odds that the balls use** (board.stet, drop.stet, forecast.stet). A ball's path is settled by a ticket of thirteen digits. It's proved that a peg's odds are those of its row's panel in its column, and that every ball of a drop bounces as its ticket and the pegs of that drop's board say. It's also proved that the forecast for each pocket, and for each bin, is exactly how many of the 10¹³ tickets would take a ball there. That tickets are drawn evenly, and afresh for each drop, is only tested.
 
-**A pair is offered only if each panel loses alone and some mixture wins** (offer.stet). Each pair is checked by calculation: the stall's own when the page is built, and home-made or linked ones before they can be played. It's proved that a pair which passes has two panels that each lose alone from all five aims, and a stack that wins. It's only tested that good pairs do pass, that the search of all 40,960 set-ups finds the best and counts the winners, and that the page plays nothing else.
+**A result belongs to its board, and is noted once** (stall.stet). It's proved that the stall's drop always fell through the stall's present board. Each release gets exactly one note, with its own board and its count of winners, when its last ball lands or the board is changed. Releasing, landing and restacking never alter an earlier note.
 
-Everything else is only tested: the explanation's figures, hints, links, stars and controls. Tests read the canvas's pegs, streams, bins, marks and piles by their pixels. Its lettering and the confetti's motion were only checked by eye.
+**A star takes a winning drop on a winning stack** (round.stet, prizes.stet). It's proved that a drop's note earns one just when it has more than 250 winners and its stack's chance is over a half, and that the page awards one for no other note. It's only tested that each finished drop's note is passed on for this, and that the star is saved for the right pair.
+
+**A pair is offered only if each panel loses alone and some mixture wins** (offer.stet, search.stet). Each pair is checked by calculation: the stall's own when the page is built, and home-made or linked ones before they can be played. These are proved for every pair:
+
+- One that passes has two panels that each lose alone from all five aims, and a stack that wins. The stall's board never has any other pair.
+- A refusal is true, so no good pair is refused. Either the panel that it names ties or wins from some aim, or no order wins from any aim, and the chance that it quotes is the best there is.
+- The search's best is unbeaten among all 40,960 set-ups, and its chance and the count of winners are exact. So is a panel's best chance alone.
+
+Everything else is only tested: the explanation's figures, hints and the boards that they lead to, links and controls. Tests read the canvas's pegs, streams, bins, marks and piles by their pixels. Its lettering goes through a port, where tests read each figure and its place, and pixels show that each kind of figure is really painted. The shapes of the letters and the confetti's motion were only checked by eye.
 
 ## The code
 
-In site/src, the rules are in the files named above, with panel, board, search, shelf, hint, insight and link. None has vars or views. game, prizes and sharing hold the state, picture/ paints the canvas, and views/ has the markup.
+In site/src, the rules are in panel, board, ball, drop, forecast, search, offer, shelf, stall, round, hint, insight and link. None has vars or views. game, prizes and sharing hold the state, picture/ paints the canvas, and views/ has the markup.
 
 The page uses Stet's look, sortable, data_table, tabs, dialog, toasts, tooltips and icons. It leaves out widgets/shortcuts, since there are few controls, and each can be reached by the keyboard already.
