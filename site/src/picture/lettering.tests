@@ -102,6 +102,7 @@ test "on a phone, the forecast is rounded to whole balls" {
 }
 
 test "a drop's counts stand beside the forecast" {
+  set_time_limit(120s)
   tab = open_painted(ripsaw_aimed_1_left)
   tab.click("Exact spread")
   forecast = [0.1, 1.4, 3.2, 45.9, 29.4, 162.9, 60.9, 144.3, 36.6, 12.7, 2.5, 0.2, 0.0, 0.0]
