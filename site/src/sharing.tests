@@ -14,6 +14,17 @@ test "a link opens its pair, order and aim, and a reload keeps what has changed 
   expect order_shown(tab) == "BABAABAABAABA"
 }
 
+test "a reload keeps a run of quick changes" {
+  tab = open_tab("/")
+  for row in 1..=6 {
+    wait(250ms)
+    tab.click("Swap panel {row}, now A")
+  }
+
+  tab.reload()
+  expect order_shown(tab) == "BBBBBBAAAAAAA"
+}
+
 test "the copied link is for the board as it is now" {
   tab = open_tab("/")
   repeat(tab, "BA")
