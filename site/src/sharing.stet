@@ -26,8 +26,6 @@ task open_link {
 task update_address {
   restart on game.board
 
-  // Some browsers limit how often an address may change.
-  await sleep(300ms)
   router.replace("?board={link.write(game.board)}")
 }
 
