@@ -25,3 +25,12 @@ test "another pair starts afresh, even in the middle of a drop" {
   tab.click("Aim left")
   expect tab.texts(css(".chance b")) == ["59.9%"]
 }
+
+test "a stack is still there after a look at another pair" {
+  tab = open_tab("/")
+  repeat(tab, "BBABAAB")
+  tab.click("Aim right")
+  tab.press_in("Zigzag", "right")
+  tab.press("left")
+  expect order_shown(tab) == "BBABAABBBABAA" and tab.texts(css(".aimed")) == ["Chute 1 right"]
+}
