@@ -1,0 +1,76 @@
+import random
+import test_tabs { BrowserTab, css, open_tab }
+import ./helpers { stacked, zigzag }
+import ./link
+import ./panel { Pair }
+import ./playing { order_shown, repeat }
+
+with test_tabs
+
+type Step = choose | stack | swap_top | aim | reload | come_back | follow_link
+
+// With so few pairs, random steps often come back to one.
+const pairs = [zigzag, Pair([1, 3, 3, 8], [7, 1, 5, 5])]
+const names = ["Zigzag", "Ripsaw"]
+
+fn pick(tab: BrowserTab, at: Int) { tab.click(names[at]) }
+
+fn board_shown(tab: BrowserTab) -> Text {
+  teeth = ["a", "b"].map(kind => tab.texts(css(".panel-card.kind-{kind} .peg")).join(""))
+  "{teeth.join("-")}_{order_shown(tab)}_{tab.value("Chute")}"
+}
+
+// These are a few long runs, since a browser takes too long over Stet's usual hundreds.
+test "whatever the player does, each pair is found as they left it" {
+  set_time_limit(180s)
+  var luck = random.new(each(0..4))
+  tab = open_tab("/")
+  var shown = stacked(zigzag, "A"), left = Map.of([zigzag], pair => (pair, stacked(pair, "A")))
+  for _ in 0..40 {
+    at = luck.below(pairs.size)
+    untouched = stacked(pairs[at], "A")
+    match Step.all[luck.below(Step.all.size)] {
+      :choose => {
+        pick(tab, at)
+        if shown.pair != pairs[at] { shown = copy left.get_or_insert(pairs[at], untouched) }
+      }
+      :stack => {
+        pattern = ["A", "BBA"][luck.below(2)]
+        repeat(tab, pattern)
+        shown = stacked(shown.pair, pattern, aim: shown.aim)
+        left[shown.pair] = shown
+      }
+      :swap_top => {
+        tab.click("Swap panel 1, now {shown.order[0].letter}")
+        shown.order[0] = shown.order[0].other()
+        left[shown.pair] = shown
+      }
+      :aim => {
+        shown.aim = if shown.aim == 0 { -2 } else { 0 }
+        tab.type("Chute", "{shown.aim}")
+        left[shown.pair] = shown
+      }
+      :reload => tab.reload()
+      :come_back => {
+        tab.visit("/")
+        shown = copy left[zigzag]
+      }
+      :follow_link => {
+        shown = stacked(pairs[at], "ABB", aim: 1)
+        tab.visit("/?board={link.write(shown)}")
+
+        // Someone else's stack doesn't take the place of the player's own.
+        if (left.get(shown.pair) else untouched) == untouched { left[shown.pair] = shown }
+      }
+    }
+
+    expect board_shown(tab) == link.write(shown)
+  }
+
+  tab.visit("/")
+  for at, pair in pairs {
+    kept = left.get(pair) else continue
+    pick(tab, at)
+    expect board_shown(tab) == link.write(kept)
+  }
+}
