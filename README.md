@@ -24,7 +24,8 @@ There are four pairs, each with hints. You get a pair's star when more than half
 - The bins move with the chute: left of it loses, and right of it wins. So aiming chooses which pegs the balls meet, and never gives them a head start.
 - A stack *loses* if a ball's chance of the losing bin is over a half, and *wins* if its chance of the winning bin is.
 - If you change the board while balls are falling, they land at once on the old board, and the result goes in "Your drops".
-- The address holds the board, and the browser keeps your stars. The list of drops lasts until you reload.
+- The address holds the board. The browser keeps your stars, and the stack and aim that you last had for each pair. The list of drops lasts until you reload.
+- A link's stack only takes the place of your own once you change it. If two tabs play the same pair, the later one's stack is kept.
 
 ## The rules, and how they're kept
 

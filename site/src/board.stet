@@ -1,6 +1,7 @@
 // A board is a stack of panels under a chute. A ball meets one peg in each panel, which sends it a
 // column to the left or to the right. So a ball's place is just how often it has gone right, and
 // that's what `rights` means everywhere.
+import json { Json }
 import ./panel { Kind, Odds, Pair }
 
 // This is odd, so that no ball can finish straight below the chute, between the two bins.
@@ -16,6 +17,7 @@ pub type Aim = Int where -widest_aim <= it <= widest_aim
 pub type Order = List<Kind> where it.size == row_count
 
 pub data Board { pair: Pair, order: Order, aim: Aim }
+pub Board is Json
 
 // A stack of one kind of panel.
 pub fn Board.alone(pair: Pair, kind: Kind, aim: Aim) -> Board {

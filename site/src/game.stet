@@ -1,4 +1,5 @@
 // What the player has set up, and the balls that are on it.
+import storage
 import ./board { Aim, Order, row_count }
 import ./drop { ball_count }
 import ./panel { Kind }
@@ -6,12 +7,15 @@ import ./picture/flight
 import ./prizes
 import ./round { Round }
 import ./shelf { Puzzle }
+import ./stacks { Stacks }
 import ./stall { Stall }
 
 // The stall's own puzzles, and then the last one that the player made.
 pub var puzzles = shelf.puzzles
 var stall = Stall(shelf.puzzles[0])
 pub var seconds_falling = 0.0
+
+live saved = storage.slot("peg-boards.stacks", Stacks())
 
 pub live puzzle = @stall.puzzle
 pub live board = @stall.board
@@ -21,7 +25,13 @@ pub live is_falling = @stall.is_falling()
 pub live has_earned_prize = @stall.has_earned_star()
 
 pub fn choose(chosen: Puzzle) {
-  if chosen != @puzzle { set_up(chosen, List.filled(row_count, Kind.a), 0) }
+  if chosen != @puzzle { resume(chosen) }
+}
+
+// Sets a pair up as the player left it.
+pub fn resume(chosen: Puzzle) {
+  left = @saved.value.board_for(chosen.offer.pair)
+  set_up(chosen, left.order, left.aim)
 }
 
 pub fn stack(take kinds: Order) { set_up(@puzzle, kinds, @board.aim) }
@@ -52,7 +62,19 @@ pub fn show_best() {
 
 pub fn restack(round: Round) { set_up(round.puzzle, round.board.order, round.board.aim) }
 
-pub fn set_up(take chosen: Puzzle, take kinds: Order, column: Aim) {
+pub fn show_linked(take chosen: Puzzle, take kinds: Order, column: Aim) {
+  show(chosen, kinds, column)
+  shown = @board
+  @saved.change(it => it.keep_linked(shown))
+}
+
+fn set_up(take chosen: Puzzle, take kinds: Order, column: Aim) {
+  show(chosen, kinds, column)
+  shown = @board
+  @saved.change(it => it.keep(shown))
+}
+
+fn show(take chosen: Puzzle, take kinds: Order, column: Aim) {
   if not @puzzles.has(chosen) { @puzzles = shelf.puzzles + [chosen] }
   reward(@stall.set_up(chosen, kinds, column))
 }

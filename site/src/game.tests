@@ -74,3 +74,34 @@ test "whatever the player does, each pair is found as they left it" {
     expect board_shown(tab) == link.write(kept)
   }
 }
+
+test "two tabs keep each other's stacks, and neither moves the other's board" {
+  (first, second) = (open_tab("/"), open_tab("/"))
+  second.click("Ripsaw")
+  repeat(first, "BA")
+  repeat(second, "ABB")
+  second.click("Zigzag")
+  expect order_shown(second) == "BABABABABABAB"
+  second.click("All B")
+  expect order_shown(first) == "BABABABABABAB"
+  first.click("Ripsaw")
+  expect order_shown(first) == "ABBABBABBABBA"
+}
+
+test "a friend's link doesn't replace the player's own stack" {
+  tab = open_tab("/")
+  repeat(tab, "BBA")
+  tab.visit("/?board=17-71_AB_1")
+  expect board_shown(tab) == "17-71_ABABABABABABA_1"
+  tab.visit("/")
+  expect board_shown(tab) == "17-71_BBABBABBABBAB_0"
+}
+
+test "with no room in the browser, the stall still plays and keeps its stacks for the visit" {
+  tab = open_tab("/")
+  tab.set_storage_full(true)
+  repeat(tab, "BBA")
+  tab.click("Ripsaw")
+  tab.click("Zigzag")
+  expect order_shown(tab) == "BBABBABBABBAB"
+}

@@ -1,5 +1,6 @@
 // A panel is one row of pegs. Each peg posts its odds, and the same few repeat along the row like
 // the teeth of a saw.
+import json { Json }
 
 pub const shortest_tooth = 2
 pub const longest_tooth = 5
@@ -18,6 +19,7 @@ pub table mood_of(odds: Odds) -> Mood {
 pub type Tooth = List<Odds> where shortest_tooth <= it.size <= longest_tooth
 
 pub data Panel { tooth: Tooth }
+pub Panel is Json
 
 // Column 0 is the middle of the board, and a tooth begins there.
 pub fn Panel.odds_at(self, column: Int) -> Odds { @tooth[column.floor_mod(@tooth.size)] }
@@ -32,12 +34,14 @@ pub table Kind | letter: Str {
   a            | "A"
   b            | "B"
 }
+pub Kind is Json
 
 pub fn Kind.other(self) -> Kind {
   if self == :a { :b } else { :a }
 }
 
 pub data Pair { a: Panel, b: Panel }
+pub Pair is Json
 
 pub fn Pair.new(take a: Tooth, take b: Tooth) -> Pair {
   Pair { a: Panel { tooth: a }, b: Panel { tooth: b } }

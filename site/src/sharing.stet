@@ -8,6 +8,9 @@ import ./offer { inspect }
 import ./shelf { puzzle_for }
 
 task open_link {
+  // This stays on show if there's no link, or it's a bad one.
+  game.resume(game.puzzle)
+
   text = router.query("board") else return
   board = link.parse(text) else {
     toasts.show("That link doesn't describe a board.", kind: :warning)
@@ -20,7 +23,7 @@ task open_link {
     return
   }
 
-  game.set_up(puzzle_for(passed), board.order, board.aim)
+  game.show_linked(puzzle_for(passed), board.order, board.aim)
 }
 
 task update_address {
