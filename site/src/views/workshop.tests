@@ -57,6 +57,30 @@ test "restacking an earlier home-made pair puts it back on the shelf" {
   expect tab.texts(css(".panel-card .peg")).join("") == "1871"
 }
 
+test "a home-made pair outlasts a reload on another pair's board" {
+  tab = open_tab("/")
+  tab.click("Make a pair")
+  tab.type("A, peg 2", "8")
+  tab.click("Play this pair")
+  tab.click("Ripsaw")
+  tab.reload()
+  tab.click("Yours")
+  expect tab.texts(css(".panel-card .peg")).join("") == "1871"
+}
+
+test "making a second pair doesn't lose the first" {
+  tab = open_tab("/")
+  for peg in ["A, peg 2", "B, peg 1"] {
+    tab.click("Make a pair")
+    tab.type(peg, "8")
+    tab.click("Play this pair")
+  }
+
+  expect tab.value("Your pairs") == "18-81"
+  tab.type("Your pairs", "18-71")
+  expect tab.texts(css(".panel-card .peg")).join("") == "1871"
+}
+
 // These came from a separate program.
 test "the workshop quotes the draft's own figures, and the stall then quotes the same" {
   tab = open_tab("/")
