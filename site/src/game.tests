@@ -7,13 +7,28 @@ import ./playing { order_shown, repeat }
 
 with test_tabs
 
-type Step = choose | stack | swap_top | aim | reload | come_back | follow_link
+type Step = choose | stack | swap_top | aim | reload | come_back | follow_link | make
 
 // With so few pairs, random steps often come back to one.
-const pairs = [zigzag, Pair([1, 3, 3, 8], [7, 1, 5, 5])]
-const names = ["Zigzag", "Ripsaw"]
+const pairs = [zigzag, Pair([1, 3, 3, 8], [7, 1, 5, 5]), Pair([1, 8], [7, 1]), Pair([1, 6], [5, 1])]
+const names = ["Zigzag", "Ripsaw", "Yours", "Yours"]
 
-fn pick(tab: BrowserTab, at: Int) { tab.click(names[at]) }
+fn pick(tab: BrowserTab, at: Int) {
+  tab.click(names[at])
+  if tab.is_visible("Your pairs") { tab.type("Your pairs", pairs[at].spelling()) }
+}
+
+fn make(tab: BrowserTab, pair: Pair) {
+  tab.click("Make a pair")
+  for kind in Kind.all {
+    (tooth, pegs) = (pair.panel(kind).tooth, css(".editor.kind-{kind.name} .peg"))
+    while tab.count(pegs) > tooth.size { tab.click("Remove a peg from {kind.letter}") }
+    while tab.count(pegs) < tooth.size { tab.click("Add a peg to {kind.letter}") }
+    for at, odds in tooth { tab.type("{kind.letter}, peg {at + 1}", "{odds}") }
+  }
+
+  tab.click("Play this pair")
+}
 
 fn board_shown(tab: BrowserTab) -> Text {
   teeth = ["a", "b"].map(kind => tab.texts(css(".panel-card.kind-{kind} .peg")).join(""))
@@ -30,8 +45,12 @@ test "whatever the player does, each pair is found as they left it" {
     at = luck.below(pairs.size)
     untouched = stacked(pairs[at], "A")
     match Step.all[luck.below(Step.all.size)] {
-      :choose => {
+      :choose => if names[at] != "Yours" or left.has(pairs[at]) {
         pick(tab, at)
+        if shown.pair != pairs[at] { shown = copy left.get_or_insert(pairs[at], untouched) }
+      }
+      :make => {
+        make(tab, pairs[at])
         if shown.pair != pairs[at] { shown = copy left.get_or_insert(pairs[at], untouched) }
       }
       :stack => {
