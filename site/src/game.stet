@@ -1,17 +1,16 @@
 // What the player has set up, and the balls that are on it.
 import storage
+import widgets/toasts
 import ./board { Aim, Order, row_count }
 import ./drop { ball_count }
-import ./panel { Kind }
+import ./panel { Kind, Pair }
 import ./picture/flight
 import ./prizes
 import ./round { Round }
-import ./shelf { Puzzle }
+import ./shelf { Puzzle, is_home_made, puzzle_for }
 import ./stacks { Stacks }
 import ./stall { Stall }
 
-// The stall's own puzzles, and then the last one that the player made.
-pub var puzzles = shelf.puzzles
 var stall = Stall(shelf.puzzles[0])
 pub var seconds_falling = 0.0
 
@@ -24,8 +23,17 @@ pub live history = @stall.history
 pub live is_falling = @stall.is_falling()
 pub live has_earned_prize = @stall.has_earned_star()
 
-pub fn choose(chosen: Puzzle) {
-  if chosen != @puzzle { resume(chosen) }
+// The one that was played last comes first.
+pub live home_made = @saved.value.pairs().filter(is_home_made)
+
+pub fn choose(pair: Pair) {
+  if pair == @board.pair { return }
+  chosen = puzzle_for(pair) catch _ {
+    toasts.show("That pair didn't pass inspection.", kind: :warning)
+    return
+  }
+
+  resume(chosen)
 }
 
 // Sets a pair up as the player left it.
@@ -75,7 +83,6 @@ fn set_up(take chosen: Puzzle, take kinds: Order, column: Aim) {
 }
 
 fn show(take chosen: Puzzle, take kinds: Order, column: Aim) {
-  if not @puzzles.has(chosen) { @puzzles = shelf.puzzles + [chosen] }
   reward(@stall.set_up(chosen, kinds, column))
 }
 

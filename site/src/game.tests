@@ -2,7 +2,6 @@ import random
 import test_tabs { BrowserTab, css, open_tab }
 import ./helpers { stacked, zigzag }
 import ./link
-import ./panel { Pair }
 import ./playing { order_shown, repeat }
 
 with test_tabs
@@ -123,4 +122,14 @@ test "with no room in the browser, the stall still plays and keeps its stacks fo
   tab.click("Ripsaw")
   tab.click("Zigzag")
   expect order_shown(tab) == "BBABBABBABBAB"
+}
+
+test "a saved pair is inspected again before it's played" {
+  tab = open_tab("/?board=18-71_A_0")
+  tab.click("Zigzag")
+  text = tab.stored(:local, "peg-boards.stacks") else panic("nothing was saved")
+  tab.store(:local, "peg-boards.stacks", text.replace("[1,8]", "[9,9]"))
+  tab.click("Yours")
+  expect tab.has_text(css(".toast"), "didn't pass inspection")
+  expect board_shown(tab) == "17-71_AAAAAAAAAAAAA_0"
 }

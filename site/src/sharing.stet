@@ -4,7 +4,6 @@ import router
 import widgets/toasts
 import ./game
 import ./link
-import ./offer { inspect }
 import ./shelf { puzzle_for }
 
 task open_link {
@@ -17,13 +16,12 @@ task open_link {
     return
   }
 
-  // Anyone can write a link, so its pair is inspected like any other.
-  passed = inspect(board.pair) catch _ {
+  puzzle = puzzle_for(board.pair) catch _ {
     toasts.show("The pair in that link didn't pass inspection.", kind: :warning)
     return
   }
 
-  game.show_linked(puzzle_for(passed), board.order, board.aim)
+  game.show_linked(puzzle, board.order, board.aim)
 }
 
 task update_address {

@@ -25,9 +25,17 @@ fn stock(name: Str, pair: Pair, clue: Str) -> Puzzle {
   Puzzle { name, clue, offer }
 }
 
-pub fn puzzle_for(offer: Offer) -> Puzzle {
-  claim result.offer.pair == offer.pair
+fn in_stock(pair: Pair) -> Puzzle? { puzzles.first_where(puzzle => puzzle.offer.pair == pair) }
 
-  puzzles.first_where(puzzle => puzzle.offer.pair == offer.pair)
-    else Puzzle { name: "Yours", clue: "This pair is home-made, and has passed inspection.", offer }
+pub fn is_home_made(pair: Pair) -> Bool { in_stock(pair) is none }
+
+pub fn name_of(pair: Pair) -> Text { in_stock(pair)?.name else "Yours" }
+
+// A home-made pair is inspected each time, since anyone can write a link or change what's saved.
+pub fn puzzle_for(pair: Pair) -> Puzzle {
+  claim if succeeds { result.offer.pair == pair }
+  claim if fails refusal { refusal.is_true_of(pair) }
+
+  clue = "This pair is home-made, and has passed inspection."
+  in_stock(pair) else Puzzle { name: name_of(pair), clue, offer: inspect(pair) }
 }

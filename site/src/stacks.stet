@@ -14,6 +14,12 @@ pub fn Stacks.find(self, pair: Pair) -> Board? {
   @latest_first.first_where(board => board.pair == pair)
 }
 
+pub fn Stacks.pairs(self) -> List<Pair> {
+  claim every pair: Pair { result.has(pair) == (@find(pair) is not none) }
+
+  @latest_first.map(board => board.pair)
+}
+
 // A pair that hasn't been played starts with all its panels A, under the middle.
 pub fn Stacks.board_for(self, pair: Pair) -> Board { @find(pair) else untouched(pair) }
 

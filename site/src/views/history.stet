@@ -6,6 +6,7 @@ import ../figures { column_words, expected_balls }
 import ../forecast { chance }
 import ../game
 import ../round { Round }
+import ../shelf { is_home_made }
 
 data Line { number: Int, pair: Text, order: Text, aim: Int, won: Int, expected: F64 }
 Line is fields.Fields
@@ -13,7 +14,7 @@ Line is fields.Fields
 pub view History() {
   live lines = game.history.map(round => Line {
     number: round.number,
-    pair: round.puzzle.name,
+    pair: pair_name(round),
     order: spell(round.board.order),
     aim: round.board.aim,
     won: round.won,
@@ -58,6 +59,11 @@ pub view History() {
     }
   </data_table.Table>
   if @table.page_count > 1 { <data_table.Footer table={@table}/> }
+}
+
+fn pair_name(round: Round) -> Text {
+  (name, pair) = (round.puzzle.name, round.board.pair)
+  if is_home_made(pair) { "{name}, {pair.spelling()}" } else { name }
 }
 
 fn restack(round: Round) {

@@ -2,7 +2,7 @@
 .pairs :global([role=tab]) { gap: 3px; padding-inline: 4px }
 .star { color: var(--brass); fill: currentColor }
 .posted { display: grid; grid-template-columns: repeat(auto-fit, minmax(max(168px, 40%), 1fr)); gap: 8px; margin: 0; padding: 10px 0 0 }
-.posted > p { grid-column: 1 / -1 }
+.posted > p, label { grid-column: 1 / -1 }
 em { display: block; margin-top: 2px; color: var(--cream) }
 
 .panel-card {

@@ -7,25 +7,32 @@ import ../game
 import ../offer { best_alone }
 import ../panel { Kind, Odds, mood_of }
 import ../prizes
+import ../shelf { is_home_made, name_of }
 
 pub view Pairs() {
+  // The home-made pairs share a tab, since there may be any number of them.
+  live is_yours = is_home_made(game.board.pair)
+  live yours = if @is_yours { game.board.pair } else { game.home_made.first() }
+  live stock = shelf.puzzles.map(puzzle => puzzle.offer.pair)
+
   <div class="pairs">
     <tabs.Tabs
       id="pairs"
       aria-label="Pairs of panels"
-      items={game.puzzles}
-      selected={game.puzzle}
+      items={if @yours is some(pair) { @stock + [pair] } else { @stock }}
+      selected={game.board.pair}
       on.select={game.choose(value)}
     >
-      view label(puzzle) {
-        {puzzle.name}
-        if prizes.has_beaten(puzzle.offer.pair) {
+      view label(pair) {
+        "{name_of(pair)}"
+        if prizes.has_beaten(pair) {
           <Icon name={icons.star} class="star"/>
           <span class="sr-only">" beaten"</span>
         }
       }
     </tabs.Tabs>
     <tabs.Panel id="pairs" class="posted">
+      if @is_yours and game.home_made.size > 1 { <YourPairs/> }
       for kind in Kind.all { <Card kind={kind}/> }
       <p class="muted">
         "A peg marked " <Peg odds={7}/> " sends 7 balls in 10 to the right. "
@@ -33,6 +40,25 @@ pub view Pairs() {
       </p>
     </tabs.Panel>
   </div>
+}
+
+view YourPairs() {
+  live pairs = game.home_made.sorted_by(pair => pair.spelling())
+
+  fn choose(spelling: Str) {
+    game.choose(
+      @pairs.first_where(pair => pair.spelling() == spelling) else panic("it's not listed")
+    )
+  }
+
+  <label>
+    "Your pairs"
+    <select value={game.board.pair.spelling()} on.change={choose(value)}>
+      for pair in @pairs key pair.spelling() {
+        <option value={pair.spelling()}>{pair.spelling()}</option>
+      }
+    </select>
+  </label>
 }
 
 view Card(kind: Kind) {

@@ -6,7 +6,6 @@ import ../figures { percent }
 import ../game
 import ../offer { Offer, Refusal, best_alone, inspect, loses_alone }
 import ../panel { Kind, Odds, Pair, Tooth, longest_tooth, shortest_tooth }
-import ../shelf { puzzle_for }
 import ./pairs { Peg }
 
 type Finding = offered(Offer) | refused(Refusal)
@@ -21,8 +20,7 @@ pub view Workshop(on.close) {
   live finding = finding_for(@draft)
 
   fn play() {
-    :offered(passed) = @finding else return
-    game.choose(puzzle_for(passed))
+    game.choose(@draft)
     on.close()
   }
 

@@ -54,6 +54,8 @@ test "restacking an earlier home-made pair puts it back on the shelf" {
   }
 
   for label in ["Your drops", "Restack drop 1", "Zigzag", "Yours"] { tab.click(label) }
+  expect tab.texts(css("tbody tr")).map(line => line.first_bytes(14))
+    == ["2 Yours, 18-81", "1 Yours, 18-71"]
   expect tab.texts(css(".panel-card .peg")).join("") == "1871"
 }
 
