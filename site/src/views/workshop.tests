@@ -44,6 +44,19 @@ test "a tooth has two to five pegs, and a draft that's left changes nothing" {
   expect not tab.is_visible("Yours")
 }
 
+test "a stray click outside the workshop doesn't lose the draft" {
+  tab = open_tab("/")
+  tab.click("Make a pair")
+  tab.click("Add a peg to A")
+  tab.type("B, peg 1", "9")
+  tab.point_at(css("dialog"), -20.0, 50.0)
+  tab.pointer_down()
+  tab.pointer_up()
+  expect tab.count(css(".editor")) == 0
+  tab.click("Make a pair")
+  expect tab.texts(css(".editor .peg")).join("") == "17591"
+}
+
 test "restacking an earlier home-made pair puts it back on the shelf" {
   tab = open_tab("/")
   for peg in ["A, peg 2", "B, peg 1"] {
