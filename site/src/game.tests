@@ -6,7 +6,17 @@ import ./playing { order_shown, repeat }
 
 with test_tabs
 
-type Step = choose | stack | swap_top | aim | reload | come_back | follow_link | make
+type Step =
+  | choose
+  | stack
+  | swap_top
+  | aim
+  | reload
+  | come_back
+  | follow_link
+  | make
+  | sketch
+  | cancel
 
 // With so few pairs, random steps often come back to one.
 const pairs = [zigzag, Pair([1, 3, 3, 8], [7, 1, 5, 5]), Pair([1, 8], [7, 1]), Pair([1, 6], [5, 1])]
@@ -17,29 +27,35 @@ fn pick(tab: BrowserTab, at: Int) {
   if tab.is_visible("Your pairs") { tab.type("Your pairs", pairs[at].spelling()) }
 }
 
-fn make(tab: BrowserTab, pair: Pair) {
+fn open_workshop(tab: BrowserTab, expected: Pair) {
   tab.click("Make a pair")
+  expect teeth_in(tab, ".editor") == expected.spelling()
+}
+
+fn cut(tab: BrowserTab, pair: Pair) {
   for kind in Kind.all {
     (tooth, pegs) = (pair.panel(kind).tooth, css(".editor.kind-{kind.name} .peg"))
     while tab.count(pegs) > tooth.size { tab.click("Remove a peg from {kind.letter}") }
     while tab.count(pegs) < tooth.size { tab.click("Add a peg to {kind.letter}") }
     for at, odds in tooth { tab.type("{kind.letter}, peg {at + 1}", "{odds}") }
   }
+}
 
-  tab.click("Play this pair")
+fn teeth_in(tab: BrowserTab, card: Str) -> Text {
+  Kind.all.map(kind => tab.texts(css("{card}.kind-{kind.name} .peg")).join("")).join("-")
 }
 
 fn board_shown(tab: BrowserTab) -> Text {
-  teeth = ["a", "b"].map(kind => tab.texts(css(".panel-card.kind-{kind} .peg")).join(""))
-  "{teeth.join("-")}_{order_shown(tab)}_{tab.value("Chute")}"
+  "{teeth_in(tab, ".panel-card")}_{order_shown(tab)}_{tab.value("Chute")}"
 }
 
 // These are a few long runs, since a browser takes too long over Stet's usual hundreds.
-test "whatever the player does, each pair is found as they left it" {
+test "whatever the player does, their work is found as they left it" {
   set_time_limit(180s)
   var luck = random.new(each(0..4))
   tab = open_tab("/")
   var shown = stacked(zigzag, "A"), left = Map.of([zigzag], pair => (pair, stacked(pair, "A")))
+  var draft: Pair? = none
   for _ in 0..40 {
     at = luck.below(pairs.size)
     untouched = stacked(pairs[at], "A")
@@ -48,8 +64,23 @@ test "whatever the player does, each pair is found as they left it" {
         pick(tab, at)
         if shown.pair != pairs[at] { shown = copy left.get_or_insert(pairs[at], untouched) }
       }
+      :sketch => {
+        open_workshop(tab, draft else shown.pair)
+        sketch = Pair([9, 2, 4], pairs[at].b.tooth)
+        cut(tab, sketch)
+        draft = sketch
+        if luck.chance(0.5) { tab.press("escape") } else { tab.reload() }
+      }
+      :cancel => {
+        open_workshop(tab, draft else shown.pair)
+        tab.click("Cancel")
+        draft = none
+      }
       :make => {
-        make(tab, pairs[at])
+        open_workshop(tab, draft else shown.pair)
+        cut(tab, pairs[at])
+        tab.click("Play this pair")
+        draft = none
         if shown.pair != pairs[at] { shown = copy left.get_or_insert(pairs[at], untouched) }
       }
       :stack => {
