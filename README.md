@@ -25,7 +25,7 @@ There are four pairs, each with hints. You get a pair's star when more than half
 - A stack *loses* if a ball's chance of the losing bin is over a half, and *wins* if its chance of the winning bin is.
 - If you change the board while balls are falling, they land at once on the old board, and the result goes in "Your drops".
 - The address holds the board. The browser keeps your stars, and the stack and aim that you last had for each pair. The list of drops lasts until you reload.
-- Every home-made or linked pair that you've played stays under "Yours", where it goes by its pegs, as in 18-71.
+- Every home-made or linked pair that you've played stays under "Yours", where it goes by its pegs, as in 18-71. The workshop's draft is kept until you play it or press Cancel.
 - A link's stack only takes the place of your own once you change it. If two tabs play the same pair, the later one's stack is kept.
 
 ## The rules, and how they're kept

@@ -1,5 +1,7 @@
 // The player cuts a pair of their own here, and sees it inspected as they go.
 import icons { Icon }
+import json { Json }
+import storage
 import widgets/dialog
 import ../ball { ticket_count }
 import ../figures { percent }
@@ -7,6 +9,12 @@ import ../game
 import ../offer { Offer, Refusal, best_alone, inspect, loses_alone }
 import ../panel { Kind, Odds, Pair, Tooth, longest_tooth, shortest_tooth }
 import ./pairs { Peg }
+
+// A draft is kept until it's played or canceled, however else the workshop is left.
+data Bench { draft: Pair? = none }
+Bench is Json
+
+live bench = storage.slot("peg-boards.bench", Bench {})
 
 type Finding = offered(Offer) | refused(Refusal)
 
@@ -16,12 +24,19 @@ fn finding_for(pair: Pair) -> Finding {
 }
 
 pub view Workshop(on.close) {
-  var draft = game.board.pair
+  live draft = @bench.value.draft else game.board.pair
   live finding = finding_for(@draft)
+
+  fn cut(a: Tooth, b: Tooth) { @bench.set(Bench { draft: Pair(a, b) }) }
+
+  fn clear_and_close() {
+    @bench.set(Bench {})
+    on.close()
+  }
 
   fn play() {
     game.choose(@draft)
-    on.close()
+    clear_and_close()
   }
 
   <dialog.Dialog aria-label="Make a pair" class="workshop" on.close={on.close()}>
@@ -30,8 +45,8 @@ pub view Workshop(on.close) {
       "Set the pegs of each panel's tooth. The stall only takes a pair that passes all three checks."
     </p>
     <div class="teeth">
-      <ToothEditor kind={:a} tooth={edit @draft.a.tooth}/>
-      <ToothEditor kind={:b} tooth={edit @draft.b.tooth}/>
+      <ToothEditor kind={:a} tooth={@draft.a.tooth} on.cut={cut(value, @draft.b.tooth)}/>
+      <ToothEditor kind={:b} tooth={@draft.b.tooth} on.cut={cut(@draft.a.tooth, value)}/>
     </div>
     <ul class="checks" aria-live="polite">
       for kind in Kind.all {
@@ -49,7 +64,7 @@ pub view Workshop(on.close) {
       <Check has_passed={@finding is :offered(_)}>"{about_mixtures(@finding)}"</Check>
     </ul>
     <footer>
-      <button on.click={on.close()}>"Cancel"</button>
+      <button on.click={clear_and_close()}>"Cancel"</button>
       <button class="primary" disabled={@finding is :refused(_)} on.click={play()}>
         "Play this pair"
       </button>
@@ -74,8 +89,12 @@ view Check(has_passed: Bool, children: view()) {
   </li>
 }
 
-view ToothEditor(kind: Kind, edit tooth: Tooth) {
-  fn set_odds(at: Int, odds: Int) { @tooth[at] = Odds.of(odds) else return }
+view ToothEditor(kind: Kind, tooth: Tooth, on.cut: Tooth) {
+  fn set_odds(at: Int, odds: Int) {
+    var pegs = copy tooth
+    pegs[at] = Odds.of(odds) else return
+    on.cut(pegs)
+  }
 
   <div class="editor kind-{kind.name}">
     <div class="heading">
@@ -83,22 +102,22 @@ view ToothEditor(kind: Kind, edit tooth: Tooth) {
       <button
         class="icon small"
         aria-label="Remove a peg from {kind.letter}"
-        disabled={@tooth.size == shortest_tooth}
-        on.click={@tooth = @tooth[..@tooth.size - 1]}
+        disabled={tooth.size == shortest_tooth}
+        on.click={on.cut(tooth[..tooth.size - 1])}
       >
         <Icon name={icons.minus}/>
       </button>
       <button
         class="icon small"
         aria-label="Add a peg to {kind.letter}"
-        disabled={@tooth.size == longest_tooth}
-        on.click={@tooth = @tooth + [5]}
+        disabled={tooth.size == longest_tooth}
+        on.click={on.cut(tooth + [5])}
       >
         <Icon name={icons.plus}/>
       </button>
     </div>
     <div class="sliders">
-      for at, odds in @tooth key at {
+      for at, odds in tooth key at {
         <div>
           <input
             type="range"

@@ -39,8 +39,7 @@ test "a tooth has two to five pegs, and a draft that's left changes nothing" {
   expect tab.texts(css(".panel-card .peg")).join("") == "1771"
 
   // A pair that the stall already has keeps its own name.
-  tab.click("Make a pair")
-  tab.click("Play this pair")
+  for label in ["Make a pair", "Cancel", "Make a pair", "Play this pair"] { tab.click(label) }
   expect not tab.is_visible("Yours")
 }
 
