@@ -49,3 +49,18 @@ test "the explanation tells winning from drifting right" {
   tab.visit("/?board=1763-6317_ABBAABBAABBAB_-2")
   expect tab.has_text(css(".diagnosis"), "Your stack is close")
 }
+
+test "a stack that meets only fair pegs isn't blamed on stingy ones" {
+  tab = open_tab("/?board=1565-51_BA_0")
+  expect tab.texts(css(".moods"))[2] == "100% fair"
+  expect tab.has_text(css(".diagnosis"), "exactly even")
+}
+
+// By a separate program, only 31% of the first's balls end in the two pockets past the line, and
+// the second wins just 39.5%.
+test "the explanation doesn't put the balls nearer the line than they are" {
+  tab = open_tab("/?board=1557-55417_ABABAAABABABB_1")
+  expect tab.has_text(css(".diagnosis"), "on average the losers fall further")
+  tab.visit("/?board=1338-7155_ABBBABABABAAA_1")
+  expect tab.has_text(css(".diagnosis"), "drifts right, and still loses")
+}
