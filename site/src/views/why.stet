@@ -8,10 +8,6 @@ import ../panel { Kind, Mood }
 import ./handover { Handovers }
 
 pub view Why() {
-  live is_mixed = Kind.all.all(kind => game.board.order.has(kind))
-  live is_winner = verdict(game.board) == :wins
-  live drifts_right = 2 * bounces_right(game.board) > bounce_count
-
   <div class="why">
     <section class="overall">
       <div class="words">
@@ -22,7 +18,7 @@ pub view Why() {
           "panel's teeth are set differently, so it can be generous just where the first one "
           "leaves the balls. Two losing games that add up to a win are called Parrondo's paradox."
         </p>
-        <p class="diagnosis">"{diagnosis(@is_mixed, @is_winner, @drifts_right)}"</p>
+        <p class="diagnosis">"{diagnosis(game.board)}"</p>
       </div>
       <div class="words">
         <h3>"The pegs that the balls meet, from this chute"</h3>
@@ -63,12 +59,13 @@ view Diet(name: Str, board: Board) {
   </div>
 }
 
-fn diagnosis(is_mixed: Bool, is_winner: Bool, drifts_right: Bool) -> Text {
-  if not is_mixed {
+fn diagnosis(board: Board) -> Text {
+  if not Kind.all.all(kind => board.order.has(kind)) {
     return "Your stack is all one panel, so it loses. Try slipping in the other."
   }
 
-  match (is_winner, drifts_right) {
+  drifts_right = 2 * bounces_right(board) > bounce_count
+  match (verdict(board) == :wins, drifts_right) {
     (true, true) => "Your stack makes that reversal. No peg has changed, but the balls are handed "
       + "to better ones, so most bounces go right."
     (true, false) => "Your stack wins without drifting right. It gathers most balls just past the "

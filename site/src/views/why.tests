@@ -1,5 +1,10 @@
 import test_tabs { css, open_tab }
+import ../forecast { spread }
+import ../helpers { numbered }
+import ../link
+import ../panel { Pair }
 import ../playing { repeat }
+import ../shelf { puzzles }
 
 with test_tabs
 
@@ -63,4 +68,47 @@ test "the explanation doesn't put the balls nearer the line than they are" {
   expect tab.has_text(css(".diagnosis"), "on average the losers fall further")
   tab.visit("/?board=1338-7155_ABBBABABABAAA_1")
   expect tab.has_text(css(".diagnosis"), "drifts right, and still loses")
+}
+
+// What a player would take a sentence to mean, in terms of where the balls end up.
+fn is_true_of(board: Board, sentence: Str) -> Bool {
+  pockets = spread(board, 13)
+  (lost, won) = (pockets[..7].sum(), pockets[7..].sum())
+
+  // How many columns from the line the losers and the winners end, in all.
+  leftward = List.filled_by(7, at => (2 * at + 1) * pockets[6 - at]).sum()
+  rightward = List.filled_by(7, at => (2 * at + 1) * pockets[7 + at]).sum()
+  (mean_left, mean_right) = (F64(leftward) / F64(lost), F64(rightward) / F64(won))
+  is_mixed = board.order.has(:a) and board.order.has(:b)
+
+  match sentence {
+    "Your stack is all one panel, so it loses" => not is_mixed and lost > won
+    "Your stack makes that reversal" => won > lost
+    "No peg has changed, but the balls are handed to better ones, so most bounces go right" =>
+      rightward > leftward
+    "Your stack wins without drifting right" => won > lost and rightward <= leftward
+    "It gathers most balls just past the line, while the losers fall further from it" =>
+      2 * pockets[7..9].sum() > lost + won and mean_left > mean_right
+    "Your stack is close" => lost > won and 100 * won >= 45 * (lost + won)
+    "Most bounces go right, but too many balls still finish just left of the line" =>
+      rightward > leftward and lost > won
+    "Your stack is a mixture, but it still hands too many balls to stingy pegs" =>
+      is_mixed and lost > won and bounces_off(board, :stingy) > 0
+    "Try slipping in the other" | "The chart below shows where" | "" => true
+    else => panic("say here what this sentence means")
+  }
+}
+
+test "every sentence of the explanation is true of the player's stack" {
+  // The last two pairs have stacks that are exactly even.
+  pairs =
+    puzzles.map(puzzle => puzzle.offer.pair) + [Pair([1, 5, 6, 5], [5, 1]), Pair([6, 2], [4, 5])]
+  pair = pairs[each(0..6)]
+  aim = each(-2..3)
+  for bits in 0..8192 {
+    board = numbered(pair, bits, aim)
+    text = diagnosis(board)
+    untrue = text.split('.').list().filter(sentence => not is_true_of(board, sentence.trim()))
+    expect untrue.map(sentence => "{link.write(board)}: {sentence}") == []
+  }
 }
