@@ -65,14 +65,15 @@ fn diagnosis(board: Board) -> Text {
   }
 
   drifts_right = 2 * bounces_right(board) > bounce_count
-  match (verdict(board) == :wins, drifts_right) {
-    (true, true) => "Your stack makes that reversal. No peg has changed, but the balls are handed "
+  match (verdict(board), drifts_right) {
+    (:wins, true) => "Your stack makes that reversal. No peg has changed, but the balls are handed "
       + "to better ones, so most bounces go right."
-    (true, false) => "Your stack wins without drifting right. It gathers most balls just past the "
-      + "line, while the losers fall further from it."
-    (false, true) => "Your stack is close. Most bounces go right, but too many balls still finish "
-      + "just left of the line."
-    (false, false) => "Your stack is a mixture, but it still hands too many balls to stingy pegs. "
+    (:wins, false) => "Your stack wins without drifting right. Most balls finish past the line, "
+      + "though on average the losers fall further from it."
+    (:ties, _) => "Your stack is exactly even. A ball is as likely to win as to lose."
+    (:loses, true) => "Your stack drifts right, and still loses. Most balls finish left of the "
+      + "line, though on average the winners fall further from it."
+    (:loses, false) => "Your stack is a mixture, but it still hands too many balls to stingy pegs. "
       + "The chart below shows where."
   }
 }

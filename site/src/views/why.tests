@@ -52,7 +52,7 @@ test "the explanation tells winning from drifting right" {
   tab = open_tab("/?board=1763-6317_BBBAABBAABBAB_0")
   expect tab.has_text(css(".diagnosis"), "wins without drifting right")
   tab.visit("/?board=1763-6317_ABBAABBAABBAB_-2")
-  expect tab.has_text(css(".diagnosis"), "Your stack is close")
+  expect tab.has_text(css(".diagnosis"), "drifts right, and still loses")
 }
 
 test "a stack that meets only fair pegs isn't blamed on stingy ones" {
@@ -87,11 +87,12 @@ fn is_true_of(board: Board, sentence: Str) -> Bool {
     "No peg has changed, but the balls are handed to better ones, so most bounces go right" =>
       rightward > leftward
     "Your stack wins without drifting right" => won > lost and rightward <= leftward
-    "It gathers most balls just past the line, while the losers fall further from it" =>
-      2 * pockets[7..9].sum() > lost + won and mean_left > mean_right
-    "Your stack is close" => lost > won and 100 * won >= 45 * (lost + won)
-    "Most bounces go right, but too many balls still finish just left of the line" =>
-      rightward > leftward and lost > won
+    "Most balls finish past the line, though on average the losers fall further from it" =>
+      won > lost and mean_left > mean_right
+    "Your stack is exactly even" | "A ball is as likely to win as to lose" => won == lost
+    "Your stack drifts right, and still loses" => lost > won and rightward > leftward
+    "Most balls finish left of the line, though on average the winners fall further from it" =>
+      lost > won and mean_right > mean_left
     "Your stack is a mixture, but it still hands too many balls to stingy pegs" =>
       is_mixed and lost > won and bounces_off(board, :stingy) > 0
     "Try slipping in the other" | "The chart below shows where" | "" => true
