@@ -8,7 +8,7 @@ pub type Hint = aim_at(Aim) | swap(row: Int)
 // There's none for a board that can't be bettered.
 pub fn next_hint(board: Board, survey: Survey) -> Hint? {
   if chance(board, :winning) == survey.best_chance { return none }
-  routes = survey.best_by_aim.map(goal => steps_between(board, goal))
+  routes = survey.best_winners.map(goal => steps_between(board, goal))
   (try routes.min_by(steps => steps.size)).first()
 }
 

@@ -12,8 +12,8 @@ part proofs/search
 pub data Survey {
   best: Board,
   best_chance: Int = 0,
-  // A board that's as good as the best, for each aim that has one.
-  best_by_aim: List<Board> = [],
+  // Every winning board that's as good as the best. Losers are left out, since all of them may tie.
+  best_winners: List<Board> = [],
   tried: Int = 0,
   winners: Int = 0,
 }
@@ -100,10 +100,11 @@ fn Survey.consider(edit self, board: Board, pockets: [Int]) {
   (lost, won) = (total_in(:losing, pockets), total_in(:winning, pockets))
   proof bins_share_all_tickets(board, pockets)
   @tried += 1
-  if judge(lost, won) == :wins { @winners += 1 }
+  is_winner = judge(lost, won) == :wins
+  if is_winner { @winners += 1 }
   if won < @best_chance { return }
-  if won > @best_chance { @best_by_aim.clear() }
-  if @best_by_aim.last()?.aim != board.aim { @best_by_aim.push(board) }
+  if won > @best_chance { @best_winners.clear() }
+  if is_winner { @best_winners.push(board) }
 
   // Of two that are as good, the one that's aimed nearer the middle is kept.
   if (won, -board.aim.abs()) > (@best_chance, -@best.aim.abs()) {

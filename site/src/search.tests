@@ -15,24 +15,26 @@ const varied_pairs = [
 
 test "the search agrees with calculating each stack by itself" {
   pair = varied_pairs[each(0..7)]
-  var best_at_aim = [0; 5], winners = 0
+  var best_at_aim = [0; 5], winners = List<Board>()
   for aim in -2..=2 {
     for bits in 0..8192 {
       order = List.filled_by(13, row => if (bits >> row) & 1 == 0 { Kind.a } else { Kind.b })
       board = Board { pair, order, aim }
       best_at_aim[aim + 2] = max(best_at_aim[aim + 2], chance(board, :winning))
-      if verdict(board) == :wins { winners += 1 }
+      if verdict(board) == :wins { winners.push(board) }
     }
   }
 
   best_chance = best_at_aim.max() else panic("there are five aims")
   found = survey(pair)
-  expect (found.tried, found.winners, found.best_chance) == (40_960, winners, best_chance)
+  expect (found.tried, found.winners, found.best_chance) == (40_960, winners.size, best_chance)
   expect chance(found.best, :winning) == best_chance
 
+  best_winners = winners.filter(board => chance(board, :winning) == best_chance)
+  expect found.best_winners.size == best_winners.size
+  expect best_winners.all(board => found.best_winners.has(board))
+
   best_aims = [-2, -1, 0, 1, 2].filter(aim => best_at_aim[aim + 2] == best_chance)
-  expect found.best_by_aim.map(board => Int(board.aim)) == best_aims
-  expect found.best_by_aim.all(board => chance(board, :winning) == best_chance)
   expect best_aims.all(aim => found.best.aim.abs() <= aim.abs())
 }
 
