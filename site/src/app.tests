@@ -26,6 +26,14 @@ test "on a phone the button is on the first screen, and brings the tray into vie
   expect 0.0 <= canvas.y and canvas.y + canvas.height <= tab.bounding_box("Release 500 balls").y
 }
 
+test "in a narrow window, the button's bar doesn't hide the panel that the keyboard is on" {
+  tab = open_tab("/")
+  tab.resize(900, 700)
+  for _ in 0..22 { tab.press("tab") }
+  expect tab.is_focused("Swap panel 10, now A")
+  expect not tab.bounding_box(css(":focus")).overlaps(tab.bounding_box(css(".release")))
+}
+
 test "the page survives someone who presses things at random" {
   set_time_limit(120s)
   open_tab("/").run_random_steps(60)
