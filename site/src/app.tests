@@ -34,6 +34,25 @@ test "in a narrow window, the button's bar doesn't hide the panel that the keybo
   expect not tab.bounding_box(css(":focus")).overlaps(tab.bounding_box(css(".release")))
 }
 
+test "Tab reaches every control, and each can be seen when it does" {
+  set_time_limit(120s)
+  (width, height) = each((390, 800), (640, 400), (900, 700), (1280, 600))
+  tab = open_tab("/")
+  tab.resize(width, height)
+  controls = `:is(button, input):enabled:not([tabindex="-1"])`
+  var reached = 0
+  while not tab.is_focused("Look at row 13") {
+    tab.press("tab")
+    if tab.count(css("{controls}:focus")) == 0 { continue }
+    reached += 1
+    (box, bar) = (tab.bounding_box(css(":focus")), tab.bounding_box(css(".release")))
+    expect 0.0 < box.y + box.height / 2.0 < F64(height)
+    expect bar.overlaps(box) == (tab.count(css(".release :focus")) == 1)
+  }
+
+  expect reached == tab.count(css(controls))
+}
+
 test "the page survives someone who presses things at random" {
   set_time_limit(120s)
   open_tab("/").run_random_steps(60)
