@@ -88,6 +88,9 @@ h3 { font-size: 1rem }
 }
 
 @media (max-width: 960px) {
+  /* Whatever is scrolled into view stays clear of the release button's bar. */
+  html { scroll-padding-bottom: 60px }
+
   main { padding: 16px 14px 48px }
   h1 { font-size: 1.6rem }
   .stall { display: flex; flex-direction: column }

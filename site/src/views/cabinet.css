@@ -1,6 +1,5 @@
 .cabinet {
   grid-area: cabinet;
-  scroll-margin-bottom: 60px;
   display: flex;
   border: 3px solid #b9853a;
   border-radius: 16px;
