@@ -12,6 +12,10 @@ test "each pair posts its odds, and how its panels do alone" {
     == ["Alone, at most 41.6% win", "Alone, at most 44.0% win"]
 }
 
+test "it takes no mouse to learn that the posted pegs repeat" {
+  expect open_tab("/").has_text(css(".posted"), "pegs repeat along")
+}
+
 test "another pair starts afresh, even in the middle of a drop" {
   tab = open_tab("/")
   repeat(tab, "BA")
