@@ -3,6 +3,8 @@ import ./playing { release_and_skip }
 
 with test_tabs
 
+const controls = `:is(button, input, select):enabled:not([tabindex="-1"])`
+
 test "the page fits a phone, with the longest teeth and every topic" {
   set_time_limit(120s)
   tab = open_tab("/?board=14557-45571_BA_-2")
@@ -39,7 +41,6 @@ test "Tab reaches every control, and each can be seen when it does" {
   (width, height) = each((390, 800), (640, 400), (900, 700), (1280, 600))
   tab = open_tab("/")
   tab.resize(width, height)
-  controls = `:is(button, input):enabled:not([tabindex="-1"])`
   var reached = 0
   while not tab.is_focused("Look at row 13") {
     tab.press("tab")
@@ -51,6 +52,15 @@ test "Tab reaches every control, and each can be seen when it does" {
   }
 
   expect reached == tab.count(css(controls))
+}
+
+test "every tooltip is on something that the keyboard can reach" {
+  tab = open_tab("/")
+  release_and_skip(tab)
+  for label in ["Why it works", "Exact spread", "Your drops", "Make a pair"] {
+    tab.click(label)
+    expect tab.count(css("[data-tip]")) == tab.count(css("{controls}[data-tip]"))
+  }
 }
 
 test "the page survives someone who presses things at random" {
