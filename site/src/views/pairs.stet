@@ -35,6 +35,7 @@ pub view Pairs() {
       if @is_yours and game.home_made.size > 1 { <YourPairs/> }
       for kind in Kind.all { <Card kind={kind}/> }
       <p class="muted">
+        "These pegs repeat along each panel. "
         "A peg marked " <Peg odds={7}/> " sends 7 balls in 10 to the right. "
         <em>{game.puzzle.clue}</em>
       </p>
@@ -69,7 +70,7 @@ view Card(kind: Kind) {
     <div class="tooth">
       <b class="letter">{kind.letter}</b>
       for at, odds in @pair.panel(kind).tooth key at { <Peg odds={odds}/> }
-      <span class="muted" data-tip="These pegs repeat along the panel">"…"</span>
+      <span class="muted">"…"</span>
     </div>
     <small>"Alone, at most " <b>{@alone}</b> " win"</small>
   </div>
