@@ -30,9 +30,9 @@ There are four pairs, each with hints. You get a pair's star when more than half
 
 ## The rules, and how they're kept
 
-The proofs are about calls that return. That the code ends and doesn't panic is only tested, and ranges and `require` lines that the compiler couldn't prove are checked at run time. The proofs stop at values: what a control asks for, and what the page then shows, are only tested.
+The proofs are about calls that return. Except for a drop's balls, it's only tested that the code ends and doesn't panic, and ranges and `require` lines that the compiler couldn't prove are checked at run time. The proofs stop at values: what a control asks for, and what the page then shows, are only tested.
 
-**Every ball ends in exactly one bin** (ball.stet, drop.stet). It's proved that a drop has 500 balls, that each goes one column left or right in every row, and that each pocket and bin counts just the landed balls whose paths end there. When all have landed, the two bins add up to 500. That the animation follows those paths, and goes on until all have landed, is only tested.
+**Every ball ends in exactly one bin** (ball.stet, drop.stet). It's proved that a drop has 500 balls, that each goes one column left or right in every row, and that each pocket and bin counts just the landed balls whose paths end there. When all have landed, the two bins add up to 500. Working out the paths and landing the balls always end, and can't panic unless the stack runs out. That the animation follows those paths, and goes on until all have landed, is only tested.
 
 **Expected results come from the odds that the balls use** (board.stet, drop.stet, forecast.stet). A ball's path is settled by a ticket of thirteen digits. It's proved that a peg's odds are those of its row's panel in its column, and that every ball of a drop bounces as its ticket and the pegs of that drop's board say. It's also proved that the forecast for each pocket, and for each bin, is exactly how many of the 10¹³ tickets would take a ball there. That tickets are drawn evenly, and afresh for each drop, is only tested.
 

@@ -29,6 +29,8 @@ pub type Drop {
 
 pub fn Drop.new(board: Board, seed: u64) -> Drop {
   claim result.board == board and result.landed == 0
+  claim terminates
+  claim never panics except ["deep recursion"]
 
   var luck = random.new(seed)
   var balls = List<Ball>()
@@ -43,6 +45,8 @@ pub fn Drop.is_over(self) -> Bool {
 }
 
 pub fn Drop.in_bin(self, bin: Bin) -> Int {
+  claim result == @balls[..@landed].count(ball => bin_of(ball.pocket) == bin)
+
   if bin == :losing { @lost } else { @won }
 }
 
@@ -50,6 +54,8 @@ pub fn Drop.in_bin(self, bin: Bin) -> Int {
 pub fn Drop.land(edit self, count: Int) {
   claim @landed == max(old @landed, min(count, ball_count))
   claim identical(@balls, old @balls) and identical(@board, old @board)
+  claim terminates
+  claim never panics
 
   while @landed < min(count, ball_count) { @land_next() }
 }
