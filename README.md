@@ -46,6 +46,8 @@ The proofs are about calls that return. Except for a drop's balls, it's only tes
 - A refusal is true, so no good pair is refused. Either the panel that it names ties or wins from some aim, or no order wins from any aim, and the chance that it quotes is the best there is.
 - The search's best is unbeaten among all 40,960 set-ups, and its chance and the count of winners are exact. So is a panel's best chance alone.
 
+A test of every possible panel shows that one that loses alone also drifts left on average.
+
 Everything else is only tested: the explanation's figures, hints and the boards that they lead to, links and controls. Tests read the canvas's pegs, streams, bins, marks and piles by their pixels. Its lettering goes through a port, where tests read each figure and its place, and pixels show that each kind of figure is really painted. The shapes of the letters and the confetti's motion were only checked by eye.
 
 ## The code

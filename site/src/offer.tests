@@ -1,5 +1,7 @@
 import ./board { spell }
 import ./helpers { zigzag }
+import ./insight { bounce_count, bounces_right }
+import ./link
 
 test "a pair that loses alone and wins together is offered, with its best stack" {
   best = inspect(zigzag).survey.best
@@ -25,4 +27,21 @@ test "two losers that no order can rescue are refused" {
 test "a pair whose best mixture only ties is refused, and one notch more is offered" {
   expect inspect(Pair([1, 5], [5, 1])) fails Refusal.no_mixture_wins(5_000_000_000_000)
   expect inspect(Pair([1, 6], [5, 1])).survey.winners == 70
+}
+
+// The brief and the explanation both say so, though inspection only asks which bin gets more.
+test "every panel that loses alone also drifts left, from every aim" {
+  set_time_limit(120s)
+  var losers = 0
+  for digits in 11..=99_999 {
+    pair = link.parse("{digits}-11_A_0")?.pair else continue
+    if not loses_alone(pair, :a) { continue }
+    losers += 1
+    for aim in -2..=2 {
+      expect 2 * bounces_right(Board.alone(pair, :a, aim)) < bounce_count
+    }
+  }
+
+  // This came from a separate program.
+  expect losers == 15_866
 }
