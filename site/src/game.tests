@@ -1,5 +1,5 @@
 import random
-import test_tabs { BrowserTab, css, open_tab }
+import test_tabs { BrowserTab, css, open_blank_tab, open_tab }
 import ./helpers { stacked, zigzag }
 import ./link
 import ./playing { order_shown, repeat }
@@ -153,6 +153,15 @@ test "with no room in the browser, the stall still plays and keeps its stacks fo
   tab.click("Ripsaw")
   tab.click("Zigzag")
   expect order_shown(tab) == "BBABBABBABBAB"
+}
+
+test "a full browser isn't complained of until there's something to save" {
+  tab = open_blank_tab()
+  tab.set_storage_full(true)
+  tab.visit("/")
+  expect not tab.screen().contains("couldn't be saved")
+  tab.click("All B")
+  expect tab.screen().contains("couldn't be saved")
 }
 
 test "a saved pair is inspected again before it's played" {
