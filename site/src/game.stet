@@ -34,12 +34,13 @@ pub fn choose(pair: Pair) {
   }
 
   resume(chosen)
+  save()
 }
 
 // Sets a pair up as the player left it.
 pub fn resume(chosen: Puzzle) {
   left = @saved.value.board_for(chosen.offer.pair)
-  set_up(chosen, left.order, left.aim)
+  show(chosen, left.order, left.aim)
 }
 
 pub fn stack(take kinds: Order) { set_up(@puzzle, kinds, @board.aim) }
@@ -78,6 +79,10 @@ pub fn show_linked(take chosen: Puzzle, take kinds: Order, column: Aim) {
 
 fn set_up(take chosen: Puzzle, take kinds: Order, column: Aim) {
   show(chosen, kinds, column)
+  save()
+}
+
+fn save() {
   shown = @board
   @saved.change(it => it.keep(shown))
 }
