@@ -9,6 +9,12 @@ It's written in Stet, whose pages are experimental. It has only been tried in Ch
     stet test           # runs the tests, which need Node 22.15 and Chromium
     stet release        # writes the site to site/dist
 
+## Questions for the owner
+
+- **Should a pair have to reverse the drift?** One is offered if some stack sends over half the balls to the winning bin. For many home-made pairs, such as 4543-2811, the average ball still ends left of the chute on every stack. The stall's own four do reverse it, and inspection could ask that of all.
+- **Should "Your drops" outlast a reload?** Now it doesn't, and balls that are still in the air then earn no star. The list could be saved, as the stacks are.
+- **Should there be an Undo?** "All A", "Show the best" and the like replace the player's stack without asking. Only one that has been dropped through can be brought back.
+
 ## How to play
 
 - **Stack** thirteen panels. Click one to swap it for the other kind, drag its tab to move it, or type a pattern to repeat. A peg marked 7 sends seven balls in ten to the right.
@@ -40,7 +46,7 @@ The proofs are about calls that return. Except for a drop's balls, it's only tes
 
 **A star takes a winning drop on a winning stack** (round.stet, prizes.stet). It's proved that a drop's note earns one just when it has more than 250 winners and its stack's chance is over a half, and that the page awards one for no other note. It's only tested that each finished drop's note is passed on for this, and that the star is saved for the right pair.
 
-**A pair is offered only if each panel loses alone and some mixture wins** (offer.stet, search.stet). Each pair is checked by calculation: the stall's own when the page is built, and home-made or linked ones before they can be played. These are proved for every pair:
+**A pair is offered only if each panel loses alone and some mixture wins** (offer.stet, search.stet). Each pair is checked by calculation: the stall's own when the page is built, and home-made, linked or saved ones before they can be played. These are proved for every pair:
 
 - One that passes has two panels that each lose alone from all five aims, and a stack that wins. The stall's board never has any other pair.
 - A refusal is true, so no good pair is refused. Either the panel that it names ties or wins from some aim, or no order wins from any aim, and the chance that it quotes is the best there is.
@@ -48,10 +54,12 @@ The proofs are about calls that return. Except for a drop's balls, it's only tes
 
 A test of every possible panel shows that one that loses alone also drifts left on average.
 
+**Each pair is found as you left it** (stacks.stet). It's proved that keeping a board loses no other pair and alters no other pair's board, and that keeping a link's board replaces only an untouched one. That the page saves each change and brings it back, and keeps the workshop's draft, is only tested.
+
 Everything else is only tested: the explanation's figures, hints and the boards that they lead to, links and controls. Tests read the canvas's pegs, streams, bins, marks and piles by their pixels. Its lettering goes through a port, where tests read each figure and its place, and pixels show that each kind of figure is really painted. The shapes of the letters and the confetti's motion were only checked by eye.
 
 ## The code
 
-In site/src, the rules are in panel, board, ball, drop, forecast, search, offer, shelf, stall, round, hint, insight and link. None has vars or views. game, prizes and sharing hold the state, picture/ paints the canvas, and views/ has the markup.
+In site/src, the rules are in panel, board, ball, drop, forecast, search, offer, shelf, stall, stacks, round, hint, insight and link. None has vars or views. game, prizes and sharing hold the state, picture/ paints the canvas, and views/ has the markup.
 
-The page uses Stet's look, sortable, data_table, tabs, dialog, toasts, tooltips and icons. It leaves out widgets/shortcuts, since there are few controls, and each can be reached by the keyboard already.
+The page uses Stet's look, sortable, data_table, tabs, dialog, toasts, tooltips and icons. It leaves out widgets/shortcuts, since there are few controls, and each can be reached by the keyboard already. "Your pairs" is a plain select and not a combobox, since a pair has no name to search by.
