@@ -25,7 +25,11 @@ fn stock(name: Str, pair: Pair, clue: Str) -> Puzzle {
   Puzzle { name, clue, offer }
 }
 
-fn in_stock(pair: Pair) -> Puzzle? { puzzles.first_where(puzzle => puzzle.offer.pair == pair) }
+fn in_stock(pair: Pair) -> Puzzle? {
+  claim if result is some(found) { found.offer.pair == pair }
+
+  puzzles.first_where(puzzle => puzzle.offer.pair == pair)
+}
 
 pub fn is_home_made(pair: Pair) -> Bool { in_stock(pair) is none }
 
