@@ -34,6 +34,7 @@ pub table Kind | letter: Str {
   a            | "A"
   b            | "B"
 }
+
 pub Kind is Json
 
 pub fn Kind.other(self) -> Kind {

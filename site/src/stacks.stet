@@ -27,7 +27,9 @@ fn untouched(pair: Pair) -> Board { Board.alone(pair, :a, 0) }
 
 pub fn Stacks.keep(edit self, board: Board) {
   claim @find(board.pair) == board
-  claim every other: Pair { other == board.pair or @find(other) == (old self).find(other) }
+  claim every other: Pair {
+    other == board.pair or @find(other) == (old self).find(other)
+  }
 
   @latest_first = [board] + @latest_first.filter(kept => kept.pair != board.pair)
 }
@@ -36,7 +38,9 @@ pub fn Stacks.keep(edit self, board: Board) {
 pub fn Stacks.keep_linked(edit self, board: Board) {
   spec earlier = (old self).board_for(board.pair)
   claim @find(board.pair) == if earlier == untouched(board.pair) { board } else { earlier }
-  claim every other: Pair { other == board.pair or @find(other) == (old self).find(other) }
+  claim every other: Pair {
+    other == board.pair or @find(other) == (old self).find(other)
+  }
 
   own = @board_for(board.pair)
   @keep(if own == untouched(board.pair) { board } else { own })
