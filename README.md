@@ -9,16 +9,11 @@ It's written in Stet, whose pages are experimental. It has only been tried in Ch
     stet test           # runs the tests, which need Node 22.15 and Chromium
     stet release        # writes the site to site/dist
 
-## Questions for the owner
-
-- **Should a pair have to reverse the drift?** One is offered if some stack sends over half the balls to the winning bin. For many home-made pairs, such as 4543-2811, the average ball still ends left of the chute on every stack. The stall's own four do reverse it, and inspection could ask that of all.
-- **Should "Your drops" outlast a reload?** Now it doesn't, and balls that are still in the air then earn no star. The list could be saved, as the stacks are.
-- **Should there be an Undo?** "All A", "Show the best" and the like replace the player's stack without asking. Only one that has been dropped through can be brought back.
-
 ## How to play
 
 - **Stack** thirteen panels. Click one to swap it for the other kind, drag its tab to move it, or type a pattern to repeat. A peg marked 7 sends seven balls in ten to the right.
 - **Aim** the chute, by dragging it or with its arrows.
+- **Undo** and **Redo** any change to the stack or the chute.
 - **Release** 500 balls. They pile up against gold marks, which show the exact expected spread.
 - **Read why,** below the board. It compares your stack with each panel alone, and shows what either panel would do with the balls that reach each row.
 
@@ -29,10 +24,26 @@ There are four pairs, each with hints. You get a pair's star when more than half
 - A panel is one row of pegs, and the stack is always full. With thirteen rows, no ball can finish straight below the chute.
 - The bins move with the chute: left of it loses, and right of it wins. So aiming chooses which pegs the balls meet, and never gives them a head start.
 - A stack *loses* if a ball's chance of the losing bin is over a half, and *wins* if its chance of the winning bin is.
+- A pair doesn't have to reverse the drift, since winning by count is winning. For many home-made pairs, such as 4543-2811, the average ball still ends left of the chute on every stack. The explanation says when a stack wins without drifting right.
 - If you change the board while balls are falling, they land at once on the old board, and the result goes in "Your drops".
-- The address holds the board. The browser keeps your stars, and the stack and aim that you last had for each pair. The list of drops lasts until you reload.
+- The address holds the board. The browser keeps your stars, your drops, and the stack and aim that you last had for each pair.
 - Every home-made or linked pair that you've played stays under "Yours", where it goes by its pegs, as in 18-71. The workshop's draft is kept until you play it or press Cancel.
 - A link's stack only takes the place of your own once you change it. If two tabs play the same pair, the later one's stack is kept.
+
+### Your drops
+
+- Every release is listed exactly once, with its own board and its true count, whenever you reload. Drops are numbered in the order of their release, across all tabs and visits.
+- A drop and its star are saved as the balls leave the chute, so a reload or a closed tab loses neither. The board comes back with no balls on it. The tab that they're falling in shows neither until the last one lands, though other tabs do.
+- If storage is full or blocked, the list lasts until a reload. Should another tab save a drop under the number of one that couldn't be saved, the unsaved one takes the next number.
+- "Restack" inspects a home-made pair again, so nothing that's saved lets you play one that fails.
+
+### Undo and Redo
+
+- Each change to the stack or the chute is one step, whichever control made it. That includes "Show the best", "Restack", and each column that the chute is dragged through. What changes nothing is no step, and a new change clears what could be redone.
+- Undo gives back exactly the stack and chute that you had, and Redo exactly what you undid. They're changes like any other: they're saved, and they land any falling balls. They never change the pair, or take away a drop or a star.
+- Each pair has its own steps, which last until a reload. Choosing a pair is no step, and restacking another pair's drop is a step of that pair.
+- A link that differs from your own board is one step on from it, or from all A under the middle if you haven't played that pair. If you leave the link's board unchanged and come back from another pair, you find your own, and Redo has the link's.
+- If another tab has changed a pair while you were on a different one, you come back to that tab's board, with your steps on either side of it.
 
 ## The rules, and how they're kept
 
