@@ -1,8 +1,8 @@
 import random
-import test_tabs { BrowserTab, css, open_blank_tab, open_tab }
+import test_tabs { BrowserTab, css, open_blank_tab, open_tab, wait }
 import ./helpers { stacked, zigzag }
 import ./link
-import ./playing { order_shown, repeat }
+import ./playing { board_shown, order_shown, release_and_skip, repeat, teeth_in }
 
 with test_tabs
 
@@ -39,14 +39,6 @@ fn cut(tab: BrowserTab, pair: Pair) {
     while tab.count(pegs) < tooth.size { tab.click("Add a peg to {kind.letter}") }
     for at, odds in tooth { tab.type("{kind.letter}, peg {at + 1}", "{odds}") }
   }
-}
-
-fn teeth_in(tab: BrowserTab, card: Str) -> Text {
-  Kind.all.map(kind => tab.texts(css("{card}.kind-{kind.name} .peg")).join("")).join("-")
-}
-
-fn board_shown(tab: BrowserTab) -> Text {
-  "{teeth_in(tab, ".panel-card")}_{order_shown(tab)}_{tab.value("Chute")}"
 }
 
 // These are a few long runs, since a browser takes too long over Stet's usual hundreds.
@@ -122,6 +114,93 @@ test "whatever the player does, their work is found as they left it" {
     pick(tab, at)
     expect board_shown(tab) == link.write(kept)
   }
+}
+
+// Every way of changing the stack or the chute.
+type Control =
+  | all_a
+  | all_b
+  | dice
+  | pattern
+  | panel_tab
+  | pegs
+  | drag
+  | aim_left
+  | aim_right
+  | chute
+  | hint_to_aim
+  | hint_to_swap
+  | best
+  | restack
+
+// Sets Ripsaw up so that the control has something to change.
+fn ready_for(control: Control) -> BrowserTab {
+  tab = open_tab("/")
+  tab.click("Ripsaw")
+  if control == :restack { release_and_skip(tab) }
+  repeat(tab, if control == :hint_to_aim { "AB" } else { "ABB" })
+  if control != :hint_to_aim { tab.click("Aim left") }
+  tab
+}
+
+fn use(tab: BrowserTab, control: Control) {
+  match control {
+    :all_a => tab.click("All A")
+    :all_b => tab.click("All B")
+    :dice => tab.click("Stack at random")
+    :pattern => repeat(tab, "BBA")
+    :panel_tab => tab.click("Swap panel 1, now A")
+    :pegs => tab.click(css("canvas"))
+    :drag => {
+      tab.point_at(css(".rack"), 45.0, 80.0)
+      tab.pointer_down()
+      for y in [100.0, 150.0] {
+        tab.point_at(css(".rack"), 45.0, y)
+        wait(300ms)
+      }
+
+      tab.pointer_up()
+      wait(500ms)
+    }
+    :aim_left => tab.click("Aim left")
+    :aim_right => tab.click("Aim right")
+    :chute => tab.type("Chute", "2")
+    :hint_to_aim | :hint_to_swap => tab.click("Take a hint")
+    :best => tab.click("Show the best")
+    :restack => {
+      tab.click("Your drops")
+      tab.click("Restack drop 1")
+    }
+  }
+}
+
+// A reload would prove nothing here, since the address brings back a board that wasn't saved.
+fn expect_ripsaw_kept(tab: BrowserTab, board: Str) {
+  tab.click("Zigzag")
+  tab.click("Ripsaw")
+  expect board_shown(tab) == board
+  tab.visit("/")
+  tab.click("Ripsaw")
+  expect board_shown(tab) == board
+}
+
+test "a board is saved, whichever control changed it" {
+  set_time_limit(180s)
+  control = each(Control.all)
+  tab = ready_for(control)
+  before = board_shown(tab)
+  use(tab, control)
+  after = board_shown(tab)
+  expect after != before
+  expect_ripsaw_kept(tab, after)
+}
+
+test "the best stack is still there after a look at another pair, and on the next visit" {
+  tab = open_tab("/")
+  tab.click("Ripsaw")
+  tab.click("Show the best")
+  expect_ripsaw_kept(tab, "1338-7155_ABABABABABABA_-1")
+  expect tab.texts(css(".chance b")) == ["82.6%"]
 }
 
 test "two tabs keep each other's stacks, and neither moves the other's board" {

@@ -1,5 +1,6 @@
 // Steps and questions that the page tests share.
 import test_tabs { BrowserTab, TestColor, css, wait }
+import ./panel { Kind }
 
 pub const stingy_color = TestColor { r: 0xf7, g: 0x70, b: 0x8a, a: 255 }
 pub const generous_color = TestColor { r: 0x56, g: 0xdd, b: 0xa3, a: 255 }
@@ -35,3 +36,13 @@ pub fn landed(tab: BrowserTab) -> (Int, Int) {
 }
 
 pub fn numbers_in(text: Str) -> List<Int> { text.words().list().filter_map(word => word.to_int()) }
+
+// The pegs on the cards that this selects, as in "17-71".
+pub fn teeth_in(tab: BrowserTab, card: Str) -> Text {
+  Kind.all.map(kind => tab.texts(css("{card}.kind-{kind.name} .peg")).join("")).join("-")
+}
+
+// The pair, the stack and the chute that the page shows, as a link would spell them.
+pub fn board_shown(tab: BrowserTab) -> Text {
+  "{teeth_in(tab, ".panel-card")}_{order_shown(tab)}_{tab.value(css(".aim input"))}"
+}
