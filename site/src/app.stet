@@ -1,5 +1,7 @@
 import widgets/toasts
 import widgets/tooltips
+import ./game
+import ./stall { Stall }
 import ./picture/lettering { CanvasLettering, Lettering }
 import ./views/cabinet { Cabinet }
 import ./views/extras { Extras }
@@ -10,6 +12,10 @@ import ./views/result { Release, Result }
 import ./views/stacking { Stacking }
 
 with Lettering = CanvasLettering {}
+
+// A control can only change the board through `game.set_up`, which saves it. The other two put up
+// a board that the player hasn't changed.
+claim never uses Stall.set_up except [game.set_up, game.resume, game.show_linked]
 
 view Page() {
   <main class="dark">
