@@ -1,8 +1,10 @@
 // What the player has set up, and the balls that are on it.
+import page
 import storage
 import widgets/toasts
 import ./board { Aim, Order, row_count }
 import ./drop { ball_count }
+import ./ledger { Ledger }
 import ./panel { Kind, Pair }
 import ./picture/flight
 import ./prizes
@@ -14,27 +16,45 @@ import ./stall { Stall }
 var stall = Stall(shelf.puzzles[0])
 pub var seconds_falling = 0.0
 
+// Whether the latest release won a star that its pair didn't have.
+var is_star_new = false
+
 live saved = storage.slot("peg-boards.stacks", Stacks())
+live ledger = storage.slot("peg-boards.drops", Ledger())
+live falling_id = @stall.in_air()?.id
 
 pub live puzzle = @stall.puzzle
 pub live board = @stall.board
 pub live drop = @stall.drop
-pub live history = @stall.history
+pub live rounds = @ledger.value.rounds
+pub live history = @ledger.value.entries(@falling_id)
 pub live is_falling = @stall.is_falling()
 pub live has_earned_prize = @stall.has_earned_star()
 
 // The one that was played last comes first.
 pub live home_made = @saved.value.pairs().filter(is_home_made)
 
-pub fn choose(pair: Pair) {
-  if pair == @board.pair { return }
+// A star is saved with its release, but waits for the last ball unless another drop has won it too.
+pub fn has_star(pair: Pair) -> Bool {
+  is_early = @is_falling and @is_star_new and pair == @board.pair
+  if is_early {
+    return @history.any(it => it.round.board.pair == pair and it.round.earns_star())
+  }
+
+  prizes.has_beaten(pair)
+}
+
+// Returns false if the pair is refused.
+pub fn choose(pair: Pair) -> ignorable Bool {
+  if pair == @board.pair { return true }
   chosen = puzzle_for(pair) catch _ {
     toasts.show("That pair didn't pass inspection.", kind: :warning)
-    return
+    return false
   }
 
   resume(chosen)
   save()
+  true
 }
 
 // Sets a pair up as the player left it.
@@ -69,7 +89,9 @@ pub fn show_best() {
   set_up(@puzzle, best.order, best.aim)
 }
 
-pub fn restack(round: Round) { set_up(round.puzzle, round.board.order, round.board.aim) }
+pub fn restack(round: Round) {
+  if choose(round.board.pair) { set_up(@puzzle, round.board.order, round.board.aim) }
+}
 
 pub fn show_linked(take chosen: Puzzle, take kinds: Order, column: Aim) {
   show(chosen, kinds, column)
@@ -88,23 +110,29 @@ fn save() {
 }
 
 fn show(take chosen: Puzzle, take kinds: Order, column: Aim) {
-  reward(@stall.set_up(chosen, kinds, column))
+  @stall.set_up(chosen, kinds, column)
 }
 
 pub fn release() {
   if @is_falling { return }
-  @stall.release(Random.bytes(8).load_le64(0))
+  @stall.release(page.uuid(), Random.bytes(8).load_le64(0))
+  save_drops()
+  reward(@stall.in_air() else panic("nothing was released"))
   @seconds_falling = 0.0
   if Window.matches_media("(prefers-reduced-motion: reduce)") { land_all() }
 }
 
-pub fn land_all() { land(ball_count) }
-
-fn land(count: Int) { reward(@stall.land(count)) }
-
-fn reward(finished: Round?) {
-  if finished is some(round) and round.earns_star() { prizes.award(round) }
+fn save_drops() {
+  released = @stall.released
+  @ledger.change(it => it.keep(released))
 }
+
+fn reward(round: Round) {
+  @is_star_new = round.earns_star() and not prizes.has_beaten(round.board.pair)
+  if round.earns_star() { prizes.award(round) }
+}
+
+pub fn land_all() { @stall.land(ball_count) }
 
 task fall {
   run while @is_falling
@@ -116,6 +144,6 @@ task fall {
     // A hidden tab gets no frames, so a long gap counts as a short one.
     @seconds_falling += min(now - last_frame, 100.0) / 1000.0
     last_frame = now
-    land(flight.landed_by(@seconds_falling))
+    @stall.land(flight.landed_by(@seconds_falling))
   }
 }

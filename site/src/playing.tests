@@ -1,5 +1,5 @@
 // Steps and questions that the page tests share.
-import test_tabs { BrowserTab, TestColor, css, wait }
+import test_tabs { BrowserTab, TestColor, css, role, wait }
 import ./panel { Kind }
 
 pub const stingy_color = TestColor { r: 0xf7, g: 0x70, b: 0x8a, a: 255 }
@@ -45,4 +45,14 @@ pub fn teeth_in(tab: BrowserTab, card: Str) -> Text {
 // The pair, the stack and the chute that the page shows, as a link would spell them.
 pub fn board_shown(tab: BrowserTab) -> Text {
   "{teeth_in(tab, ".panel-card")}_{order_shown(tab)}_{tab.value(css(".aim input"))}"
+}
+
+// Opens "Your drops", and reads each line of its first page, less the button.
+pub fn drops_listed(tab: BrowserTab) -> List<Text> {
+  tab.click(role(:tab, "Your drops"))
+  tab.texts(css("tbody tr:has(.order)")).map(line => line.replace(" Restack", ""))
+}
+
+pub fn starred(tab: BrowserTab) -> List<Text> {
+  tab.texts(css("[role=tab]:has(.star)")).map(label => label.replace(" beaten", ""))
 }

@@ -1,10 +1,7 @@
 import ./helpers { stacked, zigzag }
 import ./panel { Pair }
-import ./shelf { puzzles }
 
-fn earns_star(board: Board, won: Int) -> Bool {
-  Round { number: 1, puzzle: puzzles[0], board, won }.earns_star()
-}
+fn earns_star(board: Board, won: Int) -> Bool { Round { id: "first", board, won }.earns_star() }
 
 test "a stack that should win needs 251 balls for its star" {
   board = stacked(zigzag, "BA")

@@ -1,5 +1,5 @@
-// The board on show, the balls that are on it, and the drops so far. They're kept in one record so
-// that its claims can tie them together, whatever the player does and in whatever order.
+// The board on show, the balls that are on it, and this tab's drops so far. They're kept in one
+// record so that its claims can tie them together, whatever the player does and in whatever order.
 import ./board { Aim, Board, Order, bin_of }
 import ./drop { Drop, ball_count }
 import ./forecast { verdict }
@@ -10,28 +10,20 @@ pub type Stall {
   pub readonly puzzle: Puzzle,
   pub readonly board: Board,
   pub readonly drop: Drop? = none,
-  pub readonly history: List<Round> = [],
-  // The note that's due for each release so far, which its balls' paths settle at once.
-  pub readonly released: ProofOnly<List<Round>> = proof_only([]),
+  // The note of each release so far, which its balls' paths settle at once.
+  pub readonly released: List<Round> = [],
 }
   // Only a pair that has passed inspection is played.
   claim @board.pair == @puzzle.offer.pair
   // The drop on show is the latest, and fell through the board on show.
   claim if @drop is some(drop) {
-    drop.board == @board and @released.last() == note_for(drop, @puzzle, @released.size)
+    drop.board == @board and @released.last() is some(round) and is_note_of(round, drop)
   }
-  // Every drop is noted just once, in order, when its last ball is down.
-  claim @history.size == @released.size - Int(is_in_air(@drop))
-  claim every at, round in @history { round == @released[at] and round.number == at + 1 }
 
-pub spec fn note_for(drop: Drop, puzzle: Puzzle, number: Int) -> Round {
-  require 0 <= number <= Int.max_value()
-
-  won = drop.balls.count(ball => bin_of(ball.pocket) == :winning)
-  Round { number, puzzle, board: drop.board, won }
+pub spec fn is_note_of(round: Round, drop: Drop) -> Bool {
+  round.board == drop.board
+    and round.won == drop.balls.count(ball => bin_of(ball.pocket) == :winning)
 }
-
-fn is_in_air(drop: Drop?) -> Bool { drop is some(balls) and not balls.is_over() }
 
 pub fn Stall.new(take puzzle: Puzzle) -> Stall {
   claim result.puzzle == puzzle and result.released.is_empty()
@@ -42,7 +34,15 @@ pub fn Stall.new(take puzzle: Puzzle) -> Stall {
 pub fn Stall.is_falling(self) -> Bool {
   claim result == (@drop is some(drop) and drop.landed < drop.balls.size)
 
-  is_in_air(@drop)
+  @drop is some(drop) and not drop.is_over()
+}
+
+// The note of the drop that's still falling, which isn't to be shown yet.
+pub fn Stall.in_air(self) -> Round? {
+  claim result == if @is_falling() { @released.last() } else { none }
+  claim (result is none) == not @is_falling()
+
+  if @is_falling() { @released[@released.size - 1] } else { none }
 }
 
 // Whether the drop on show has earned a star.
@@ -53,47 +53,45 @@ pub fn Stall.has_earned_star(self) -> Bool {
       and drop.won > drop.lost
       and verdict(@board) == :wins)
 
-  @drop is some(drop) and drop.is_over() and @history[@history.size - 1].earns_star()
+  @drop is some(drop) and drop.is_over() and @released[@released.size - 1].earns_star()
 }
 
 // This does nothing while balls are falling.
-pub fn Stall.release(edit self, seed: u64) {
+pub fn Stall.release(edit self, take id: Text, seed: u64) {
   claim @is_falling() and @puzzle == old @puzzle and @board == old @board
-  claim @history == old @history
-  claim if old @is_falling() { identical(self, old self) } else { @drop?.landed == 0 }
+  claim if old @is_falling() {
+    identical(self, old self)
+  } else {
+    @drop?.landed == 0
+      and @in_air() is some(round)
+      and round.id == id
+      and @released == old @released + [round]
+  }
 
   if @is_falling() { return }
   drop = Drop(@board, seed)
-  @released = proof_only(@released + [note_for(drop, @puzzle, @history.size + 1)])
+  won = drop.balls.count(ball => bin_of(ball.pocket) == :winning)
+  @released.push(Round { id, board: @board, won })
   @drop = drop
 }
 
-// Lands balls until `count` of them are down. If that finishes the drop, it returns the new note.
-pub fn Stall.land(edit self, count: Int) -> Round? {
+// Lands balls until `count` of them are down.
+pub fn Stall.land(edit self, count: Int) {
   claim @puzzle == old @puzzle and @board == old @board and @released == old @released
-  claim @history == with_note(old @history, result)
   claim match old @drop {
     none => @drop is none
     some(drop) =>
       @drop?.balls == drop.balls and @drop?.landed == max(drop.landed, min(count, ball_count))
   }
 
-  if edit @drop is some(drop) and not drop.is_over() {
-    drop.land(count)
-    if drop.is_over() {
-      round = Round { number: @history.size + 1, puzzle: @puzzle, board: @board, won: drop.won }
-      @history.push(round)
-      return round
-    }
-  }
-
-  none
+  if edit @drop is some(drop) { drop.land(count) }
 }
 
-// If this changes the board, any balls in the air finish on the old one, and it returns their note.
-pub fn Stall.set_up(edit self, take puzzle: Puzzle, take order: Order, aim: Aim) -> Round? {
+// If this changes the board, the balls are cleared. Those in the air have their note already, as if
+// they had finished on the old one.
+pub fn Stall.set_up(edit self, take puzzle: Puzzle, take order: Order, aim: Aim) {
   claim @puzzle == puzzle and @board.order == order and @board.aim == aim
-  claim @released == old @released and @history == with_note(old @history, result)
+  claim @released == old @released
   claim if @puzzle == old @puzzle and @board == old @board {
     identical(self, old self)
   } else {
@@ -101,12 +99,6 @@ pub fn Stall.set_up(edit self, take puzzle: Puzzle, take order: Order, aim: Aim)
   }
 
   board = Board { pair: puzzle.offer.pair, order, aim }
-  if puzzle == @puzzle and board == @board { return none }
-  finished = @land(ball_count)
+  if puzzle == @puzzle and board == @board { return }
   (@puzzle, @board, @drop) = (puzzle, board, none)
-  finished
-}
-
-pub spec fn with_note(history: [Round], note: Round?) -> [Round] {
-  if note is some(round) { history + [round] } else { history }
 }

@@ -13,21 +13,21 @@ test "a stall agrees with a plain list of drops" (steps: Steps) {
   for step in steps {
     match step {
       :release(seed) => {
-        stall.release(seed)
+        stall.release("drop {due.size + 1}", seed)
         if landed is none or landed == 500 {
           won = Drop(board, seed).balls.count(ball => ball.pocket >= 7)
-          due.push(Round { number: due.size + 1, puzzle, board, won })
+          due.push(Round { id: "drop {due.size + 1}", board, won })
           landed = 0
         }
       }
       :land(hundreds) => {
-        _ = stall.land(100 * hundreds)
+        stall.land(100 * hundreds)
         landed = landed.map(count => min(500, max(count, 100 * hundreds)))
       }
       :set_up(is_ripsaw, is_mixed, is_aimed) => {
         puzzle = puzzles[Int(is_ripsaw)]
         asked = stacked(puzzle.offer.pair, if is_mixed { "BA" } else { "A" }, aim: Int(is_aimed))
-        _ = stall.set_up(puzzle, asked.order, asked.aim)
+        stall.set_up(puzzle, asked.order, asked.aim)
         if asked != board { landed = none }
         board = asked
       }
@@ -36,6 +36,7 @@ test "a stall agrees with a plain list of drops" (steps: Steps) {
     is_falling = (landed else 500) < 500
     expect stall.board == board and stall.drop?.landed == landed
     expect stall.is_falling() == is_falling
-    expect stall.history == due[..due.size - Int(is_falling)]
+    expect stall.released == due
+    expect stall.in_air() == if is_falling { due.last() } else { none }
   }
 }

@@ -1,24 +1,25 @@
-// Every drop since the page was opened.
+// Every drop that the player has made.
 import fields
 import extra/data_table { column }
 import ../board { spell }
 import ../figures { column_words, expected_balls }
 import ../forecast { chance }
 import ../game
+import ../panel { Pair }
 import ../round { Round }
-import ../shelf { is_home_made }
+import ../shelf { is_home_made, name_of }
 
 data Line { number: Int, pair: Text, order: Text, aim: Int, won: Int, expected: F64 }
 Line is fields.Fields
 
 pub view History() {
-  live lines = game.history.map(round => Line {
-    number: round.number,
-    pair: pair_name(round),
-    order: spell(round.board.order),
-    aim: round.board.aim,
-    won: round.won,
-    expected: expected_balls(chance(round.board, :winning)),
+  live lines = game.history.map(entry => Line {
+    number: entry.number,
+    pair: pair_name(entry.round.board.pair),
+    order: spell(entry.round.board.order),
+    aim: entry.round.board.aim,
+    won: entry.round.won,
+    expected: expected_balls(chance(entry.round.board, :winning)),
   })
 
   live columns = [
@@ -38,7 +39,7 @@ pub view History() {
     empty="Release some balls, and they'll be noted here."
   >
     view cell(line, field) {
-      round = game.history[line.number - 1]
+      round = game.rounds[line.number - 1]
       match field {
         "number" | "pair" | "won" => "{@table.cell_text(line, field)}"
         "order" => <span class="order">
@@ -61,9 +62,8 @@ pub view History() {
   if @table.page_count > 1 { <data_table.Footer table={@table}/> }
 }
 
-fn pair_name(round: Round) -> Text {
-  (name, pair) = (round.puzzle.name, round.board.pair)
-  if is_home_made(pair) { "{name}, {pair.spelling()}" } else { name }
+fn pair_name(pair: Pair) -> Text {
+  if is_home_made(pair) { "{name_of(pair)}, {pair.spelling()}" } else { name_of(pair) }
 }
 
 fn restack(round: Round) {

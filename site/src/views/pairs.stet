@@ -6,7 +6,6 @@ import ../figures { percent }
 import ../game
 import ../offer { best_alone }
 import ../panel { Kind, Odds, mood_of }
-import ../prizes
 import ../shelf { is_home_made, name_of }
 
 pub view Pairs() {
@@ -25,7 +24,7 @@ pub view Pairs() {
     >
       view label(pair) {
         "{name_of(pair)}"
-        if prizes.has_beaten(pair) {
+        if game.has_star(pair) {
           <Icon name={icons.star} class="star"/>
           <span class="sr-only">" beaten"</span>
         }

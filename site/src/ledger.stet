@@ -1,0 +1,63 @@
+// Every drop that has been released in this browser, by any tab. A drop's number is its place here,
+// and drops are only ever added at the end, so no number is shared or changed.
+import json { Json }
+import ./round { Round }
+
+// Anyone can change what's saved, so these rounds' pairs haven't been inspected.
+pub type Ledger { pub readonly rounds: List<Round> = [] }
+pub Ledger is Json
+
+pub data Entry { number: Int, round: Round }
+
+pub fn Ledger.new() -> Ledger { Ledger {} }
+
+pub spec fn Ledger.times_noted(self, id: Str) -> Int { @rounds.count(round => round.id == id) }
+
+// Adds those of a tab's drops that aren't here yet.
+pub fn Ledger.keep(edit self, released: [Round]) {
+  spec earlier = old @rounds
+
+  // No earlier drop is lost, altered or renumbered.
+  claim @rounds.size >= earlier.size and every at, round in earlier { @rounds[at] == round }
+
+  // None is made up, left out or added twice.
+  claim every at in earlier.size..@rounds.size { released.has(@rounds[at]) }
+  claim every round in released {
+    @times_noted(round.id) == max(1, (old self).times_noted(round.id))
+  }
+
+  var noted = Set.of(@rounds.map(round => round.id))
+  for done, round in released {
+    invariant every id: Text { noted.has(id) == (@times_noted(id) > 0) }
+    invariant every id: Text {
+      @times_noted(id) == (old self).times_noted(id)
+        or (@times_noted(id) == 1 and (old self).times_noted(id) == 0)
+    }
+
+    invariant every at in 0..done { noted.has(released[at].id) }
+
+    if noted.has(round.id) { continue }
+    noted.add(round.id)
+    @rounds.push(round)
+  }
+}
+
+// What a tab lists, which is every drop but the one that's still falling there.
+pub fn Ledger.entries(self, falling_id: Text?) -> List<Entry> {
+  claim every entry in result {
+    @rounds.get(entry.number - 1) == entry.round and entry.round.id != falling_id
+  }
+
+  claim every at, round in @rounds {
+    round.id == falling_id or result.has(Entry { number: at + 1, round })
+  }
+
+  claim every at in 1..result.size { result[at - 1].number < result[at].number }
+
+  var listed = List<Entry>()
+  for at, round in @rounds {
+    if round.id != falling_id { listed.push(Entry { number: at + 1, round }) }
+  }
+
+  listed
+}

@@ -1,0 +1,145 @@
+import test_tabs { BrowserTab, css, open_blank_tab, open_tab, wait }
+import ./playing {
+  board_shown, drops_listed, landed, numbers_in, release_and_skip, repeat, starred,
+}
+
+with test_tabs
+
+const key = "peg-boards.drops"
+
+// Releases the balls and skips to the end, and returns how many the page says have won.
+fn play(tab: BrowserTab) -> Int {
+  release_and_skip(tab)
+  landed(tab).1
+}
+
+test "drops outlast a reload, and the numbering goes on" {
+  tab = open_tab("/")
+  repeat(tab, "BA")
+  first = play(tab)
+  tab.click("Ripsaw")
+  tab.click("All B")
+  second = play(tab)
+  tab.reload()
+  earlier: List<Text> = [
+    "2 Ripsaw BBBBBBBBBBBBB middle {second} 219.9",
+    "1 Zigzag BABABABABABAB middle {first} 468.8",
+  ]
+  expect drops_listed(tab) == earlier
+  third = play(tab)
+  expect drops_listed(tab) == ["3 Ripsaw BBBBBBBBBBBBB middle {third} 219.9"] + earlier
+  tab.click("Restack drop 1")
+  expect board_shown(tab) == "17-71_BABABABABABAB_0" and tab.texts(css(".chance b")) == ["93.8%"]
+}
+
+test "balls that are in the air when the page goes are listed once, and earn their star" {
+  set_time_limit(60s)
+  (order, expected, stars) = each(("BABABABABABAB", "468.8", 1), ("AAAAAAAAAAAAA", "57.8", 0))
+  var tab = open_tab("/")
+  tab.set_frame_rate(10)
+  repeat(tab, order)
+  tab.click("Release 500 balls")
+  wait(2s)
+  expect drops_listed(tab).is_empty() and starred(tab).is_empty()
+  if each(true, false) {
+    tab.reload()
+  } else {
+    tab.close()
+    tab = open_tab("/")
+  }
+
+  [line] = drops_listed(tab) else panic("there should be one drop")
+  won = numbers_in(line)[1]
+  expect line == "1 Zigzag {order} middle {won} {expected}" and (won > 250) == (stars == 1)
+  expect starred(tab) == List.filled(stars, "Zigzag")
+  expect landed(tab) == (0, 0) and tab.is_disabled("Skip")
+  tab.reload()
+  expect drops_listed(tab) == [line]
+}
+
+test "what's saved at the release is what then lands, and its own tab waits for the last ball" {
+  tab = open_tab("/?board=17-71_BA_0")
+  tab.set_frame_rate(10)
+  tab.click("Release 500 balls")
+  other = open_tab("/")
+  foretold = drops_listed(other)
+  other.close()
+  wait(7500ms)
+  expect drops_listed(tab).is_empty() and starred(tab).is_empty()
+  wait(1s)
+  expect foretold == ["1 Zigzag BABABABABABAB middle {landed(tab).1} 468.8"]
+  expect drops_listed(tab) == foretold and starred(tab) == ["Zigzag"]
+}
+
+test "two tabs keep each other's drops" {
+  (first, second) = (open_tab("/"), open_tab("/"))
+  zigzag_won = play(first)
+  second.click("Ripsaw")
+  second.click("All B")
+  ripsaw_won = play(second)
+  for tab in [first, second] {
+    tab.reload()
+    expect drops_listed(tab) == [
+      "2 Ripsaw BBBBBBBBBBBBB middle {ripsaw_won} 219.9",
+      "1 Zigzag AAAAAAAAAAAAA middle {zigzag_won} 57.8",
+    ]
+  }
+}
+
+test "another tab's drop has its own number and star while this tab's balls are falling" {
+  (first, second) = (open_tab("/?board=17-71_BA_0"), open_tab("/?board=17-71_AB_1"))
+  first.click("Release 500 balls")
+  later = "2 Zigzag ABABABABABABA 1 right {play(second)} 468.8"
+  expect drops_listed(first) == [later] and starred(first) == ["Zigzag"]
+  first.click("Skip")
+  expect drops_listed(first) == [later, "1 Zigzag BABABABABABAB middle {landed(first).1} 468.8"]
+  expect drops_listed(second) == drops_listed(first)
+}
+
+test "with no room in the browser, the list lasts for the visit" {
+  tab = open_tab("/")
+  saved = "1 Zigzag AAAAAAAAAAAAA middle {play(tab)} 57.8"
+  tab.set_storage_full(true)
+  repeat(tab, "BA")
+  second = "2 Zigzag BABABABABABAB middle {play(tab)} 468.8"
+  third = "3 Zigzag BABABABABABAB middle {play(tab)} 468.8"
+  expect drops_listed(tab) == [third, second, saved] and starred(tab) == ["Zigzag"]
+  tab.reload()
+  expect drops_listed(tab) == [saved]
+}
+
+test "a saved drop's pair is inspected again before it's restacked" {
+  tab = open_tab("/?board=18-71_BA_0")
+  release_and_skip(tab)
+  tab.click("Zigzag")
+  honest = "2 Zigzag AAAAAAAAAAAAA middle {play(tab)} 57.8"
+  tab.reload()
+  expect drops_listed(tab)[1].starts_with("1 Yours, 18-71 BABABABABABAB middle")
+  tab.click("Restack drop 1")
+  expect board_shown(tab) == "18-71_BABABABABABAB_0"
+
+  tab.click("Zigzag")
+  text = tab.stored(:local, key) else panic("nothing was saved")
+  tab.store(:local, key, text.replace("[1,8]", "[9,9]"))
+  tab.reload()
+  [kept, altered] = drops_listed(tab) else panic("there should be two drops")
+  expect kept == honest and altered.starts_with("1 Yours, 99-71")
+  tab.click("Restack drop 1")
+  expect tab.has_text(css(".toast"), "didn't pass inspection")
+  expect board_shown(tab) == "17-71_AAAAAAAAAAAAA_0"
+}
+
+test "stars, stacks and a draft from before drops were saved still open" {
+  tab = open_blank_tab()
+  pair = `{"a":{"tooth":[1,7]},"b":{"tooth":[7,1]}}`
+  order = `["b","b","b","a","a","a","a","a","a","a","a","a","b"]`
+  board = `{"pair":` + pair + `,"order":` + order + `,"aim":-1}`
+  tab.store(:local, "peg-boards.prizes", `{"beaten":["1338-7155"]}`)
+  tab.store(:local, "peg-boards.stacks", `{"latest_first":[` + board + `]}`)
+  tab.store(:local, "peg-boards.bench", `{"draft":` + pair.replace("[1,7]", "[2,4]") + `}`)
+  tab.visit("/")
+  expect board_shown(tab) == "17-71_BBBAAAAAAAAAB_-1" and starred(tab) == ["Ripsaw"]
+  expect drops_listed(tab).is_empty()
+  tab.click("Make a pair")
+  expect tab.texts(css(".editor .peg")).join("") == "2471"
+}
