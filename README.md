@@ -34,7 +34,8 @@ There are four pairs, each with hints. You get a pair's star when more than half
 
 - Every release is listed exactly once, with its own board and its true count, whenever you reload. Drops are numbered in the order of their release, across all tabs and visits.
 - A drop and its star are saved as the balls leave the chute, so a reload or a closed tab loses neither. The board comes back with no balls on it. The tab that they're falling in shows neither until the last one lands, though other tabs do.
-- If storage is full or blocked, the list lasts until a reload. Should another tab save a drop under the number of one that couldn't be saved, the unsaved one takes the next number.
+- If storage is full or blocked, the list lasts until a reload. Drops that couldn't be saved go in with the next one that can. But if another tab has saved a drop meanwhile, this tab keeps its own list, and says that it can't save, until it's reloaded.
+- If two tabs release in the very same instant, the one whose save was overwritten puts its drop back, under the next number.
 - "Restack" inspects a home-made pair again, so nothing that's saved lets you play one that fails.
 
 ### Undo and Redo

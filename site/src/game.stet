@@ -20,7 +20,7 @@ pub var seconds_falling = 0.0
 var is_star_new = false
 
 live saved = storage.slot("peg-boards.stacks", Stacks())
-live ledger = storage.slot("peg-boards.drops", Ledger())
+live ledger = storage.slot("peg-boards.drops", Ledger(), on.outside_change: restore_drops())
 live falling_id = @stall.in_air()?.id
 
 pub live puzzle = @stall.puzzle
@@ -125,6 +125,12 @@ pub fn release() {
 fn save_drops() {
   released = @stall.released
   @ledger.change(it => it.keep(released))
+}
+
+// Storage has no lock, so another tab that saved in the same instant may have left out this one's.
+fn restore_drops() {
+  latest = @stall.released.last() else return
+  if not @rounds.any(round => round.id == latest.id) { save_drops() }
 }
 
 fn reward(round: Round) {

@@ -1,6 +1,7 @@
+import random
 import test_tabs { BrowserTab, css, open_blank_tab, open_tab, wait }
 import ./playing {
-  board_shown, drops_listed, landed, numbers_in, release_and_skip, repeat, starred,
+  board_shown, drops_listed, landed, numbers_in, order_shown, release_and_skip, repeat, starred,
 }
 
 with test_tabs
@@ -106,6 +107,90 @@ test "with no room in the browser, the list lasts for the visit" {
   expect drops_listed(tab) == [third, second, saved] and starred(tab) == ["Zigzag"]
   tab.reload()
   expect drops_listed(tab) == [saved]
+}
+
+test "a drop that couldn't be saved is saved with the next, if there's room by then" {
+  tab = open_tab("/")
+  tab.set_storage_full(true)
+  first = "1 Zigzag AAAAAAAAAAAAA middle {play(tab)} 57.8"
+  tab.set_storage_full(false)
+  second = "2 Zigzag AAAAAAAAAAAAA middle {play(tab)} 57.8"
+  tab.reload()
+  expect drops_listed(tab) == [second, first]
+}
+
+test "a tab that couldn't save keeps its list, and doesn't erase that of one that could" {
+  (first, second) = (open_tab("/?board=17-71_BA_0"), open_tab("/?board=17-71_A_0"))
+  first.set_storage_full(true)
+  unsaved = "1 Zigzag BABABABABABAB middle {play(first)} 468.8"
+  first.set_storage_full(false)
+  saved = "1 Zigzag AAAAAAAAAAAAA middle {play(second)} 57.8"
+  later = "2 Zigzag BABABABABABAB middle {play(first)} 468.8"
+  expect drops_listed(first) == [later, unsaved] and first.screen().contains("couldn't be saved")
+  second.reload()
+  expect drops_listed(second) == [saved]
+}
+
+// A browser has no lock on its storage, so the later of two saves may not have seen the earlier.
+test "of two tabs that release in the same instant, neither loses its drop" {
+  tab = open_tab("/")
+  rival = open_tab("/?board=17-71_BA_0", browser: "unaware")
+  (own_won, rival_won) = (play(tab), play(rival))
+  tab.store(:local, key, rival.stored(:local, key))
+  tab.reload()
+  expect drops_listed(tab) == [
+    "2 Zigzag AAAAAAAAAAAAA middle {own_won} 57.8",
+    "1 Zigzag BABABABABABAB middle {rival_won} 468.8",
+  ]
+}
+
+type Move = release | skip | change | reload
+
+// These are a few long runs, since a browser takes too long over Stet's usual hundreds.
+test "whatever two tabs do, each lists every release once, but for its own that's falling" {
+  set_time_limit(180s)
+  var luck = random.new(each(0..2))
+  tabs = [open_tab("/?board=17-71_BA_0"), open_tab("/?board=1338-7155_A_0")]
+  for tab in tabs { tab.set_frame_rate(1) }
+  var due = List<Text>(), counts = Map<Int, Int>(), falling: List<Int?> = [none, none]
+  for _ in 0..24 {
+    at = luck.below(2)
+    tab = tabs[at]
+    is_eager = falling[at] is none and luck.chance(0.6)
+    move = if is_eager { Move.release } else { Move.all[luck.below(Move.all.size)] }
+    match move {
+      :release => {
+        tab.click("Release 500 balls")
+        if falling[at] is none {
+          due.push("{due.size + 1} {["Zigzag", "Ripsaw"][at]} {order_shown(tab)} middle")
+          falling[at] = due.size
+        }
+      }
+      :skip => if falling[at].take() is some(number) {
+        tab.click("Skip")
+        expect counts.get_or_insert(number, landed(tab).1) == landed(tab).1
+      }
+      :change => {
+        tab.click(css(".rack li:nth-child({1 + luck.below(13)}) .letter"))
+        falling[at] = none
+      }
+      :reload => {
+        tab.reload()
+        falling[at] = none
+      }
+    }
+
+    for reader in 0..2 {
+      numbers =
+        List.filled_by(due.size, index => index + 1).filter(number => number != falling[reader])
+      lines = drops_listed(tabs[reader]).reversed()
+      expect lines.size == numbers.size
+      for place, number in numbers {
+        won = copy counts.get_or_insert(number, numbers_in(lines[place])[1])
+        expect lines[place].starts_with("{due[number - 1]} {won} ")
+      }
+    }
+  }
 }
 
 test "a saved drop's pair is inspected again before it's restacked" {
