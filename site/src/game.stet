@@ -12,8 +12,10 @@ import ./round { Round }
 import ./shelf { Puzzle, is_home_made, puzzle_for }
 import ./stacks { Stacks }
 import ./stall { Stall }
+import ./trail { Trail }
 
 var stall = Stall(shelf.puzzles[0])
+var trails = Map<Pair, Trail>()
 pub var seconds_falling = 0.0
 
 // Whether the latest release won a star that its pair didn't have.
@@ -30,6 +32,8 @@ pub live rounds = @ledger.value.rounds
 pub live history = @ledger.value.entries(@falling_id)
 pub live is_falling = @stall.is_falling()
 pub live has_earned_prize = @stall.has_earned_star()
+pub live can_undo = @trails.get(@board.pair)?.can_undo() else false
+pub live can_redo = @trails.get(@board.pair)?.can_redo() else false
 
 // The one that was played last comes first.
 pub live home_made = @saved.value.pairs().filter(is_home_made)
@@ -60,12 +64,13 @@ pub fn choose(pair: Pair) -> ignorable Bool {
 // Sets a pair up as the player left it.
 pub fn resume(chosen: Puzzle) {
   left = @saved.value.board_for(chosen.offer.pair)
+  @trails.get_or_insert(left.pair, Trail(left)).resume_at(left)
   show(chosen, left.order, left.aim)
 }
 
-pub fn stack(take kinds: Order) { set_up(@puzzle, kinds, @board.aim) }
+pub fn stack(take kinds: Order) { set_up(kinds, @board.aim) }
 
-pub fn aim_at(column: Int) { set_up(@puzzle, @board.order, Aim.of(column) else return) }
+pub fn aim_at(column: Int) { set_up(@board.order, Aim.of(column) else return) }
 
 pub fn swap_panel(row: Int) {
   var kinds = @board.order
@@ -86,22 +91,42 @@ pub fn stack_at_random() {
 
 pub fn show_best() {
   best = @puzzle.offer.survey.best
-  set_up(@puzzle, best.order, best.aim)
+  set_up(best.order, best.aim)
 }
 
 pub fn restack(round: Round) {
-  if choose(round.board.pair) { set_up(@puzzle, round.board.order, round.board.aim) }
+  if choose(round.board.pair) { set_up(round.board.order, round.board.aim) }
 }
 
+pub fn undo() { retrace(trail => trail.undo()) }
+
+pub fn redo() { retrace(trail => trail.redo()) }
+
+// This moves the trail first, so `set_up` finds no step to add.
+fn retrace(move: fn(edit Trail)) {
+  edit trail = @trails.get(@board.pair) else return
+  move(edit trail)
+  reached = copy trail.board
+  set_up(reached.order, reached.aim)
+}
+
+// The link's board is one step on from the player's own.
 pub fn show_linked(take chosen: Puzzle, take kinds: Order, column: Aim) {
-  show(chosen, kinds, column)
+  resume(chosen)
+  step_to(kinds, column)
   shown = @board
   @saved.change(it => it.keep_linked(shown))
 }
 
-fn set_up(take chosen: Puzzle, take kinds: Order, column: Aim) {
-  show(chosen, kinds, column)
+fn set_up(take kinds: Order, column: Aim) {
+  step_to(kinds, column)
   save()
+}
+
+fn step_to(take kinds: Order, column: Aim) {
+  before = @board
+  show(@puzzle, kinds, column)
+  @trails.get_or_insert(before.pair, Trail(before)).step_to(@board)
 }
 
 fn save() {

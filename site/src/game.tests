@@ -132,6 +132,8 @@ type Control =
   | hint_to_swap
   | best
   | restack
+  | undo
+  | redo
 
 // Sets Ripsaw up so that the control has something to change.
 fn ready_for(control: Control) -> BrowserTab {
@@ -140,6 +142,7 @@ fn ready_for(control: Control) -> BrowserTab {
   if control == :restack { release_and_skip(tab) }
   repeat(tab, if control == :hint_to_aim { "AB" } else { "ABB" })
   if control != :hint_to_aim { tab.click("Aim left") }
+  if control == :redo { tab.click("Undo") }
   tab
 }
 
@@ -171,6 +174,8 @@ fn use(tab: BrowserTab, control: Control) {
       tab.click("Your drops")
       tab.click("Restack drop 1")
     }
+    :undo => tab.click("Undo")
+    :redo => tab.click("Redo")
   }
 }
 
@@ -193,6 +198,20 @@ test "a board is saved, whichever control changed it" {
   after = board_shown(tab)
   expect after != before
   expect_ripsaw_kept(tab, after)
+}
+
+test "a change is one step, whichever control made it" {
+  set_time_limit(180s)
+  control = each(Control.all.filter(it => it != :undo))
+  tab = ready_for(control)
+  before = board_shown(tab)
+  use(tab, control)
+  after = board_shown(tab)
+  expect tab.is_disabled("Redo")
+  tab.click("Undo")
+  expect board_shown(tab) == before and tab.address().ends_with("?board={before}")
+  tab.click("Redo")
+  expect board_shown(tab) == after and tab.address().ends_with("?board={after}")
 }
 
 test "the best stack is still there after a look at another pair, and on the next visit" {

@@ -4,3 +4,4 @@ button { padding-inline: 10px }
 input { flex: 1; width: 4rem; min-width: 0 }
 input:not(:placeholder-shown) { text-transform: uppercase }
 small { flex-basis: 100% }
+.steps { display: flex; flex-basis: 100%; gap: 6px }

@@ -1,4 +1,4 @@
-// Ways to restack all the panels at once.
+// Ways to restack all the panels at once, and to take a change back.
 import icons { Icon }
 import ../board { repeat_pattern, row_count }
 import ../game
@@ -42,5 +42,13 @@ pub view Stacking() {
     if @is_refused {
       <small role="alert" class="danger">"Type 1 to {row_count} letters, each an A or a B."</small>
     }
+    <div class="steps">
+      <button type="button" disabled={not game.can_undo} on.click={game.undo()}>
+        <Icon name={icons.undo_2}/>"Undo"
+      </button>
+      <button type="button" disabled={not game.can_redo} on.click={game.redo()}>
+        <Icon name={icons.redo_2}/>"Redo"
+      </button>
+    </div>
   </form>
 }
