@@ -1,5 +1,6 @@
 import random
 import test_tabs { BrowserTab, css, open_blank_tab, open_tab, wait }
+import ./board { Board }
 import ./helpers { stacked, zigzag }
 import ./link
 import ./playing { board_shown, order_shown, release_and_skip, repeat, teeth_in }
@@ -41,17 +42,30 @@ fn cut(tab: BrowserTab, pair: Pair) {
   }
 }
 
+// The boards that a pair has had since the page was loaded, and which of them it's on.
+data Past { boards: List<Board>, at: Int = 0 }
+
+fn Past.add(edit self, board: Board) {
+  if board == @boards[@at] { return }
+  @boards = @boards[..@at + 1] + [board]
+  @at += 1
+}
+
 // These are a few long runs, since a browser takes too long over Stet's usual hundreds.
 test "whatever the player does, their work is found as they left it" {
-  set_time_limit(180s)
-  var luck = random.new(each(0..4))
+  set_time_limit(300s)
+  seed = each(0..4)
+  var luck = random.new(seed), whim = random.new(seed + 4)
   tab = open_tab("/")
   var shown = stacked(zigzag, "A"), left = Map.of([zigzag], pair => (pair, stacked(pair, "A")))
-  var draft: Pair? = none
+  var draft: Pair? = none, pasts = Map.of([shown], board => (board.pair, Past { boards: [board] }))
   for _ in 0..40 {
     at = luck.below(pairs.size)
     untouched = stacked(pairs[at], "A")
-    match Step.all[luck.below(Step.all.size)] {
+    (before, owned) = (copy shown, copy left)
+    step = Step.all[luck.below(Step.all.size)]
+    var is_loaded = step is :reload | :come_back | :follow_link
+    match step {
       :choose => if names[at] != "Yours" or left.has(pairs[at]) {
         pick(tab, at)
         if shown.pair != pairs[at] { shown = copy left.get_or_insert(pairs[at], untouched) }
@@ -61,7 +75,8 @@ test "whatever the player does, their work is found as they left it" {
         sketch = Pair([9, 2, 4], pairs[at].b.tooth)
         cut(tab, sketch)
         draft = sketch
-        if luck.chance(0.5) { tab.press("escape") } else { tab.reload() }
+        is_loaded = not luck.chance(0.5)
+        if is_loaded { tab.reload() } else { tab.press("escape") }
       }
       :cancel => {
         open_workshop(tab, draft else shown.pair)
@@ -106,6 +121,28 @@ test "whatever the player does, their work is found as they left it" {
     }
 
     expect board_shown(tab) == link.write(shown)
+
+    if is_loaded { pasts.clear() }
+    own = owned.get(shown.pair) else stacked(shown.pair, "A")
+    edit past = pasts.get_or_insert(shown.pair, Past { boards: [own] })
+    if is_loaded or shown.pair == before.pair {
+      past.add(shown)
+    } else if past.boards[past.at] != shown {
+      // The pair was left on a link's board, and has come back on the player's own.
+      past.at -= 1
+    }
+
+    for (label, by) in [("Undo", -1), ("Redo", 1)] {
+      next = past.boards.get(past.at + by)
+      expect tab.is_disabled(label) == (next is none)
+      if next is some(board) and whim.chance(0.4) {
+        tab.click(label)
+        shown = board
+        left[shown.pair] = shown
+        past.at += by
+        expect board_shown(tab) == link.write(shown)
+      }
+    }
   }
 
   tab.visit("/")
