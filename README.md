@@ -34,6 +34,7 @@ There are four pairs, each with hints. You get a pair's star when more than half
 
 - Every release is listed exactly once, with its own board and its true count, whenever you reload. Drops are numbered in the order of their release, across all tabs and visits.
 - A drop and its star are saved as the balls leave the chute, so a reload or a closed tab loses neither. The board comes back with no balls on it. The tab that they're falling in shows neither until the last one lands, though other tabs do.
+- No drop is ever removed. A browser has room for about 22,000, by which time a release can take a second to start.
 - If storage is full or blocked, the list lasts until a reload. Drops that couldn't be saved go in with the next one that can. But if another tab has saved a drop meanwhile, this tab keeps its own list, and says that it can't save, until it's reloaded.
 - If two tabs release in the very same instant, the one whose save was overwritten puts its drop back, under the next number.
 - "Restack" inspects a home-made pair again, so nothing that's saved lets you play one that fails.
@@ -54,9 +55,9 @@ The proofs are about calls that return. Except for a drop's balls, it's only tes
 
 **Expected results come from the odds that the balls use** (board.stet, drop.stet, forecast.stet). A ball's path is settled by a ticket of thirteen digits. It's proved that a peg's odds are those of its row's panel in its column, and that every ball of a drop bounces as its ticket and the pegs of that drop's board say. It's also proved that the forecast for each pocket, and for each bin, is exactly how many of the 10¹³ tickets would take a ball there. That tickets are drawn evenly, and afresh for each drop, is only tested.
 
-**A result belongs to its board, and is noted once** (stall.stet). It's proved that the stall's drop always fell through the stall's present board. Each release gets exactly one note, with its own board and its count of winners, when its last ball lands or the board is changed. Releasing, landing and restacking never alter an earlier note.
+**Every release is listed once, with its own board and its true count** (stall.stet, ledger.stet). It's proved that the stall's drop always fell through the stall's present board, and that each release makes exactly one note, with that board and the count of its balls that end in the winning bin. Releasing, landing and restacking never alter an earlier note. It's also proved that saving a tab's notes adds one line for each id that isn't in the list yet, adds nothing else, and alters or renumbers no earlier line. So is that a tab's list has every saved drop under a number of its own, except for the one that's named as falling. It's only tested that each release gets an id of its own and is saved at once, that it outlasts a reload, and that two tabs don't lose each other's.
 
-**A star takes a winning drop on a winning stack** (round.stet, prizes.stet). It's proved that a drop's note earns one just when it has more than 250 winners and its stack's chance is over a half, and that the page awards one for no other note. It's only tested that each finished drop's note is passed on for this, and that the star is saved for the right pair.
+**A star takes a winning drop on a winning stack** (round.stet, prizes.stet). It's proved that a drop's note earns one just when it has more than 250 winners and its stack's chance is over a half, and that the page awards one for no other note. It's only tested that each release's note is passed on for this, that the star is saved for the right pair, and that it's hidden until the last ball lands.
 
 **A pair is offered only if each panel loses alone and some mixture wins** (offer.stet, search.stet). Each pair is checked by calculation: the stall's own when the page is built, and home-made, linked or saved ones before they can be played. These are proved for every pair:
 
@@ -66,12 +67,14 @@ The proofs are about calls that return. Except for a drop's balls, it's only tes
 
 A test of every possible panel shows that one that loses alone also drifts left on average.
 
-**Each pair is found as you left it** (stacks.stet). It's proved that keeping a board loses no other pair and alters no other pair's board, and that keeping a link's board replaces only an untouched one. That the page saves each change and brings it back, and keeps the workshop's draft, is only tested.
+**Each pair is found as you left it** (stacks.stet). It's proved that keeping a board loses no other pair and alters no other pair's board, and that keeping a link's board replaces only an untouched one. The compiler checks that the board is only changed by the one function that saves it, or by bringing back a pair or opening a link (app.stet). That each control's change really is saved and brought back, and that the workshop's draft is kept, is only tested.
+
+**Undo gives back what you had, and Redo what you undid** (trail.stet). It's proved that Undo after a step gives the board from before it, that Redo exactly reverses an Undo and Undo a Redo, that a step clears Redo, and that asking for the board that you have changes nothing. It's only tested that a long run of Undos goes back in order, that each control makes one step of the right pair, and where the steps stand when you come back to a pair.
 
 Everything else is only tested: the explanation's figures, hints and the boards that they lead to, links and controls. Tests read the canvas's pegs, streams, bins, marks and piles by their pixels. Its lettering goes through a port, where tests read each figure and its place, and pixels show that each kind of figure is really painted. The shapes of the letters and the confetti's motion were only checked by eye.
 
 ## The code
 
-In site/src, the rules are in panel, board, ball, drop, forecast, search, offer, shelf, stall, stacks, round, hint, insight and link. None has vars or views. game, prizes and sharing hold the state, picture/ paints the canvas, and views/ has the markup.
+In site/src, the rules are in panel, board, ball, drop, forecast, search, offer, shelf, stall, stacks, round, ledger, trail, hint, insight and link. None has vars or views. game, prizes and sharing hold the state, picture/ paints the canvas, and views/ has the markup.
 
-The page uses Stet's look, sortable, data_table, tabs, dialog, toasts, tooltips and icons. It leaves out widgets/shortcuts, since there are few controls, and each can be reached by the keyboard already. "Your pairs" is a plain select and not a combobox, since a pair has no name to search by.
+The page uses Stet's look, sortable, data_table, undo, tabs, dialog, toasts, tooltips and icons. It leaves out widgets/shortcuts, since there are few controls, and each can be reached by the keyboard already. "Your pairs" is a plain select and not a combobox, since a pair has no name to search by.
