@@ -37,7 +37,7 @@ There are four pairs, each with hints. You get a pair's star when more than half
 - No drop is ever removed. A browser has room for about 22,000, by which time a release can take a second to start.
 - If storage is full or blocked, the list lasts until a reload. Drops that couldn't be saved go in with the next one that can. But if another tab has saved a drop meanwhile, this tab keeps its own list, and says that it can't save, until it's reloaded.
 - If two tabs release in the very same instant, the one whose save was overwritten puts its drop back, under the next number.
-- "Restack" inspects a home-made pair again, so nothing that's saved lets you play one that fails.
+- "Restack" inspects a home-made pair again, so nothing that's saved lets you play one that fails. A saved list that can't be read at all is set aside, and a new one begins.
 
 ### Undo and Redo
 
