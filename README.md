@@ -19,6 +19,8 @@ It's written in Stet, whose pages are experimental. It has only been tried in Ch
 
 There are four pairs, each with hints. You get a pair's star when more than half the balls win, on a stack that was expected to. You can also make a pair of your own, and copy a link to any stack.
 
+For a harder game, press **New challenge.** Some rows are bolted, the forecast is hidden, and you have three drops to win.
+
 ## What the brief left open
 
 - A panel is one row of pegs, and the stack is always full. With thirteen rows, no ball can finish straight below the chute.
@@ -46,6 +48,17 @@ There are four pairs, each with hints. You get a pair's star when more than half
 - Each pair has its own steps, which last until a reload. Choosing a pair is no step, and restacking another pair's drop is a step of that pair.
 - A link that differs from your own board is one step on from it, or from all A under the middle if you haven't played that pair. If you leave the link's board unchanged and come back from another pair, you find your own, and Redo has the link's.
 - If another tab has changed a pair while you were on a different one, you come back to that tab's board, with your steps on either side of it.
+
+### Challenges
+
+- A challenge is a pair with one to six rows bolted to A or B. Its link gives the rows from the top, with x for a free one: `?challenge=17-71_xxBxxxAxxxxxB`. It's offered only if its pair passes inspection and some set-up that keeps the bolts wins. That's checked again whenever it's reopened.
+- It starts with its free rows A, under the middle. No control, link or saved data moves a bolt. "All A", "All B", the dice and "Repeat" give each free row the letter that it would have had, and a dragged panel moves among the free rows.
+- Your first three drops decide it. One that would earn a star wins, and three that wouldn't lose. A drop is spent at its release, in whichever tab, and the outcome is told when its last ball lands. After that, drops are free, nothing is hidden, and hints and "Show the best" work within the bolts.
+- Until then, a set-up's forecast is hidden unless a drop on it has landed in this challenge. While you're in the challenge, that includes the "Expected" of a drop on the same set-up that you made elsewhere.
+- **You could look the answer up in ordinary play,** by choosing or making the same pair and stacking it the same way. Nothing stops that.
+- Each challenge has its own board and Undo steps. It never touches its pair's board or star, or adds to "Yours". Choosing a pair leaves it, and "Your challenges" or "Restack" brings it back. The address and "Copy link" give the challenge without your board.
+- "New challenge" deals at random from a deck of 240, leaving out any that this browser has opened, and says so once there are none left. Each has a non-stock pair and three bolts. Its start loses, its best reaches 60%, at most 5% of its set-ups win, and at most one of the ten that repeat AB or BA wins.
+- A challenge's drops are those in "Your drops", and follow its rules. So changing the board or reloading lands one at once, and another tab treats it as landed from its release. If storage is full or blocked, the page says that it can't save, and a reload then forgets the unsaved drops.
 
 ## The rules, and how they're kept
 
