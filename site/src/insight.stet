@@ -44,15 +44,24 @@ pub fn bounces_off(board: Board, mood: Mood) -> Int {
   total
 }
 
-// The row where changing panels gains most over repeating the one above. The top rows are passed
-// over, since they have too few pegs to show a pattern.
+// Of the rows where the panels differ, the one where changing gains most over repeating the one
+// above. The top rows are passed over, since they have too few pegs to show a pattern.
 pub fn most_telling_row(board: Board) -> Int {
   var best = 3
   for row in 4..row_count {
-    if gain_by_changing(board, row) > gain_by_changing(board, best) { best = row }
+    if how_telling(board, row) > how_telling(board, best) { best = row }
   }
 
   best
+}
+
+// Unlike pegs can still send the same share right, so those rows are only a second choice.
+fn how_telling(board: Board, row: Int) -> (Bool, Bool, Int) {
+  (with_a, with_b) = (with_panel(board, row, :a), with_panel(board, row, :b))
+  pegs_differ =
+    List.filled_by(row + 1, rights => with_a.odds(row, rights) != with_b.odds(row, rights))
+  gain = gain_by_changing(board, row)
+  (gain != 0, pegs_differ.has(true), gain)
 }
 
 fn gain_by_changing(board: Board, row: Int) -> Int {

@@ -39,6 +39,13 @@ test "the close-up shows where the balls arrive, and what each panel would do wi
   expect tab.has_text(css(".close-up"), "Where the chute leaves")
 }
 
+test "the close-up opens on a row where the panels differ" {
+  tab = open_tab("/?board=1185-5175_ABBBBBBBBBBBA_-2")
+  expect tab.count(css(".chance b")) == 1 and tab.has_text(css(".chance b"), "%")
+  expect [5, 7, 9, 11, 13].any(row => tab.is_visible("Row {row}, close up"))
+  expect tab.texts(css(".choice.kind-a .peg")) != tab.texts(css(".choice.kind-b .peg"))
+}
+
 test "the chart's solid bars are the panels that were stacked" {
   tab = open_tab("/")
   tab.click("Swap panel 3, now A")
