@@ -98,7 +98,31 @@ test "on a phone, the forecast is rounded to whole balls" {
   tab = open_painted(ripsaw_aimed_1_left)
   tab.resize(390, 800)
   wait(50ms)
-  expect expected_shown(tab, aim: -1) == "0 1 3 46 29 163 61 144 37 13 2 0 0 0"
+
+  // The pockets take turns on two lines.
+  expect read_line(tab, 639.0, from: -14, step: 4).join(" ") == "0 3 29 61 37 2 0"
+  expect read_line(tab, 649.0, from: -12, step: 4).join(" ") == "1 46 163 144 13 0 0"
+}
+
+// A digit of bold Arial is 0.56 of its size wide, and 0.72 high.
+fn are_apart(one: Label, other: Label) -> Bool {
+  half_widths = 0.28 * (one.size * F64(one.text.size) + other.size * F64(other.text.size))
+  (one.center.x - other.center.x).abs() >= half_widths + 4.0
+    or (one.center.y - other.center.y).abs() >= 0.36 * (one.size + other.size) + 1.0
+}
+
+test "the figures under the pockets are big enough to read, and don't run together" {
+  set_time_limit(120s)
+  tab = open_painted("/?board=17-71_A_0")
+  release_and_skip(tab)
+  for width in [320, 390, 480, 482, 600] {
+    tab.resize(width, 800)
+    wait(50ms)
+    figures = Lettering.on_show.filter(shown => shown.center.y > 607.0)
+    expect figures.size == 14 + 14 + 2
+    expect figures.all(figure => figure.size >= if width <= 480 { 12.0 } else { 11.0 })
+    for at, figure in figures { expect figures[..at].all(other => are_apart(figure, other)) }
+  }
 }
 
 test "a drop's counts stand beside the forecast" {

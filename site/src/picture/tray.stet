@@ -24,9 +24,15 @@ pub fn paint_bin(pen: Pen, space: Layout, board: Board, bin: Bin, sign: Str) {
   pen.fill_style = bin_color(bin)
   pen.fill_rect(left, tray_floor, width, 2)
   pen.begin_path()
-  pen.round_rect(left + 2.0, tray_floor + 41.0, width - 4.0, 27, 6)
+  (top, height) = if is_cramped(space) {
+    (tray_floor + 50.0, 23.0)
+  } else {
+    (tray_floor + 41.0, 27.0)
+  }
+
+  pen.round_rect(left + 2.0, top, width - 4.0, height, 6)
   pen.fill()
-  label(pen, sign, Point { x: left + width / 2.0, y: tray_floor + 54.5 }, 15.0, night)
+  label(pen, sign, Point { x: left + width / 2.0, y: top + height / 2.0 }, 15.0, night)
 }
 
 // The line hangs from the chute, and divides the losing side from the winning one.
@@ -57,15 +63,21 @@ pub fn paint_expected(pen: Pen, space: Layout, board: Board, expected: [F64], sc
     pen.fill_rect(x - half_width, top - 1.5, 2.0 * half_width, 3)
 
     figure = balls.to_fixed(if half_width < 16.0 { 0 } else { 1 })
-    label(pen, figure, Point { x, y: tray_floor + 29.0 }, figure_size(space), brass)
+    (down, size) = if is_cramped(space) { (32.0 + stagger(pocket), 12.0) } else { (29.0, 11.0) }
+    label(pen, figure, Point { x, y: tray_floor + down }, size, brass)
   }
 }
 
 pub fn paint_counts(pen: Pen, space: Layout, board: Board, in_pocket: [Int]) {
   for pocket, count in in_pocket {
-    center = Point { x: space.x(board.column(row_count, pocket)), y: tray_floor + 13.0 }
-    label(pen, "{count}", center, figure_size(space) + 1.0, cream)
+    down = if is_cramped(space) { 10.0 + stagger(pocket) } else { 13.0 }
+    center = Point { x: space.x(board.column(row_count, pocket)), y: tray_floor + down }
+    label(pen, "{count}", center, 12.0, cream)
   }
 }
 
-fn figure_size(space: Layout) -> F64 { min(11.0, 0.82 * space.column_width()) }
+// On a phone, a pocket is too narrow for three digits that can be read. So the figures take turns
+// on two lines, where each has the width of two pockets.
+fn is_cramped(space: Layout) -> Bool { space.column_width() < 13.0 }
+
+fn stagger(pocket: Int) -> F64 { 10.0 * F64(pocket % 2) }

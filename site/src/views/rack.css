@@ -37,3 +37,8 @@ p {
   .rack :global(li > button:not(.letter)) { width: 18px; padding-inline: 4px }
   .letter { width: 28px }
 }
+
+/* About here, the tray's figures take two lines each. */
+@media (max-width: 480px) {
+  .key { line-height: 21px }
+}
