@@ -1,5 +1,5 @@
 import ./board { spell }
-import ./helpers { zigzag }
+import ./helpers { challenge_of, zigzag }
 import ./insight { bounce_count, bounces_right }
 import ./link
 
@@ -27,6 +27,29 @@ test "two losers that no order can rescue are refused" {
 test "a pair whose best mixture only ties is refused, and one notch more is offered" {
   expect inspect(Pair([1, 5], [5, 1])) fails Refusal.no_mixture_wins(5_000_000_000_000)
   expect inspect(Pair([1, 6], [5, 1])).survey.winners == 70
+}
+
+fn inspect_challenge(text: Str) -> Offer {
+  challenge = challenge_of(text)
+  inspect(challenge.pair, bolts: challenge.bolts)
+}
+
+// These came from a separate program.
+test "a challenge is offered with the figures of the set-ups that keep its bolts" {
+  (text, winners, tried, best_chance) = each(
+    ("17-71_xxBxxxAxxxxxB", 640, 5120, 8_900_760_507_184),
+    ("1763-6317_xxxAAAAAAxxxx", 2, 640, 5_196_162_507_480),
+    ("3715-327_xxxxxxxABxxxB", 114, 5120, 6_963_094_137_475),
+  )
+  found = inspect_challenge(text).survey
+  expect (found.winners, found.tried, found.best_chance) == (winners, tried, best_chance)
+}
+
+test "a challenge is refused for its bolts, or for its pair" {
+  expect inspect_challenge("1557-55417_BBBBBBxxxxxxx") fails Refusal.no_mixture_wins(
+    4_898_355_800_842
+  )
+  expect inspect_challenge("99-71_xxBxxxAxxxxxB") fails Refusal.does_not_lose(:a)
 }
 
 // The brief and the explanation both say so, though inspection only asks which bin gets more.

@@ -1,5 +1,6 @@
 import ./forecast { chance, verdict }
-import ./helpers { ramps, zigzag }
+import ./board { spell }
+import ./helpers { challenge_of, numbered, ramps, zigzag }
 
 // Besides two that mix well, these have teeth of unequal lengths, a best that only ties, no stack
 // better than another, and the worst and best odds.
@@ -48,4 +49,22 @@ test "the stock pairs have the winners and the best that were worked out elsewhe
   )
   found = survey(pair)
   expect (found.winners, found.best_chance) == (winners, best_chance)
+}
+
+test "with bolts, the search agrees with calculating each stack that keeps them" {
+  pair = varied_pairs[each(0..7)]
+  rows = each("xxBxxxAxxxxxB", "Bxxxxxxxxxxxx", "AxBxAxxxxxBBA")
+  all = List.filled_by(40_960, number => numbered(pair, number % 8192, number / 8192 - 2))
+  boards = all.filter(board => {
+    letters = spell(board.order)
+    List.filled_by(13, row => rows[row] == 'x' or rows[row] == letters[row]).all(it => it)
+  })
+
+  best_chance = boards.map(board => chance(board, :winning)).max() else panic("there are some")
+  winners = boards.filter(board => verdict(board) == :wins)
+  found = survey(pair, bolts: challenge_of("11-11_{rows}").bolts)
+  expect (found.tried, found.winners, found.best_chance) == (boards.size, winners.size, best_chance)
+  expect boards.has(found.best) and chance(found.best, :winning) == best_chance
+  expect Set.of(found.best_winners)
+    == Set.of(winners.filter(board => chance(board, :winning) == best_chance))
 }

@@ -38,7 +38,7 @@ pub fn name_of(pair: Pair) -> Text { in_stock(pair)?.name else "Yours" }
 // A home-made pair is inspected each time, since anyone can write a link or change what's saved.
 pub fn puzzle_for(pair: Pair) -> Puzzle {
   claim if succeeds { result.offer.pair == pair }
-  claim if fails refusal { refusal.is_true_of(pair) }
+  claim if fails refusal { refusal.is_true_of(pair, none) }
 
   clue = "This pair is home-made, and has passed inspection."
   in_stock(pair) else Puzzle { name: name_of(pair), clue, offer: inspect(pair) }

@@ -7,10 +7,10 @@ spec fn begin_alike(one: Board, other: Board, rows: Int) -> Bool {
   one.pair == other.pair and one.aim == other.aim and one.order[..rows] == other.order[..rows]
 }
 
-// Partway through a search, the best so far is a stack of this pair, and is as good as it's said to
+// Partway through a search, the best so far is one of these set-ups, and is as good as it's said to
 // be.
-spec fn Survey.can_reach_best(self, pair: Pair) -> Bool {
-  @best.pair == pair and @best_chance <= tickets_into(@best, :winning)
+spec fn Survey.can_reach_best(self, pair: Pair, bolts: Bolts?) -> Bool {
+  is_set_up_of(@best, pair, bolts) and @best_chance <= tickets_into(@best, :winning)
 }
 
 proof fn lower_rows_change_no_spread(one: Board, other: Board, places: [Int]) {
