@@ -2,38 +2,47 @@
 import page
 import storage
 import widgets/toasts
+import ./attempts { Attempt, Attempts }
+import ./ball { ticket_count }
 import ./board { Aim, Order, row_count }
+import ./bolts { Bolts, Challenge }
 import ./drop { ball_count }
+import ./figures { percent }
 import ./ledger { Ledger }
+import ./offer { Refusal }
 import ./panel { Kind, Pair }
 import ./picture/flight
 import ./prizes
 import ./round { Round }
-import ./shelf { Puzzle, is_home_made, puzzle_for }
+import ./shelf { Puzzle, is_home_made, puzzle_for, puzzle_for_challenge }
 import ./stacks { Stacks }
 import ./stall { Stall }
 import ./trail { Trail }
 
 var stall = Stall(shelf.puzzles[0])
-var trails = Map<Pair, Trail>()
+var trails = Map<(Pair, Bolts?), Trail>()
 pub var seconds_falling = 0.0
 
 // Whether the latest release won a star that its pair didn't have.
 var is_star_new = false
 
 live saved = storage.slot("peg-boards.stacks", Stacks())
+live attempts = storage.slot("peg-boards.challenges", Attempts())
 live ledger = storage.slot("peg-boards.drops", Ledger(), on.outside_change: restore_drops())
 live falling_id = @stall.in_air()?.id
+live trail_key = (@board.pair, @bolts)
 
 pub live puzzle = @stall.puzzle
 pub live board = @stall.board
+pub live bolts = @stall.puzzle.offer.bolts
+pub live challenge = @bolts.map(bolted => Challenge { pair: @board.pair, bolts: bolted })
 pub live drop = @stall.drop
 pub live rounds = @ledger.value.rounds
 pub live history = @ledger.value.entries(@falling_id)
 pub live is_falling = @stall.is_falling()
 pub live has_earned_prize = @stall.has_earned_star()
-pub live can_undo = @trails.get(@board.pair)?.can_undo() else false
-pub live can_redo = @trails.get(@board.pair)?.can_redo() else false
+pub live can_undo = @trails.get(@trail_key)?.can_undo() else false
+pub live can_redo = @trails.get(@trail_key)?.can_redo() else false
 
 // The one that was played last comes first.
 pub live home_made = @saved.value.pairs().filter(is_home_made)
@@ -50,7 +59,7 @@ pub fn has_star(pair: Pair) -> Bool {
 
 // Returns false if the pair is refused.
 pub fn choose(pair: Pair) -> ignorable Bool {
-  if pair == @board.pair { return true }
+  if pair == @board.pair and @challenge is none { return true }
   chosen = puzzle_for(pair) catch _ {
     toasts.show("That pair didn't pass inspection.", kind: :warning)
     return false
@@ -61,11 +70,36 @@ pub fn choose(pair: Pair) -> ignorable Bool {
   true
 }
 
-// Sets a pair up as the player left it.
+// Returns false if the challenge is refused.
+pub fn open(wanted: Challenge) -> ignorable Bool {
+  if wanted == @challenge { return true }
+  chosen = puzzle_for_challenge(wanted) catch refusal {
+    toasts.show(why_refused(refusal), kind: :warning)
+    return false
+  }
+
+  resume(chosen)
+  save()
+  true
+}
+
+table why_refused(refusal: Refusal) -> Text {
+  :does_not_lose(kind)   =>
+    "That challenge's pair didn't pass inspection, since {kind.letter} doesn't lose alone."
+  :no_mixture_wins(best) =>
+    "No set-up wins that challenge. The best reaches only {percent(best, ticket_count)}."
+}
+
+// Sets a pair or a challenge up as the player left it.
 pub fn resume(chosen: Puzzle) {
-  left = @saved.value.board_for(chosen.offer.pair)
-  @trails.get_or_insert(left.pair, Trail(left)).resume_at(left)
+  pair = chosen.offer.pair
+  left = match chosen.offer.bolts {
+    none => @saved.value.board_for(pair)
+    some(bolted) => @attempts.value.board_for(Challenge { pair, bolts: bolted })
+  }
+
   show(chosen, left.order, left.aim)
+  @trails.get_or_insert(@trail_key, Trail(@board)).resume_at(@board)
 }
 
 pub fn stack(take kinds: Order) { set_up(kinds, @board.aim) }
@@ -104,7 +138,7 @@ pub fn redo() { retrace(trail => trail.redo()) }
 
 // This moves the trail first, so `set_up` finds no step to add.
 fn retrace(move: fn(edit Trail)) {
-  edit trail = @trails.get(@board.pair) else return
+  edit trail = @trails.get(@trail_key) else return
   move(edit trail)
   reached = copy trail.board
   set_up(reached.order, reached.aim)
@@ -126,12 +160,17 @@ fn set_up(take kinds: Order, column: Aim) {
 fn step_to(take kinds: Order, column: Aim) {
   before = @board
   show(@puzzle, kinds, column)
-  @trails.get_or_insert(before.pair, Trail(before)).step_to(@board)
+  @trails.get_or_insert(@trail_key, Trail(before)).step_to(@board)
 }
 
 fn save() {
   shown = @board
-  @saved.change(it => it.keep(shown))
+  if @challenge is some(challenge) {
+    attempt = Attempt { challenge, order: shown.order, aim: shown.aim }
+    @attempts.change(it => it.keep(attempt))
+  } else {
+    @saved.change(it => it.keep(shown))
+  }
 }
 
 fn show(take chosen: Puzzle, take kinds: Order, column: Aim) {

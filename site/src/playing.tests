@@ -6,6 +6,9 @@ pub const stingy_color = TestColor { r: 0xf7, g: 0x70, b: 0x8a, a: 255 }
 pub const generous_color = TestColor { r: 0x56, g: 0xdd, b: 0xa3, a: 255 }
 pub const expected_color = TestColor { r: 0xff, g: 0xd1, b: 0x66, a: 255 }
 
+// The ticket's challenge, which is Zigzag with rows 3, 7 and 13 bolted.
+pub const bolted_zigzag = "/?challenge=17-71_xxBxxxAxxxxxB"
+
 pub fn order_shown(tab: BrowserTab) -> Text { tab.texts(css(".rack .letter")).join("") }
 
 pub fn repeat(tab: BrowserTab, pattern: Str) {

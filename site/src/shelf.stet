@@ -1,4 +1,5 @@
 // The pairs that the stall comes with, from the easiest to the hardest.
+import ./bolts { Challenge }
 import ./offer { Offer, inspect }
 import ./panel { Pair }
 
@@ -42,4 +43,16 @@ pub fn puzzle_for(pair: Pair) -> Puzzle {
 
   clue = "This pair is home-made, and has passed inspection."
   in_stock(pair) else Puzzle { name: name_of(pair), clue, offer: inspect(pair) }
+}
+
+// A challenge is inspected each time too.
+pub fn puzzle_for_challenge(challenge: Challenge) -> Puzzle {
+  claim if succeeds {
+    result.offer.pair == challenge.pair and result.offer.bolts == challenge.bolts
+  }
+
+  claim if fails refusal { refusal.is_true_of(challenge.pair, challenge.bolts) }
+
+  clue = "The bolted rows won't move. Read the pegs, and win within three drops."
+  Puzzle { name: "Challenge", clue, offer: inspect(challenge.pair, bolts: challenge.bolts) }
 }

@@ -1,6 +1,7 @@
 // The board on show, the balls that are on it, and this tab's drops so far. They're kept in one
 // record so that its claims can tie them together, whatever the player does and in whatever order.
 import ./board { Aim, Board, Order, bin_of }
+import ./bolts { keeps_bolts, starting_board, with_bolts }
 import ./drop { Drop, ball_count }
 import ./forecast { verdict }
 import ./round { Round }
@@ -15,6 +16,8 @@ pub type Stall {
 }
   // Only a pair that has passed inspection is played.
   claim @board.pair == @puzzle.offer.pair
+  // Nothing moves a bolt.
+  claim keeps_bolts(@board.order, @puzzle.offer.bolts)
   // The drop on show is the latest, and fell through the board on show.
   claim if @drop is some(drop) {
     drop.board == @board and @released.last() is some(round) and is_note_of(round, drop)
@@ -28,7 +31,7 @@ pub spec fn is_note_of(round: Round, drop: Drop) -> Bool {
 pub fn Stall.new(take puzzle: Puzzle) -> Stall {
   claim result.puzzle == puzzle and result.released.is_empty()
 
-  Stall { board: Board.alone(puzzle.offer.pair, :a, 0), puzzle }
+  Stall { board: starting_board(puzzle.offer.pair, puzzle.offer.bolts), puzzle }
 }
 
 pub fn Stall.is_falling(self) -> Bool {
@@ -87,10 +90,12 @@ pub fn Stall.land(edit self, count: Int) {
   if edit @drop is some(drop) { drop.land(count) }
 }
 
-// If this changes the board, the balls are cleared. Those in the air have their note already, as if
-// they had finished on the old one.
-pub fn Stall.set_up(edit self, take puzzle: Puzzle, take order: Order, aim: Aim) {
-  claim @puzzle == puzzle and @board.order == order and @board.aim == aim
+// Only the free rows are stacked as `order` says. If this changes the board, the balls are cleared.
+// Those in the air have their note already, as if they had finished on the old one.
+pub fn Stall.set_up(edit self, take puzzle: Puzzle, order: Order, aim: Aim) {
+  claim @puzzle == puzzle
+    and @board.order == with_bolts(order, puzzle.offer.bolts)
+    and @board.aim == aim
   claim @released == old @released
   claim if @puzzle == old @puzzle and @board == old @board {
     identical(self, old self)
@@ -98,7 +103,7 @@ pub fn Stall.set_up(edit self, take puzzle: Puzzle, take order: Order, aim: Aim)
     @drop is none
   }
 
-  board = Board { pair: puzzle.offer.pair, order, aim }
+  board = Board { pair: puzzle.offer.pair, order: with_bolts(order, puzzle.offer.bolts), aim }
   if puzzle == @puzzle and board == @board { return }
   (@puzzle, @board, @drop) = (puzzle, board, none)
 }

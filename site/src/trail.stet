@@ -1,4 +1,4 @@
-// The steps that the player has taken with one pair, for Undo and Redo.
+// The steps that the player has taken with one pair or challenge, for Undo and Redo.
 import extra/undo
 import ./board { Board }
 

@@ -1,4 +1,4 @@
-.pairs :global([role=tablist]) { gap: 0; justify-content: space-between }
+.pairs :global([role=tablist]) { flex-wrap: wrap; gap: 0; justify-content: space-between }
 .pairs :global([role=tab]) { gap: 3px; padding-inline: 4px }
 .star { color: var(--brass); fill: currentColor }
 .posted { display: grid; grid-template-columns: repeat(auto-fit, minmax(max(168px, 40%), 1fr)); gap: 8px; margin: 0; padding: 10px 0 0 }

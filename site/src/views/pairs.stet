@@ -10,21 +10,25 @@ import ../shelf { is_home_made, name_of }
 
 pub view Pairs() {
   // The home-made pairs share a tab, since there may be any number of them.
-  live is_yours = is_home_made(game.board.pair)
+  live is_yours = game.challenge is none and is_home_made(game.board.pair)
   live yours = if @is_yours { game.board.pair } else { game.home_made.first() }
   live stock = shelf.puzzles.map(puzzle => puzzle.offer.pair)
+  live pairs = (if @yours is some(pair) { @stock + [pair] } else { @stock }).map(pair => some(pair))
+
+  // A challenge has a tab of its own while it's played, so that its pair can still be chosen.
+  live chosen = if game.challenge is none { some(game.board.pair) } else { none }
 
   <div class="pairs">
     <tabs.Tabs
       id="pairs"
       aria-label="Pairs of panels"
-      items={if @yours is some(pair) { @stock + [pair] } else { @stock }}
-      selected={game.board.pair}
-      on.select={game.choose(value)}
+      items={if @chosen is none { @pairs + [none] } else { @pairs }}
+      selected={@chosen}
+      on.select={game.choose(value else return)}
     >
-      view label(pair) {
-        "{name_of(pair)}"
-        if game.has_star(pair) {
+      view label(item) {
+        "{item.map(name_of) else game.puzzle.name}"
+        if item is some(pair) and game.has_star(pair) {
           <Icon name={icons.star} class="star"/>
           <span class="sr-only">" beaten"</span>
         }
