@@ -7,6 +7,7 @@
   --night: #17112b;
   --cream: #fff4dc;
   --brass: #ffd166;
+  --steel: #aab4c4;
   --panel-a: #ffa143;
   --panel-b: #5cb2ff;
   --stingy: #f7708a;

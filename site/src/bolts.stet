@@ -50,3 +50,17 @@ pub fn with_bolts(asked: Order, bolts: Bolts?) -> Order {
 pub fn starting_board(pair: Pair, bolts: Bolts?) -> Board {
   Board { pair, order: with_bolts(List.filled(row_count, Kind.a), bolts), aim: 0 }
 }
+
+pub fn free_rows(bolts: Bolts?) -> List<Int> {
+  List.filled_by(row_count, row => Int(row)).filter(row => bolt_in(bolts, row) is none)
+}
+
+// Moves a panel past the bolts. `from` and `to` count only the free rows.
+pub fn with_panel_moved(take order: Order, bolts: Bolts?, from: Int, to: Int) -> Order {
+  rows = free_rows(bolts)
+  var kinds = rows.map(row => order[row])
+  kind = kinds.remove(from)
+  kinds.insert(to, kind)
+  for place, row in rows { order[row] = kinds[place] }
+  order
+}

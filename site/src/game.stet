@@ -5,7 +5,7 @@ import widgets/toasts
 import ./attempts { Attempt, Attempts }
 import ./ball { ticket_count }
 import ./board { Aim, Order, row_count }
-import ./bolts { Bolts, Challenge }
+import ./bolts { Bolts, Challenge, with_panel_moved }
 import ./drop { ball_count }
 import ./figures { percent }
 import ./ledger { Ledger }
@@ -112,12 +112,7 @@ pub fn swap_panel(row: Int) {
   stack(kinds)
 }
 
-pub fn move_panel(from: Int, to: Int) {
-  var kinds: List<Kind> = @board.order
-  kind = kinds.remove(from)
-  kinds.insert(to, kind)
-  stack(kinds)
-}
+pub fn move_panel(from: Int, to: Int) { stack(with_panel_moved(@board.order, @bolts, from, to)) }
 
 pub fn stack_at_random() {
   stack(List.filled_by(row_count, _ => Kind.all[Random.below(Kind.all.size)]))

@@ -9,7 +9,18 @@ pub const expected_color = TestColor { r: 0xff, g: 0xd1, b: 0x66, a: 255 }
 // The ticket's challenge, which is Zigzag with rows 3, 7 and 13 bolted.
 pub const bolted_zigzag = "/?challenge=17-71_xxBxxxAxxxxxB"
 
-pub fn order_shown(tab: BrowserTab) -> Text { tab.texts(css(".rack .letter")).join("") }
+// The rack has the free rows' tabs first, and then the bolted ones, which say where they are.
+pub fn order_shown(tab: BrowserTab) -> Text {
+  var letters = tab.texts(css(".rack li .letter"))
+  for at in 1..=13 - letters.size {
+    label = tab.attribute(css(".rack :nth-child({at} of .bolted)"), "aria-label") else ""
+    ["Panel", row, "bolted", "to", letter] =
+      label.replace(",", "").words().list() else panic("{label}")
+    letters.insert((row.to_int() else panic("{label}")) - 1, letter)
+  }
+
+  letters.join("")
+}
 
 pub fn repeat(tab: BrowserTab, pattern: Str) {
   tab.type("Pattern", pattern)

@@ -54,5 +54,5 @@ pub fn puzzle_for_challenge(challenge: Challenge) -> Puzzle {
   claim if fails refusal { refusal.is_true_of(challenge.pair, challenge.bolts) }
 
   clue = "The bolted rows won't move. Read the pegs, and win within three drops."
-  Puzzle { name: "Challenge", clue, offer: inspect(challenge.pair, bolts: challenge.bolts) }
+  Puzzle { name: "Challenge", clue, offer: inspect(challenge.pair, bolts: copy challenge.bolts) }
 }

@@ -10,6 +10,7 @@ pub type Pen = CanvasRenderingContext2D
 pub const night = "#17112b"
 pub const cream = "#fff4dc"
 pub const brass = "#ffd166"
+pub const steel = "#aab4c4"
 
 pub table kind_color(kind: Kind) -> Str {
   :a => "#ffa143"

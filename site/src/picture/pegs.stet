@@ -3,7 +3,7 @@ import browser
 import ../board { Board, row_count }
 import ../forecast { spread }
 import ../panel { mood_of }
-import ./ink { Pen, brass, cream, disc, faded, kind_color, mood_color, night }
+import ./ink { Pen, brass, cream, disc, faded, kind_color, mood_color, night, steel }
 import ./layout { Hop, Layout, Point, chute_height, last_column, row_height, row_top }
 import ./lettering { label }
 
@@ -31,6 +31,23 @@ pub fn paint_panel(pen: Pen, space: Layout, board: Board, row: Int) {
 
   for column in -last_column..=last_column {
     disc(pen, space.peg(row, column), 1.8, faded(mood_color(mood_of(panel.odds_at(column))), 0.55))
+  }
+}
+
+// A bolted row has a steel strap across it, with a bolt's head at each end.
+pub fn paint_bolts(pen: Pen, space: Layout, row: Int) {
+  top = row_top(row)
+  pen.fill_style = faded(steel, 0.2)
+  pen.fill_rect(0, top, space.width, row_height)
+  pen.fill_style = steel
+  for y in [top, top + row_height - 1.0] { pen.fill_rect(0, y, space.width, 1) }
+  radius = space.peg_radius() - 1.0
+  for x in [radius + 2.0, space.width - radius - 2.0] {
+    center = Point { x, y: top + row_height / 2.0 }
+    disc(pen, center, radius + 1.5, night)
+    disc(pen, center, radius, steel)
+    pen.fill_style = night
+    pen.fill_rect(x - radius, center.y - 1.0, 2.0 * radius, 2)
   }
 }
 

@@ -2,6 +2,7 @@
 import browser
 import ../ball { ticket_count }
 import ../board { Bin, Board, row_count }
+import ../bolts { Bolts, bolt_in }
 import ../drop { Drop, ball_count }
 import ../figures { expected_balls, percent }
 import ../forecast { chance, spread }
@@ -14,13 +15,17 @@ import ./pegs
 import ./pile { Scale }
 import ./tray
 
-pub fn paint(pen: Pen, space: Layout, board: Board, drop: Drop?, seconds: F64) {
+pub fn paint(pen: Pen, space: Layout, board: Board, bolts: Bolts?, drop: Drop?, seconds: F64) {
   expected = spread(board, row_count).map(expected_balls)
   scale = Scale.fitting(max(expected.max() else 0.0, F64(drop?.in_pocket.max() else 0)))
   is_falling = drop is some(released) and not released.is_over()
 
   Lettering.wipe(pen, space)
-  for row in 0..row_count { pegs.paint_panel(pen, space, board, row) }
+  for row in 0..row_count {
+    pegs.paint_panel(pen, space, board, row)
+    if bolt_in(bolts, row) is not none { pegs.paint_bolts(pen, space, row) }
+  }
+
   for bin in Bin.all {
     tray.paint_bin(pen, space, board, bin, sign(board, bin, drop))
   }

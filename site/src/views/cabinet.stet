@@ -1,6 +1,7 @@
 // The cabinet holds the canvas, and keeps it painted.
 import browser
 import ../board { spell }
+import ../bolts { bolt_in }
 import ../game
 import ../picture/layout { Layout }
 import ../picture/scene
@@ -34,18 +35,25 @@ view Picture() {
   }
 
   task repaint {
-    restart on @width, @pixel_ratio, game.board, game.seconds_falling, @in_pocket
+    restart on @width, @pixel_ratio, game.board, game.bolts, game.seconds_falling, @in_pocket
 
     pen = sharp_pen(@canvas else return, @width, @pixel_ratio) else return
-    scene.paint(pen, Layout { width: @width }, game.board, game.drop, game.seconds_falling)
+    scene.paint(
+      pen,
+      Layout { width: @width },
+      game.board,
+      game.bolts,
+      game.drop,
+      game.seconds_falling,
+    )
   }
 
   // Clicking a panel is a shortcut for its tab in the rack, which the keyboard can reach.
   <div
     role="presentation"
     class.over-panel={@is_over_panel}
-    on.pointermove={@is_over_panel = layout.row_at(event.y) is not none}
-    on.click={if layout.row_at(event.y) is some(row) { game.swap_panel(row) }}
+    on.pointermove={@is_over_panel = free_row_at(event.y) is not none}
+    on.click={if free_row_at(event.y) is some(row) { game.swap_panel(row) }}
   >
     <canvas
       role="img"
@@ -54,6 +62,11 @@ view Picture() {
       on.mount={watch(element)}
     ></canvas>
   </div>
+}
+
+fn free_row_at(y: F64) -> Int? {
+  row = try layout.row_at(y)
+  if bolt_in(game.bolts, row) is none { row } else { none }
 }
 
 // Gives the canvas a pixel for each of the screen's, and returns a pen that draws in CSS pixels.

@@ -1,6 +1,7 @@
-import test_tabs { css, open_tab, wait }
+import test_tabs { BrowserTab, TestColor, css, open_tab, wait }
 import ../playing {
-  color_in, expected_color, generous_color, stingy_color, order_shown, peg_color, repeat,
+  bolted_zigzag, color_in, expected_color, generous_color, stingy_color, order_shown, peg_color,
+  repeat,
 }
 
 with test_tabs
@@ -68,4 +69,82 @@ test "the pegs and the expected spread follow the chute" {
   for (column, balls) in [(-4, 78.8), (0, 133.8), (2, 83.0), (4, 29.2)] {
     expect color_in(tab, column, 607.0 - 0.8 * balls) == expected_color
   }
+}
+
+fn middle_of(row: Int) -> F64 { 79.5 + 31.0 * F64(row - 1) }
+
+fn drag_tab(tab: BrowserTab, from: Int, to: Int) {
+  tab.point_at(css(".rack"), 45.0, middle_of(from))
+  tab.pointer_down()
+  for y in [middle_of(from) + 20.0, middle_of(to)] {
+    tab.point_at(css(".rack"), 45.0, y)
+    wait(300ms)
+  }
+
+  tab.pointer_up()
+  wait(500ms)
+}
+
+test "a bolted row can't be clicked or dragged, and a free one is dragged past it" {
+  tab = open_tab(bolted_zigzag)
+  for target in [".rack", "canvas"] {
+    tab.point_at(css(target), 45.0, middle_of(3))
+    tab.pointer_down()
+    tab.pointer_up()
+  }
+
+  drag_tab(tab, 3, 5)
+  expect order_shown(tab) == "AABAAAAAAAAAB" and tab.is_disabled("Undo")
+  repeat(tab, "AB")
+  drag_tab(tab, 1, 8)
+  expect order_shown(tab) == "BBBABBAAABABB"
+  drag_tab(tab, 12, 4)
+  expect order_shown(tab) == "BBBBABABAABAB"
+  tab.click("Swap panel 8, now B")
+  expect order_shown(tab) == "BBBBABAAAABAB"
+}
+
+test "a dragged panel lands on the free row that it's let go over" {
+  set_time_limit(120s)
+  tab = open_tab("/?challenge=17-71_xAAAxxAAxAxxx")
+  tab.click("Swap panel 1, now A")
+  var from = 1
+  for to in [5, 9, 6, 13, 9, 11, 5, 1] {
+    drag_tab(tab, from, to)
+    expect order_shown(tab).find('B') == to - 1
+    from = to
+  }
+}
+
+test "the keys move a panel past a bolt" {
+  tab = open_tab(bolted_zigzag)
+  tab.click("Swap panel 2, now A")
+  tab.press_in("Move Panel 2", "space")
+  tab.press("down")
+  tab.press("space")
+  expect order_shown(tab) == "AABBAAAAAAAAB" and tab.is_focused("Move Panel 4")
+}
+
+test "each bolted row has a bolt, and every tab is level with its row" {
+  rows = each("xxBxxxAxxxxxB", "AAxxxBBBxxxxx")
+  tab = open_tab("/?challenge=17-71_{rows}")
+  wait(50ms)
+  top = tab.bounding_box(css("canvas")).y
+  steel = TestColor { r: 0xaa, g: 0xb4, b: 0xc4, a: 255 }
+  for row in 1..=13 {
+    is_free = rows[row - 1] == 'x'
+    label = if is_free {
+      "Swap panel {row}, now A"
+    } else {
+      "Panel {row}, bolted to {rows[row - 1..row]}"
+    }
+
+    box = tab.bounding_box(css("[aria-label='{label}']"))
+    expect (box.y + box.height / 2.0 - top - middle_of(row)).abs() < 1.0
+    expect (tab.color_at(css("canvas"), 10.0, middle_of(row) - 4.0) != steel) == is_free
+  }
+
+  tab.click("Zigzag")
+  expect tab.count(css(".bolted")) == 0 and order_shown(tab) == "AAAAAAAAAAAAA"
+  expect tab.color_at(css("canvas"), 10.0, middle_of(7) - 4.0) != steel
 }
