@@ -10,6 +10,7 @@ import ./views/notebook { Notebook }
 import ./views/pairs { Pairs }
 import ./views/result { Release, Result }
 import ./views/stacking { Stacking }
+import ./views/standing { Standing }
 
 with Lettering = CanvasLettering {}
 
@@ -32,6 +33,7 @@ view Page() {
       <div class="counter">
         <Stacking/>
         <Release/>
+        <Standing/>
         <Result/>
         <Help/>
         <Extras/>

@@ -13,6 +13,7 @@ import ./offer { Refusal }
 import ./panel { Kind, Pair }
 import ./picture/flight
 import ./prizes
+import ./progress { Progress }
 import ./round { Round }
 import ./shelf { Puzzle, is_home_made, puzzle_for, puzzle_for_challenge }
 import ./stacks { Stacks }
@@ -40,12 +41,16 @@ pub live drop = @stall.drop
 pub live rounds = @ledger.value.rounds
 pub live history = @ledger.value.entries(@falling_id)
 pub live is_falling = @stall.is_falling()
-pub live has_earned_prize = @stall.has_earned_star()
+pub live standing = @challenge.map(progress_in)
+pub live is_undecided = @standing is some(progress) and progress.outcome() is none
+pub live has_earned_prize = @stall.has_won() and @standing?.outcome() is not some(:lost)
 pub live can_undo = @trails.get(@trail_key)?.can_undo() else false
 pub live can_redo = @trails.get(@trail_key)?.can_redo() else false
 
 // The one that was played last comes first.
 pub live home_made = @saved.value.pairs().filter(is_home_made)
+
+pub fn progress_in(opened: Challenge) -> Progress { Progress(opened, @rounds, @falling_id) }
 
 // A star is saved with its release, but waits for the last ball unless another drop has won it too.
 pub fn has_star(pair: Pair) -> Bool {
@@ -124,7 +129,12 @@ pub fn show_best() {
 }
 
 pub fn restack(round: Round) {
-  if choose(round.board.pair) { set_up(round.board.order, round.board.aim) }
+  is_offered = match round.challenge() {
+    some(wanted) => open(wanted)
+    none => choose(round.board.pair)
+  }
+
+  if is_offered { set_up(round.board.order, round.board.aim) }
 }
 
 pub fn undo() { retrace(trail => trail.undo()) }

@@ -70,3 +70,10 @@ pub fn drops_listed(tab: BrowserTab) -> List<Text> {
 pub fn starred(tab: BrowserTab) -> List<Text> {
   tab.texts(css("[role=tab]:has(.star)")).map(label => label.replace(" beaten", ""))
 }
+
+// How the challenge stands, in the words that stand out.
+pub fn standing(tab: BrowserTab) -> Text { tab.texts(css(".standing p b")).join("") }
+
+pub fn spent_listed(tab: BrowserTab) -> List<Text> { tab.texts(css(".standing li")) }
+
+pub fn chance_shown(tab: BrowserTab) -> Text { tab.texts(css(".chance b")).join("") }

@@ -48,15 +48,15 @@ pub fn Stall.in_air(self) -> Round? {
   if @is_falling() { @released[@released.size - 1] } else { none }
 }
 
-// Whether the drop on show has earned a star.
-pub fn Stall.has_earned_star(self) -> Bool {
+// Whether the drop on show has won, on a stack that deserved to.
+pub fn Stall.has_won(self) -> Bool {
   claim result
     == (@drop is some(drop)
       and drop.is_over()
       and drop.won > drop.lost
       and verdict(@board) == :wins)
 
-  @drop is some(drop) and drop.is_over() and @released[@released.size - 1].earns_star()
+  @drop is some(drop) and drop.is_over() and @released[@released.size - 1].is_winner()
 }
 
 // This does nothing while balls are falling.
@@ -68,13 +68,14 @@ pub fn Stall.release(edit self, take id: Text, seed: u64) {
     @drop?.landed == 0
       and @in_air() is some(round)
       and round.id == id
+      and round.bolts == @puzzle.offer.bolts
       and @released == old @released + [round]
   }
 
   if @is_falling() { return }
   drop = Drop(@board, seed)
   won = drop.balls.count(ball => bin_of(ball.pocket) == :winning)
-  @released.push(Round { id, board: @board, won })
+  @released.push(Round { id, board: @board, won, bolts: @puzzle.offer.bolts })
   @drop = drop
 }
 

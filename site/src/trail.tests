@@ -1,7 +1,7 @@
-import test_tabs { BrowserTab, css, open_blank_tab, open_tab, wait }
+import test_tabs { BrowserTab, open_blank_tab, open_tab, wait }
 import ./helpers { numbered, zigzag }
 import ./playing {
-  board_shown, drops_listed, landed, order_shown, release_and_skip, repeat, starred,
+  board_shown, chance_shown, drops_listed, landed, order_shown, release_and_skip, repeat, starred,
 }
 
 // With so few boards, random moves often ask for one that's on show, or a step away.
@@ -58,8 +58,6 @@ test "the first of thousands of steps can still be undone" {
 fn enabled(tab: BrowserTab) -> Text {
   ["Undo", "Redo"].filter(label => tab.is_enabled(label)).join(" and ")
 }
-
-fn chance_shown(tab: BrowserTab) -> Text { tab.texts(css(".chance b")).join("") }
 
 test "what changes nothing is no step, and a new change clears Redo" with test_tabs {
   tab = open_tab("/")

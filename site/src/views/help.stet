@@ -7,7 +7,7 @@ import ../hint { next_hint }
 
 pub view Help() {
   live survey = game.puzzle.offer.survey
-  live step = next_hint(game.board, @survey)
+  live step = if game.is_undecided { none } else { next_hint(game.board, @survey) }
 
   fn take_step() {
     match @step else return {
@@ -27,7 +27,7 @@ pub view Help() {
     </div>
     <p class="muted">
       "Only {@survey.winners.with_commas()} of {@survey.tried.with_commas()} set-ups win. "
-      if @step is none {
+      if @step is none and not game.is_undecided {
         "None beats this one."
       } else {
         "The best reaches {percent(@survey.best_chance, ticket_count)}."

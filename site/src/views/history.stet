@@ -1,11 +1,11 @@
 // Every drop that the player has made.
 import fields
 import extra/data_table { column }
-import ../board { spell }
+import ../board { Order, spell }
 import ../figures { column_words, expected_balls }
 import ../forecast { chance }
 import ../game
-import ../panel { Pair }
+import ../link
 import ../round { Round }
 import ../shelf { is_home_made, name_of }
 
@@ -15,7 +15,7 @@ Line is fields.Fields
 pub view History() {
   live lines = game.history.map(entry => Line {
     number: entry.number,
-    pair: pair_name(entry.round.board.pair),
+    pair: played_in(entry.round),
     order: spell(entry.round.board.order),
     aim: entry.round.board.aim,
     won: entry.round.won,
@@ -42,11 +42,7 @@ pub view History() {
       round = game.rounds[line.number - 1]
       match field {
         "number" | "pair" | "won" => "{@table.cell_text(line, field)}"
-        "order" => <span class="order">
-          for row, kind in round.board.order key row {
-            <b class="kind-{kind.name}">{kind.letter}</b>
-          }
-        </span>
+        "order" => <Letters order={round.board.order}/>
         "aim" => "{column_words(line.aim)}"
         "expected" => "{line.expected.to_fixed(1)}"
         else => <button
@@ -62,7 +58,18 @@ pub view History() {
   if @table.page_count > 1 { <data_table.Footer table={@table}/> }
 }
 
-fn pair_name(pair: Pair) -> Text {
+pub view Letters(order: Order) {
+  <span class="order">
+    for row, kind in order key row { <b class="kind-{kind.name}">{kind.letter}</b> }
+  </span>
+}
+
+fn played_in(round: Round) -> Text {
+  pair = round.board.pair
+  if round.bolts is some(bolts) {
+    return "Challenge, {pair.spelling()} {link.spell_bolts(bolts)}"
+  }
+
   if is_home_made(pair) { "{name_of(pair)}, {pair.spelling()}" } else { name_of(pair) }
 }
 

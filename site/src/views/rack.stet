@@ -1,6 +1,6 @@
 // The rack has a tab for each panel, level with its row of pegs.
-import extra/sortable { Sortable }
 import icons { Icon }
+import extra/sortable { Sortable }
 import ../board { row_count }
 import ../bolts { bolt_in, free_rows }
 import ../game
@@ -51,6 +51,7 @@ view FreeTabs(rows: List<Int>) {
 
   // A style can't be built from a list, so the tracks are written out.
   h = track_heights(rows)
+
   <Sortable
     items={@ids}
     id={id => id}

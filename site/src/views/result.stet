@@ -38,7 +38,14 @@ pub view Result() {
     <p class="remark" role="status">
       match game.drop {
         none => "{before_drop(@expected)}"
-        some(drop) if drop.is_over() => "{after_drop(@expected, judge(drop.lost, drop.won))}"
+        some(drop) if drop.is_over() => {
+          seen = judge(drop.lost, drop.won)
+          if game.challenge is none {
+            "{after_drop(@expected, seen)}"
+          } else {
+            "{after_challenge_drop(@expected, seen)}"
+          }
+        }
         some(_) => "There they go…"
       }
     </p>
@@ -70,4 +77,13 @@ table after_drop(expected: Verdict, seen: Verdict) -> Str {
   :loses | :loses => "The stall wins, as expected. Try another order, or another aim."
   _      | :loses => "The stall wins, but only by luck. Release them again."
   _      | :ties  => "A dead heat! Release them again."
+}
+
+// These leave "You win" to the outcome, and don't urge a drop, since it may cost one.
+table after_challenge_drop(expected: Verdict, seen: Verdict) -> Str {
+  :wins  | :wins  => "Most balls won, as expected."
+  _      | :wins  => "Most balls won, but only by luck, which doesn't win a challenge."
+  :loses | :loses => "The stall wins, as expected."
+  _      | :loses => "The stall wins, but only by luck."
+  _      | :ties  => "A dead heat, which isn't a win."
 }

@@ -1,0 +1,82 @@
+// How a challenge stands. It's worked out from the ledger, which only grows, so there's no count of
+// drops for anything to put back.
+import ./bolts { Challenge }
+import ./ledger { Entry }
+import ./round { Round }
+
+pub const drops_allowed = 3
+
+pub type Outcome = won(drop_number: Int) | lost
+
+// A challenge's drops in the order of their release, and the one that's still falling in this tab.
+pub data Progress { drops: List<Round>, falling_id: Text? }
+
+pub fn Progress.new(challenge: Challenge, rounds: [Round], take falling_id: Text?) -> Progress {
+  claim result.falling_id == falling_id
+  claim result.drops
+    == rounds.filter(round => round.bolts == challenge.bolts and round.board.pair == challenge.pair)
+
+  Progress { drops: rounds.filter(round => round.challenge() == challenge), falling_id }
+}
+
+// A drop is spent at its release.
+pub fn Progress.drops_left(self) -> Int {
+  claim result + min(@drops.size, 3) == 3
+
+  max(0, drops_allowed - @drops.size)
+}
+
+spec fn Progress.has_landed(self, at: Int, as_winner: Bool) -> Bool {
+  0 <= at < @drops.size and @drops[at].id != @falling_id and @drops[at].is_winner() == as_winner
+}
+
+// There's none until the drop that decides it has landed, and so have those before it.
+pub fn Progress.outcome(self) -> Outcome? {
+  claim (result == Outcome.lost) == every at in 0..3 { @has_landed(at, false) }
+  claim every number: Int {
+    (result == Outcome.won(number))
+      == (1 <= number <= 3
+        and @has_landed(number - 1, true)
+        and every at in 0..number - 1 { @has_landed(at, false) })
+  }
+
+  for at in 0..drops_allowed {
+    round = try @drops.get(at)
+    if round.id == @falling_id { return none }
+    if round.is_winner() { return :won(at + 1) }
+  }
+
+  :lost
+}
+
+// Whatever is dropped later, and whichever of those is falling.
+pub proof fn later_drops_undo_nothing(earlier: Progress, later: Progress) {
+  require later.drops.size >= earlier.drops.size
+  require every at, round in earlier.drops {
+    later.drops[at] == round and (round.id != later.falling_id or round.id == earlier.falling_id)
+  }
+
+  claim later.drops_left() <= earlier.drops_left()
+  claim earlier.outcome() is none or later.outcome() == earlier.outcome()
+}
+
+// The drops that counted and have landed, numbered within the challenge.
+pub fn Progress.spent(self) -> List<Entry> {
+  claim every entry in result {
+    entry.number <= 3
+      and @drops.get(entry.number - 1) == entry.round
+      and entry.round.id != @falling_id
+  }
+
+  counted = if @outcome() is some(:won(number)) { number } else { min(@drops.size, drops_allowed) }
+  numbered = List.filled_by(counted, at => Entry { number: at + 1, round: @drops[at] })
+  numbered.filter(entry => entry.round.id != @falling_id)
+}
+
+pub fn Progress.in_words(self) -> Text {
+  match @outcome() {
+    none => "{@drops_left().with_noun("drop", "drops")} left"
+    some(:won(number)) => "won in {number}"
+    some(:lost) => "lost"
+  }
+}

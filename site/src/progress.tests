@@ -1,0 +1,135 @@
+import test_tabs { css, open_tab, wait }
+import ./helpers { challenge_of, stacked, zigzag }
+import ./playing {
+  board_shown, bolted_zigzag, chance_shown, drops_listed, landed, release_and_skip, repeat,
+  spent_listed, standing, starred,
+}
+
+// Each letter is a drop: w wins, l loses, u is unlucky, k is lucky, o is ordinary play's and n is
+// another challenge's. A capital is still falling.
+fn after(drops: Str) -> Progress {
+  challenge = challenge_of("17-71_xxBxxxAxxxxxB")
+  var rounds = List<Round>(), falling_id: Text? = none
+  for at, letter in drops.lower_ascii().bytes {
+    if letter != drops[at] { falling_id = "{at}" }
+    rounds.push(Round {
+      id: "{at}",
+      board: stacked(zigzag, if letter is 'l' | 'k' { "AABAAAAAAAAAB" } else { "BABABAAABABAB" }),
+      won: if letter is 'l' | 'u' { 250 } else { 251 },
+      bolts: match letter {
+        'o' => none
+        'n' => challenge_of("17-71_xxBxxxAxxxxxx").bolts
+        else => challenge.bolts
+      },
+    })
+  }
+
+  Progress(challenge, rounds, falling_id)
+}
+
+test "the first three drops decide, once they've landed" {
+  (drops, words, spent) = each(
+    ("", "3 drops left", ""),
+    ("on", "3 drops left", ""),
+    ("W", "2 drops left", ""),
+    ("wll", "won in 1", "1"),
+    ("wL", "won in 1", "1"),
+    ("Lw", "1 drop left", "2"),
+    ("konw", "won in 2", "12"),
+    ("ukW", "0 drops left", "12"),
+    ("ukL", "0 drops left", "12"),
+    ("ukw", "won in 3", "123"),
+    ("uklw", "lost", "123"),
+    ("lllW", "lost", "123"),
+  )
+  expect after(drops).in_words() == words
+  expect after(drops).spent().map(entry => "{entry.number}").join("") == spent
+}
+
+test "a challenge is won at the last ball, and its pair gets nothing from it" with test_tabs {
+  tab = open_tab(bolted_zigzag)
+  tab.set_frame_rate(10)
+  repeat(tab, "AB")
+  tab.click("Aim right")
+  expect standing(tab) == "3 drops left"
+  tab.click("Release 500 balls")
+  wait(7500ms)
+  expect landed(tab).1 > 250 and standing(tab) == "2 drops left" and spent_listed(tab).is_empty()
+  expect tab.is_disabled("Take a hint") and tab.is_disabled("Show the best")
+  wait(1s)
+  expect standing(tab) == "Challenge won in 1." and tab.count(css(".confetti")) == 1
+  expect spent_listed(tab) == ["ABBBABABABABB 1 right: {landed(tab).1} won, 81.5% chance"]
+  expect chance_shown(tab) == "81.5%" and tab.has_text(css(".tally"), "407.7")
+  tab.click("Show the best")
+  expect board_shown(tab) == "17-71_BABABAAABABAB_0" and chance_shown(tab) == "89.0%"
+  tab.click("Zigzag")
+  expect board_shown(tab) == "17-71_AAAAAAAAAAAAA_0" and tab.is_disabled("Undo")
+  expect starred(tab).is_empty() and standing(tab) == ""
+}
+
+test "two tabs and a reload share the three drops, and a fourth changes nothing" with test_tabs {
+  first = open_tab(bolted_zigzag)
+  first.set_frame_rate(10)
+  release_and_skip(first)
+  second = open_tab(bolted_zigzag)
+  expect standing(second) == "2 drops left"
+  release_and_skip(second)
+  first.click("Release 500 balls")
+  wait(2s)
+  expect standing(first) == "0 drops left"
+  first.reload()
+  expect standing(first) == "Challenge lost." and standing(second) == "Challenge lost."
+  repeat(first, "BA")
+  expect chance_shown(first) == "89.0%"
+  release_and_skip(first)
+  expect standing(first) == "Challenge lost." and first.count(css(".confetti")) == 0
+  expect drops_listed(first).size == 4 and spent_listed(first).size == 3
+}
+
+test "once it's decided, hints lead to the best set-up that keeps the bolts" with test_tabs {
+  tab = open_tab("/?challenge=1763-6317_xxxAAAAAAxxxx")
+  for _ in 0..3 {
+    expect tab.is_visible("Only 2 of 640 set-ups win. The best reaches 52.0%.")
+    expect tab.is_disabled("Take a hint") and tab.is_disabled("Show the best")
+    release_and_skip(tab)
+  }
+
+  for _ in 0..5 { tab.click("Take a hint") }
+  expect board_shown(tab).starts_with("1763-6317_ABBAAAAAABBAA_") and tab.is_disabled("Take a hint")
+}
+
+test "a challenge's drop is marked, and Restack goes into or out of the challenge" with test_tabs {
+  tab = open_tab("/?challenge=18-71_xxxBxxAxxxxxB")
+  release_and_skip(tab)
+  won = landed(tab).1
+  tab.click("All B")
+  tab.click("Ripsaw")
+  expect drops_listed(tab) == ["1 Challenge, 18-71 xxxBxxAxxxxxB AAABAAAAAAAAB middle {won} 92.2"]
+  tab.click("Restack drop 1")
+  expect board_shown(tab) == "18-71_AAABAAAAAAAAB_0" and chance_shown(tab) == "18.4%"
+  expect standing(tab) == "2 drops left" and not tab.is_visible("Yours")
+  tab.click("Undo")
+  expect board_shown(tab) == "18-71_BBBBBBABBBBBB_0" and standing(tab) == "2 drops left"
+
+  tab.visit("/?board=18-71_BA_0")
+  release_and_skip(tab)
+  tab.click("Your drops")
+  tab.click("Restack drop 1")
+  expect standing(tab) == "2 drops left"
+  tab.click("Restack drop 2")
+  expect board_shown(tab) == "18-71_BABABABABABAB_0" and standing(tab) == ""
+}
+
+test "restacking a drop that was altered in storage moves no bolt" with test_tabs {
+  tab = open_tab(bolted_zigzag)
+  release_and_skip(tab)
+  text = tab.stored(:local, "peg-boards.drops") else panic("nothing was saved")
+  tab.store(
+    :local,
+    "peg-boards.drops",
+    text.replace(`"order":["a","a","b"`, `"order":["b","a","a"`),
+  )
+  tab.click("Your drops")
+  tab.click("Restack drop 1")
+  expect board_shown(tab) == "17-71_BABAAAAAAAAAB_0"
+}
