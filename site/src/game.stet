@@ -4,7 +4,7 @@ import storage
 import widgets/toasts
 import ./attempts { Attempt, Attempts }
 import ./ball { ticket_count }
-import ./board { Aim, Order, row_count }
+import ./board { Aim, Board, Order, row_count }
 import ./bolts { Bolts, Challenge, with_panel_moved }
 import ./drop { ball_count }
 import ./figures { percent }
@@ -43,6 +43,7 @@ pub live history = @ledger.value.entries(@falling_id)
 pub live is_falling = @stall.is_falling()
 pub live standing = @challenge.map(progress_in)
 pub live is_undecided = @standing is some(progress) and progress.outcome() is none
+pub live is_forecast_hidden = hides(@board)
 pub live has_earned_prize = @stall.has_won() and @standing?.outcome() is not some(:lost)
 pub live can_undo = @trails.get(@trail_key)?.can_undo() else false
 pub live can_redo = @trails.get(@trail_key)?.can_redo() else false
@@ -51,6 +52,10 @@ pub live can_redo = @trails.get(@trail_key)?.can_redo() else false
 pub live home_made = @saved.value.pairs().filter(is_home_made)
 
 pub fn progress_in(opened: Challenge) -> Progress { Progress(opened, @rounds, @falling_id) }
+
+pub fn hides(set: Board) -> Bool {
+  @is_undecided and @standing is some(progress) and progress.hides(set)
+}
 
 // A star is saved with its release, but waits for the last ball unless another drop has won it too.
 pub fn has_star(pair: Pair) -> Bool {

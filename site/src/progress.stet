@@ -1,6 +1,7 @@
 // How a challenge stands. It's worked out from the ledger, which only grows, so there's no count of
 // drops for anything to put back.
-import ./bolts { Challenge }
+import ./board { Board }
+import ./bolts { Challenge, keeps_bolts }
 import ./ledger { Entry }
 import ./round { Round }
 
@@ -9,14 +10,14 @@ pub const drops_allowed = 3
 pub type Outcome = won(drop_number: Int) | lost
 
 // A challenge's drops in the order of their release, and the one that's still falling in this tab.
-pub data Progress { drops: List<Round>, falling_id: Text? }
+pub data Progress { challenge: Challenge, drops: List<Round>, falling_id: Text? }
 
 pub fn Progress.new(challenge: Challenge, rounds: [Round], take falling_id: Text?) -> Progress {
-  claim result.falling_id == falling_id
+  claim result.challenge == challenge and result.falling_id == falling_id
   claim result.drops
     == rounds.filter(round => round.bolts == challenge.bolts and round.board.pair == challenge.pair)
 
-  Progress { drops: rounds.filter(round => round.challenge() == challenge), falling_id }
+  Progress { challenge, drops: rounds.filter(round => round.challenge() == challenge), falling_id }
 }
 
 // A drop is spent at its release.
@@ -71,6 +72,23 @@ pub fn Progress.spent(self) -> List<Entry> {
   counted = if @outcome() is some(:won(number)) { number } else { min(@drops.size, drops_allowed) }
   numbered = List.filled_by(counted, at => Entry { number: at + 1, round: @drops[at] })
   numbered.filter(entry => entry.round.id != @falling_id)
+}
+
+// Whether this board's forecast has to be kept from the player.
+pub fn Progress.hides(self, board: Board) -> Bool {
+  spec is_set_up = board.pair == @challenge.pair and keeps_bolts(board.order, @challenge.bolts)
+  spec is_seen = any round in @drops { round.board == board and round.id != @falling_id }
+  claim result == (is_set_up and @outcome() is none and not is_seen)
+
+  // Nothing can be learned for free, or by a drop that hasn't landed.
+  claim if is_set_up and every round in @drops { round.id == @falling_id } { result }
+
+  if board.pair != @challenge.pair or not keeps_bolts(board.order, copy @challenge.bolts) {
+    return false
+  }
+
+  if @drops.any(round => round.board == board and round.id != @falling_id) { return false }
+  @outcome() is none
 }
 
 pub fn Progress.in_words(self) -> Text {

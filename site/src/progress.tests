@@ -56,6 +56,7 @@ test "a challenge is won at the last ball, and its pair gets nothing from it" wi
   wait(7500ms)
   expect landed(tab).1 > 250 and standing(tab) == "2 drops left" and spent_listed(tab).is_empty()
   expect tab.is_disabled("Take a hint") and tab.is_disabled("Show the best")
+  expect not tab.screen().contains("81.5%") and not tab.screen().contains("407.7")
   wait(1s)
   expect standing(tab) == "Challenge won in 1." and tab.count(css(".confetti")) == 1
   expect spent_listed(tab) == ["ABBBABABABABB 1 right: {landed(tab).1} won, 81.5% chance"]

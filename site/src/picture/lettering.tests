@@ -1,6 +1,6 @@
 // The odds and expected figures here came from a separate program, which added up all 8,192 paths.
 import test_tabs { BrowserTab, css, open_tab, wait }
-import ../playing { landed, numbers_in, release_and_skip, repeat }
+import ../playing { bolted_zigzag, landed, numbers_in, release_and_skip, repeat }
 
 with test_tabs, Lettering = FakeLettering {}
 
@@ -92,6 +92,19 @@ test "before a drop, the tray is lettered with the forecast" {
 
   // There's nothing else but the pegs.
   expect Lettering.on_show.size == 14 + 2 + 1 + 91
+}
+
+test "in a challenge, the tray has no forecast until the last ball has landed" {
+  set_time_limit(60s)
+  tab = open_painted(bolted_zigzag)
+  expect signs_shown(tab) == ["LOSE", "WIN"] and Lettering.on_show.size == 2 + 1 + 91
+  tab.set_frame_rate(10)
+  tab.click("Release 500 balls")
+  wait(300ms)
+  expect expected_shown(tab) == ""
+  tab.click("Skip")
+  wait(200ms)
+  expect read_line(tab, expected_y, from: -13).size == 14
 }
 
 test "on a phone, the forecast is rounded to whole balls" {

@@ -15,8 +15,17 @@ import ./pegs
 import ./pile { Scale }
 import ./tray
 
-pub fn paint(pen: Pen, space: Layout, board: Board, bolts: Bolts?, drop: Drop?, seconds: F64) {
-  expected = spread(board, row_count).map(expected_balls)
+pub fn paint(
+  pen: Pen,
+  space: Layout,
+  board: Board,
+  bolts: Bolts?,
+  drop: Drop?,
+  seconds: F64,
+  hides_forecast: Bool,
+) {
+  // A hidden forecast mustn't set the scale of the piles either.
+  expected = if hides_forecast { List<F64>() } else { spread(board, row_count).map(expected_balls) }
   scale = Scale.fitting(max(expected.max() else 0.0, F64(drop?.in_pocket.max() else 0)))
   is_falling = drop is some(released) and not released.is_over()
 
@@ -27,7 +36,7 @@ pub fn paint(pen: Pen, space: Layout, board: Board, bolts: Bolts?, drop: Drop?, 
   }
 
   for bin in Bin.all {
-    tray.paint_bin(pen, space, board, bin, sign(board, bin, drop))
+    tray.paint_bin(pen, space, board, bin, sign(board, bin, drop, hides_forecast: hides_forecast))
   }
 
   tray.paint_plumb_line(pen, space, board)
@@ -47,10 +56,10 @@ pub fn paint(pen: Pen, space: Layout, board: Board, bolts: Bolts?, drop: Drop?, 
 }
 
 // A bin shows its chance until there are balls to count.
-fn sign(board: Board, bin: Bin, drop: Drop?) -> Text {
+fn sign(board: Board, bin: Bin, drop: Drop?, hides_forecast: Bool = false) -> Text {
   word = if bin == :losing { "LOSE" } else { "WIN" }
-  released = drop else return "{word}  {percent(chance(board, bin), ticket_count)}"
-  "{word}  {released.in_bin(bin)}"
+  if drop is some(released) { return "{word}  {released.in_bin(bin)}" }
+  if hides_forecast { word } else { "{word}  {percent(chance(board, bin), ticket_count)}" }
 }
 
 fn left_in_chute(drop: Drop?, seconds: F64) -> Int {

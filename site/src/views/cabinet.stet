@@ -35,7 +35,13 @@ view Picture() {
   }
 
   task repaint {
-    restart on @width, @pixel_ratio, game.board, game.bolts, game.seconds_falling, @in_pocket
+    restart on @width,
+      @pixel_ratio,
+      game.board,
+      game.bolts,
+      game.is_forecast_hidden,
+      game.seconds_falling,
+      @in_pocket
 
     pen = sharp_pen(@canvas else return, @width, @pixel_ratio) else return
     scene.paint(
@@ -45,6 +51,7 @@ view Picture() {
       game.bolts,
       game.drop,
       game.seconds_falling,
+      game.is_forecast_hidden,
     )
   }
 

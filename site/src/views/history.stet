@@ -1,7 +1,7 @@
 // Every drop that the player has made.
 import fields
 import extra/data_table { column }
-import ../board { Order, spell }
+import ../board { Board, Order, spell }
 import ../figures { column_words, expected_balls }
 import ../forecast { chance }
 import ../game
@@ -9,7 +9,7 @@ import ../link
 import ../round { Round }
 import ../shelf { is_home_made, name_of }
 
-data Line { number: Int, pair: Text, order: Text, aim: Int, won: Int, expected: F64 }
+data Line { number: Int, pair: Text, order: Text, aim: Int, won: Int, expected: F64? }
 Line is fields.Fields
 
 pub view History() {
@@ -19,7 +19,7 @@ pub view History() {
     order: spell(entry.round.board.order),
     aim: entry.round.board.aim,
     won: entry.round.won,
-    expected: expected_balls(chance(entry.round.board, :winning)),
+    expected: expected_of(entry.round.board),
   })
 
   live columns = [
@@ -44,7 +44,7 @@ pub view History() {
         "number" | "pair" | "won" => "{@table.cell_text(line, field)}"
         "order" => <Letters order={round.board.order}/>
         "aim" => "{column_words(line.aim)}"
-        "expected" => "{line.expected.to_fixed(1)}"
+        "expected" => "{line.expected.map(balls => balls.to_fixed(1)) else "hidden"}"
         else => <button
           class="small"
           aria-label="Restack drop {line.number}"
@@ -62,6 +62,11 @@ pub view Letters(order: Order) {
   <span class="order">
     for row, kind in order key row { <b class="kind-{kind.name}">{kind.letter}</b> }
   </span>
+}
+
+// A drop that was made elsewhere doesn't give away a set-up of this challenge.
+fn expected_of(board: Board) -> F64? {
+  if game.hides(board) { none } else { expected_balls(chance(board, :winning)) }
 }
 
 fn played_in(round: Round) -> Text {

@@ -1,5 +1,6 @@
 // The part of the page below the board, for those who want to know more.
 import widgets/tabs
+import ../game
 import ./history { History }
 import ./pockets { Pockets }
 import ./why { Why }
@@ -25,6 +26,9 @@ pub view Notebook() {
     </tabs.Tabs>
     <tabs.Panel id="topics" class="topic">
       match @topic {
+        :why | :pockets if game.is_forecast_hidden => <p class="muted">
+          "This is hidden until a drop on this set-up has landed, or the challenge is decided."
+        </p>
         :why => <Why/>
         :pockets => <Pockets/>
         :history => <History/>

@@ -31,7 +31,7 @@ pub view Rack() {
     <div class="key" style.top="{layout.tray_floor + 5.0}px" aria-hidden="true">
       if game.drop is not none { "Landed" }
       <br/>
-      <span>"Expected"</span>
+      if not game.is_forecast_hidden { <span>"Expected"</span> }
     </div>
   </div>
 }

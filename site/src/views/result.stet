@@ -22,34 +22,50 @@ pub view Release() {
 }
 
 pub view Result() {
+  live expected = if game.is_forecast_hidden { none } else { some(verdict(game.board)) }
+
+  <section
+    class="result"
+    class.wins={@expected is some(:wins)}
+    class.loses={@expected is some(:loses)}
+    aria-label="Result"
+  >
+    if @expected is none {
+      <p class="chance"><b aria-hidden="true">"?"</b> " The forecast is hidden"</p>
+      <div class="tally" aria-hidden="true">
+        <span>"Expected"</span><span></span><div class="bar"></div>
+      </div>
+    } else {
+      <Forecast/>
+    }
+    <Split label="Landed" lost={F64(game.drop?.lost else 0)} won={F64(game.drop?.won else 0)}/>
+    <p class="remark" role="status">{remark(@expected)}</p>
+  </section>
+}
+
+view Forecast() {
   live to_win = chance(game.board, :winning)
   live to_lose = chance(game.board, :losing)
-  live expected = verdict(game.board)
 
-  <section class="result {@expected.name}" aria-label="Result">
-    <p class="chance"><b>{percent(@to_win, ticket_count)}</b> " chance that a ball wins"</p>
-    <Split
-      label="Expected"
-      lost={expected_balls(@to_lose)}
-      won={expected_balls(@to_win)}
-      decimals={1}
-    />
-    <Split label="Landed" lost={F64(game.drop?.lost else 0)} won={F64(game.drop?.won else 0)}/>
-    <p class="remark" role="status">
-      match game.drop {
-        none => "{before_drop(@expected)}"
-        some(drop) if drop.is_over() => {
-          seen = judge(drop.lost, drop.won)
-          if game.challenge is none {
-            "{after_drop(@expected, seen)}"
-          } else {
-            "{after_challenge_drop(@expected, seen)}"
-          }
-        }
-        some(_) => "There they go…"
-      }
-    </p>
-  </section>
+  <p class="chance"><b>{percent(@to_win, ticket_count)}</b> " chance that a ball wins"</p>
+  <Split
+    label="Expected"
+    lost={expected_balls(@to_lose)}
+    won={expected_balls(@to_win)}
+    decimals={1}
+  />
+}
+
+fn remark(forecast: Verdict?) -> Text {
+  if game.is_falling { return "There they go…" }
+  expected = forecast else return "You'll see it once a drop on this set-up has landed."
+  drop = game.drop else return before_drop(expected)
+  seen = judge(drop.lost, drop.won)
+  if game.challenge is none {
+    after_drop(expected, seen)
+  } else {
+    after_challenge_drop(expected, seen)
+  }
 }
 
 // The two bins fill a bar from its ends, and the one that passes the middle has the most.
