@@ -18,6 +18,23 @@ test "the page fits a phone, with the longest teeth and every topic" {
   expect not tab.overflows_horizontally(css("dialog"))
 }
 
+test "a challenge fits a phone, with every tab in sight" {
+  set_time_limit(120s)
+  tab = open_tab("/?board=14557-45571_BA_-2")
+  tab.visit("/?challenge=14557-45571_xxxxxxxxxxxxB")
+  tab.resize(each(320, 390), 800)
+  release_and_skip(tab)
+  for label in ["Your drops", "Your challenges"] {
+    tab.click(label)
+    expect not tab.overflows_horizontally(css("html"))
+  }
+
+  expect tab.is_visible("Yours") and tab.is_visible("Challenge")
+  for list in ["Pairs of panels", "Details"] {
+    expect not tab.overflows_horizontally(css("[role=tablist][aria-label='{list}']"))
+  }
+}
+
 test "on a phone the button is on the first screen, and brings the tray into view" {
   tab = open_tab("/")
   tab.resize(390, 800)

@@ -37,6 +37,7 @@ pub live puzzle = @stall.puzzle
 pub live board = @stall.board
 pub live bolts = @stall.puzzle.offer.bolts
 pub live challenge = @bolts.map(bolted => Challenge { pair: @board.pair, bolts: bolted })
+pub live opened = @attempts.value.opened.map(attempt => attempt.challenge)
 pub live drop = @stall.drop
 pub live rounds = @ledger.value.rounds
 pub live history = @ledger.value.entries(@falling_id)
@@ -51,7 +52,7 @@ pub live can_redo = @trails.get(@trail_key)?.can_redo() else false
 // The one that was played last comes first.
 pub live home_made = @saved.value.pairs().filter(is_home_made)
 
-pub fn progress_in(opened: Challenge) -> Progress { Progress(opened, @rounds, @falling_id) }
+pub fn progress_in(played: Challenge) -> Progress { Progress(played, @rounds, @falling_id) }
 
 pub fn hides(set: Board) -> Bool {
   @is_undecided and @standing is some(progress) and progress.hides(set)

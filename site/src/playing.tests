@@ -77,3 +77,8 @@ pub fn standing(tab: BrowserTab) -> Text { tab.texts(css(".standing p b")).join(
 pub fn spent_listed(tab: BrowserTab) -> List<Text> { tab.texts(css(".standing li")) }
 
 pub fn chance_shown(tab: BrowserTab) -> Text { tab.texts(css(".chance b")).join("") }
+
+pub fn challenges_listed(tab: BrowserTab) -> List<Text> {
+  tab.click(role(:tab, "Your challenges"))
+  tab.texts(css("tbody tr:has(code)")).map(line => line.replace(" Reopen", ""))
+}

@@ -1,14 +1,16 @@
 // The part of the page below the board, for those who want to know more.
 import widgets/tabs
 import ../game
+import ./challenges { Challenges }
 import ./history { History }
 import ./pockets { Pockets }
 import ./why { Why }
 
-table Topic | title: Str {
-  why       | "Why it works"
-  pockets   | "Exact spread"
-  history   | "Your drops"
+table Topic  | title: Str {
+  why        | "Why it works"
+  pockets    | "Exact spread"
+  history    | "Your drops"
+  challenges | "Your challenges"
 }
 
 pub view Notebook() {
@@ -32,6 +34,7 @@ pub view Notebook() {
         :why => <Why/>
         :pockets => <Pockets/>
         :history => <History/>
+        :challenges => <Challenges/>
       }
     </tabs.Panel>
   </div>

@@ -10,7 +10,7 @@ with test_tabs
 // All that the page says under each topic, to the eye or to a screen reader.
 fn everything(tab: BrowserTab) -> Text {
   var said = ""
-  for topic in ["Why it works", "Exact spread", "Your drops"] {
+  for topic in ["Why it works", "Exact spread", "Your drops", "Your challenges"] {
     tab.click(role(:tab, topic))
     said.add(tab.screen())
   }
