@@ -6,6 +6,7 @@ import ./attempts { Attempt, Attempts }
 import ./ball { ticket_count }
 import ./board { Aim, Board, Order, row_count }
 import ./bolts { Bolts, Challenge, with_panel_moved }
+import ./deck
 import ./drop { ball_count }
 import ./figures { percent }
 import ./ledger { Ledger }
@@ -92,6 +93,17 @@ pub fn open(wanted: Challenge) -> ignorable Bool {
   resume(chosen)
   save()
   true
+}
+
+// Returns false if there's none left to deal.
+pub fn deal() -> Bool {
+  left = deck.left_after(@opened)
+  if left.is_empty() {
+    toasts.show("You've had every challenge in the deck. They're all in \"Your challenges\".")
+    return false
+  }
+
+  open(left[Random.below(left.size)])
 }
 
 table why_refused(refusal: Refusal) -> Text {

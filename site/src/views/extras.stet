@@ -1,5 +1,6 @@
 // Things to do once the stall's own puzzles are solved.
 import icons { Icon }
+import ../game
 import ../sharing
 import ./workshop { Workshop }
 
@@ -7,6 +8,9 @@ pub view Extras() {
   var is_making = false
 
   <div class="row">
+    <button class="small" on.click={if game.deal() { Window.scroll_into_view("cabinet") }}>
+      <Icon name={icons.lock}/>"New challenge"
+    </button>
     <button class="small" on.click={@is_making = true}>
       <Icon name={icons.hammer}/>"Make a pair"
     </button>
