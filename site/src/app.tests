@@ -1,5 +1,5 @@
 import test_tabs { css, open_tab, wait }
-import ./playing { release_and_skip }
+import ./playing { release_and_skip, repeat }
 
 with test_tabs
 
@@ -43,6 +43,18 @@ test "on a phone the button is on the first screen, and brings the tray into vie
   wait(1s)
   canvas = tab.bounding_box(css("canvas"))
   expect 0.0 <= canvas.y and canvas.y + canvas.height <= tab.bounding_box("Release 500 balls").y
+}
+
+test "on a phone, a challenge's outcome is in sight when the last ball lands" {
+  tab = open_tab("/?challenge=17-71_xxBxxxAxxxxxB")
+  tab.resize(320, 800)
+  repeat(tab, "BA")
+  expect tab.texts(css(".corner")) == ["3 drops left"]
+  release_and_skip(tab)
+  wait(1s)
+  expect tab.texts(css(".corner")) == ["won in 1"]
+  corner = tab.bounding_box(css(".corner"))
+  expect 0.0 <= corner.y and corner.y + corner.height <= tab.bounding_box(css(".release")).y
 }
 
 test "in a narrow window, the button's bar doesn't hide the panel that the keyboard is on" {

@@ -12,6 +12,10 @@
 canvas { display: block; width: 100% }
 .over-panel { cursor: pointer }
 
+@media (min-width: 961px) {
+  .cabinet { align-self: start }
+}
+
 @media (max-width: 600px) {
   .cabinet { margin-inline: -14px; border-inline: 0; border-radius: 0; box-shadow: none }
 }

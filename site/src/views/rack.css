@@ -46,6 +46,7 @@ button.letter:hover { filter: brightness(1.2) }
 
 .key { position: absolute; right: 6px; font-size: 12px; line-height: 16px; text-align: right }
 .key span { color: var(--brass) }
+.corner { position: absolute; inset: auto 0 4px; font-size: 12px; line-height: 13px; text-align: center }
 
 @media (max-width: 600px) {
   .rack { width: 52px }

@@ -33,6 +33,10 @@ pub view Rack() {
       <br/>
       if not game.is_forecast_hidden { <span>"Expected"</span> }
     </div>
+    // On a phone, the card that says this is out of sight while the balls fall.
+    if game.standing is some(progress) {
+      <b class="corner" aria-hidden="true">{progress.in_words()}</b>
+    }
   </div>
 }
 

@@ -1,0 +1,1 @@
+code { padding: 0; background: none; white-space: nowrap }
