@@ -29,7 +29,10 @@ pub var seconds_falling = 0.0
 var is_star_new = false
 
 live saved = storage.slot("peg-boards.stacks", Stacks())
-live attempts = storage.slot("peg-boards.challenges", Attempts())
+
+live attempts =
+  storage.slot("peg-boards.challenges", Attempts(), on.outside_change: restore_attempt())
+
 live ledger = storage.slot("peg-boards.drops", Ledger(), on.outside_change: restore_drops())
 live falling_id = @stall.in_air()?.id
 live trail_key = (@board.pair, @bolts)
@@ -218,6 +221,10 @@ fn save_drops() {
 fn restore_drops() {
   latest = @stall.released.last() else return
   if not @rounds.any(round => round.id == latest.id) { save_drops() }
+}
+
+fn restore_attempt() {
+  if @challenge is some(challenge) and not @opened.has(challenge) { save() }
 }
 
 fn reward(round: Round) {

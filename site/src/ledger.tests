@@ -1,7 +1,8 @@
 import random
 import test_tabs { BrowserTab, css, open_blank_tab, open_tab, wait }
 import ./playing {
-  board_shown, drops_listed, landed, numbers_in, order_shown, release_and_skip, repeat, starred,
+  board_shown, bolted_zigzag, drops_listed, landed, numbers_in, order_shown, release_and_skip,
+  repeat, standing, starred,
 }
 
 with test_tabs
@@ -227,4 +228,19 @@ test "stars, stacks and a draft from before drops were saved still open" {
   expect drops_listed(tab).is_empty()
   tab.click("Make a pair")
   expect tab.texts(css(".editor .peg")).join("") == "2471"
+}
+
+test "drops from before there were challenges still open, and count toward none" {
+  tab = open_blank_tab()
+  pair = `{"a":{"tooth":[1,7]},"b":{"tooth":[7,1]}}`
+  order = `["b","a","b","a","b","a","a","a","b","a","b","a","b"]`
+  line = `{"id":"old","board":{"pair":` + pair + `,"order":` + order + `,"aim":0},"won":440}`
+  tab.store(:local, key, `{"rounds":[` + line + `]}`)
+  tab.visit("/")
+  expect drops_listed(tab) == ["1 Zigzag BABABAAABABAB middle 440 445.0"]
+  release_and_skip(tab)
+  text = tab.stored(:local, key) else panic("nothing was saved")
+  expect text.contains(line) and not text.contains("bolts")
+  tab.visit(bolted_zigzag)
+  expect standing(tab) == "3 drops left"
 }

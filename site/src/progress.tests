@@ -1,8 +1,9 @@
+import random
 import test_tabs { css, open_tab, wait }
 import ./helpers { challenge_of, stacked, zigzag }
 import ./playing {
-  board_shown, bolted_zigzag, chance_shown, drops_listed, landed, release_and_skip, repeat,
-  spent_listed, standing, starred,
+  board_shown, bolted_zigzag, challenges_listed, chance_shown, drops_listed, landed, order_shown,
+  release_and_skip, repeat, spent_listed, standing, starred,
 }
 
 // Each letter is a drop: w wins, l loses, u is unlucky, k is lucky, o is ordinary play's and n is
@@ -133,4 +134,90 @@ test "restacking a drop that was altered in storage moves no bolt" with test_tab
   tab.click("Your drops")
   tab.click("Restack drop 1")
   expect board_shown(tab) == "17-71_BABAAAAAAAAAB_0"
+}
+
+test "of two last drops in the same instant, only one counts" with test_tabs {
+  tab = open_tab(bolted_zigzag)
+  for _ in 0..2 { release_and_skip(tab) }
+  rival = open_tab(bolted_zigzag, browser: "unaware")
+  rival.store(:local, "peg-boards.drops", tab.stored(:local, "peg-boards.drops"))
+  repeat(tab, "BA")
+  tab.click("Release 500 balls")
+  release_and_skip(rival)
+  tab.store(:local, "peg-boards.drops", rival.stored(:local, "peg-boards.drops"))
+  tab.click("Skip")
+  expect standing(tab) == "Challenge lost." and drops_listed(tab).size == 4
+}
+
+test "with no room in the browser, a challenge still counts its drops for the visit"
+    with test_tabs {
+  tab = open_tab(bolted_zigzag)
+  tab.set_storage_full(true)
+  for _ in 0..3 { release_and_skip(tab) }
+  expect standing(tab) == "Challenge lost." and tab.screen().contains("couldn't be saved")
+  tab.click("Zigzag")
+  expect challenges_listed(tab) == ["1 17-71 xxBxxxAxxxxxB lost"]
+}
+
+type Move = release | skip | stack | undo | reload | leave_and_return
+
+// These have 39.9%, 0.1% and 89.0%, so in practice only the last wins.
+const orders = ["AABAAAAAAAAAB", "ABBBABABABABB", "BABABAAABABAB"]
+const chances = ["39.9%", "0.1%", "89.0%"]
+
+// `dropped` has the order of each release, and `falling` the place of the one in the reader's air.
+fn standing_due(dropped: [Text], falling: Int?) -> Text {
+  counted = dropped[..min(3, min(dropped.size, falling else 3))]
+  if counted.find(orders[2]) is some(at) { return "Challenge won in {at + 1}." }
+  if counted.size == 3 { return "Challenge lost." }
+  ["3 drops left", "2 drops left", "1 drop left", "0 drops left"][min(3, dropped.size)]
+}
+
+// These are a few long runs, since a browser takes too long over Stet's usual hundreds.
+test "whatever two tabs do, the first three drops decide, and only what has landed is shown"
+    with test_tabs {
+  set_time_limit(300s)
+  var luck = random.new(each(0..6))
+  tabs = [open_tab(bolted_zigzag), open_tab(bolted_zigzag)]
+  for tab in tabs { tab.set_frame_rate(1) }
+  var dropped = List<Text>(), falling: List<Int?> = [none, none]
+  for _ in 0..24 {
+    at = luck.below(2)
+    tab = tabs[at]
+    before = order_shown(tab)
+    match Move.all[luck.below(Move.all.size)] {
+      :release => {
+        tab.click("Release 500 balls")
+        if falling[at] is none {
+          falling[at] = dropped.size
+          dropped.push(before)
+        }
+      }
+      :skip => if falling[at].take() is not none { tab.click("Skip") }
+      :stack => repeat(tab, ["A", "AB", "BA"][luck.below(3)])
+      :undo => if tab.is_enabled("Undo") { tab.click("Undo") }
+      :reload => {
+        tab.reload()
+        falling[at] = none
+      }
+      :leave_and_return => {
+        tab.click("Zigzag")
+        tab.click("Your challenges")
+        tab.click("Reopen challenge 1")
+        falling[at] = none
+      }
+    }
+
+    if order_shown(tab) != before { falling[at] = none }
+    for reader in 0..2 {
+      due = standing_due(dropped, falling[reader])
+      expect standing(tabs[reader]) == due
+      order = order_shown(tabs[reader])
+      has_landed =
+        List.filled_by(dropped.size, it => dropped[it] == order and it != falling[reader]).has(true)
+      chance = chances[orders.find(order) else panic("a bolt has moved")]
+      expect chance_shown(tabs[reader])
+        == if has_landed or due.starts_with("Challenge") { chance } else { "?" }
+    }
+  }
 }
