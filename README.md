@@ -9,6 +9,10 @@ It's written in Stet, whose pages are experimental. It has only been tried in Ch
     stet test           # runs the tests, which need Node 22.15 and Chromium
     stet release        # writes the site to site/dist
 
+## An open question
+
+Should a challenge be playable when the browser can't save? Today it is, as the rest of the stall is, and the page says that it couldn't save. But a reload then gives back the drops that weren't saved. The only way to stop that is to refuse the release.
+
 ## How to play
 
 - **Stack** thirteen panels. Click one to swap it for the other kind, drag its tab to move it, or type a pattern to repeat. A peg marked 7 sends seven balls in ten to the right.
@@ -36,7 +40,7 @@ For a harder game, press **New challenge.** Some rows are bolted, the forecast i
 
 - Every release is listed exactly once, with its own board and its true count, whenever you reload. Drops are numbered in the order of their release, across all tabs and visits.
 - A drop and its star are saved as the balls leave the chute, so a reload or a closed tab loses neither. The board comes back with no balls on it. The tab that they're falling in shows neither until the last one lands, though other tabs do.
-- No drop is ever removed. A browser has room for about 22,000, by which time a release can take a second to start.
+- No drop is ever removed. A browser has room for about 22,000, or 16,000 in challenges, by which time a release can take a second to start.
 - If storage is full or blocked, the list lasts until a reload. Drops that couldn't be saved go in with the next one that can. But if another tab has saved a drop meanwhile, this tab keeps its own list, and says that it can't save, until it's reloaded.
 - If two tabs release in the very same instant, the one whose save was overwritten puts its drop back, under the next number.
 - "Restack" inspects a home-made pair again, so nothing that's saved lets you play one that fails. A saved list that can't be read at all is set aside, and a new one begins.
@@ -58,7 +62,7 @@ For a harder game, press **New challenge.** Some rows are bolted, the forecast i
 - **You could look the answer up in ordinary play,** by choosing or making the same pair and stacking it the same way. Nothing stops that.
 - Each challenge has its own board and Undo steps. It never touches its pair's board or star, or adds to "Yours". Choosing a pair leaves it, and "Your challenges" or "Restack" brings it back. The address and "Copy link" give the challenge without your board.
 - "New challenge" deals at random from a deck of 240, leaving out any that this browser has opened, and says so once there are none left. Each has a non-stock pair and three bolts. Its start loses, its best reaches 60%, at most 5% of its set-ups win, and at most one of the ten that repeat AB or BA wins.
-- A challenge's drops are those in "Your drops", and follow its rules. So changing the board or reloading lands one at once, and another tab treats it as landed from its release. If storage is full or blocked, the page says that it can't save, and a reload then forgets the unsaved drops.
+- A challenge's drops are those in "Your drops", and follow its rules. So changing the board or reloading lands one at once, and another tab treats it as landed from its release. If two tabs release in the same instant, their order in that list settles which came first. A saved list that can't be read takes the spent drops with it.
 
 ## The rules, and how they're kept
 
@@ -70,7 +74,7 @@ The proofs are about calls that return. Except for a drop's balls, it's only tes
 
 **Every release is listed once, with its own board and its true count** (stall.stet, ledger.stet). It's proved that the stall's drop always fell through the stall's present board, and that each release makes exactly one note, with that board and the count of its balls that end in the winning bin. Releasing, landing and restacking never alter an earlier note. It's also proved that saving a tab's notes adds one line for each id that isn't in the list yet, adds nothing else, and alters or renumbers no earlier line. So is that a tab's list has every saved drop under a number of its own, except for the one that's named as falling. It's only tested that each release gets an id of its own and is saved at once, that it outlasts a reload, and that two tabs don't lose each other's.
 
-**A star takes a winning drop on a winning stack** (round.stet, prizes.stet). It's proved that a drop's note earns one just when it has more than 250 winners and its stack's chance is over a half, and that the page awards one for no other note. It's only tested that each release's note is passed on for this, that the star is saved for the right pair, and that it's hidden until the last ball lands.
+**A star takes a winning drop on a winning stack** (round.stet, prizes.stet). It's proved that a drop's note earns one just when it isn't a challenge's, it has more than 250 winners and its stack's chance is over a half, and that the page awards one for no other note. It's only tested that each release's note is passed on for this, that the star is saved for the right pair, and that it's hidden until the last ball lands.
 
 **A pair is offered only if each panel loses alone and some mixture wins** (offer.stet, search.stet). Each pair is checked by calculation: the stall's own when the page is built, and home-made, linked or saved ones before they can be played. These are proved for every pair:
 
@@ -84,10 +88,16 @@ A test of every possible panel shows that one that loses alone also drifts left 
 
 **Undo gives back what you had, and Redo what you undid** (trail.stet). It's proved that Undo after a step gives the board from before it, that Redo exactly reverses an Undo and Undo a Redo, that a step clears Redo, and that asking for the board that you have changes nothing. It's only tested that a long run of Undos goes back in order, that each control makes one step of the right pair, and where the steps stand when you come back to a pair.
 
+**Every challenge that's offered can be won, and nothing moves a bolt** (bolts.stet, offer.stet, stall.stet). What's proved of pairs above is proved with any bolts too, for the set-ups that keep them: one that's offered has a winning set-up, a refusal is true, and the best chance and the count of winners are exact. It's also proved that the stall's board always keeps its challenge's bolts, whatever order it's asked for, and that each free row gets the letter that was asked for. Reading the bolts from a link, and where a dragged panel goes, are only tested. So is that a challenge is fit to be dealt, though the test tries every set-up of the whole deck.
+
+**The first three drops decide a challenge** (progress.stet, attempts.stet). It's proved that a release's note has its challenge's bolts, and that a challenge's drops are just the saved ones with its pair and bolts. It's won by the first of its first three that would earn a star, and lost if none would, once those have landed. It's also proved that later drops never raise the number left or change an outcome, and that keeping one challenge's board alters no other's. That tabs and reloads share the drops, the list of spent ones, and that a challenge leaves its pair's board alone, are only tested.
+
+**Until it's decided, only the forecasts that you've dropped on are shown** (progress.stet). It's proved that the rule hides a set-up of the challenge just when there's no outcome yet, and no drop on it has landed in that challenge. That every part of the page and the canvas obeys the rule is only tested.
+
 Everything else is only tested: the explanation's figures, hints and the boards that they lead to, links and controls. Tests read the canvas's pegs, streams, bins, marks and piles by their pixels. Its lettering goes through a port, where tests read each figure and its place, and pixels show that each kind of figure is really painted. The shapes of the letters and the confetti's motion were only checked by eye.
 
 ## The code
 
-In site/src, the rules are in panel, board, ball, drop, forecast, search, offer, shelf, stall, stacks, round, ledger, trail, hint, insight and link. None has vars or views. game, prizes and sharing hold the state, picture/ paints the canvas, and views/ has the markup.
+In site/src, the rules are in panel, board, bolts, ball, drop, forecast, search, offer, shelf, deck, stall, stacks, attempts, round, ledger, progress, trail, hint, insight and link. None has vars or views. game, prizes and sharing hold the state, picture/ paints the canvas, and views/ has the markup.
 
 The page uses Stet's look, sortable, data_table, undo, tabs, dialog, toasts, tooltips and icons. It leaves out widgets/shortcuts, since there are few controls, and each can be reached by the keyboard already. "Your pairs" is a plain select and not a combobox, since a pair has no name to search by.
