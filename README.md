@@ -9,10 +9,6 @@ It's written in Stet, whose pages are experimental. It has only been tried in Ch
     stet test           # runs the tests, which need Node 22.15 and Chromium
     stet release        # writes the site to site/dist
 
-## An open question
-
-Should a challenge be playable when the browser can't save? Today it is, as the rest of the stall is, and the page says that it couldn't save. But a reload then gives back the drops that weren't saved. The only way to stop that is to refuse the release.
-
 ## How to play
 
 - **Stack** thirteen panels. Click one to swap it for the other kind, drag its tab to move it, or type a pattern to repeat. A peg marked 7 sends seven balls in ten to the right.
@@ -38,12 +34,21 @@ For a harder game, press **New challenge.** Some rows are bolted, the forecast i
 
 ### Your drops
 
-- Every release is listed exactly once, with its own board and its true count, whenever you reload. Drops are numbered in the order of their release, across all tabs and visits.
+- Every release is listed exactly once until you clear it, with its own board and its true count, whenever you reload. Drops are numbered in the order of their release, across all tabs and visits.
 - A drop and its star are saved as the balls leave the chute, so a reload or a closed tab loses neither. The board comes back with no balls on it. The tab that they're falling in shows neither until the last one lands, though other tabs do.
-- No drop is ever removed. A browser has room for about 22,000, or 16,000 in challenges, by which time a release can take a second to start.
-- If storage is full or blocked, the list lasts until a reload. Drops that couldn't be saved go in with the next one that can. But if another tab has saved a drop meanwhile, this tab keeps its own list, and says that it can't save, until it's reloaded.
+- Only "Clear the list" removes drops. A browser has room for about 22,000, or 16,000 in challenges, by which time a release can take a second to start.
+- If storage is full or blocked, the list lasts until a reload. Drops that couldn't be saved go in with the next one that can. But if another tab has saved a drop meanwhile, this tab keeps its own list, and says that it can't save, until it's reloaded or the list is cleared.
 - If two tabs release in the very same instant, the one whose save was overwritten puts its drop back, under the next number.
 - "Restack" inspects a home-made pair again, so nothing that's saved lets you play one that fails. A saved list that can't be read at all is set aside, and a new one begins.
+
+### Clearing the list
+
+- "Clear the list" asks first, and then empties the whole list, in every tab and for good. It's no Undo step, and it's disabled while the list is empty or this tab's balls are falling.
+- A cleared drop never comes back. The next drop is number 1, and every later one is listed exactly once.
+- Nothing else changes, so **every challenge stands as it did.** Its first three drops leave the list, but still count, and still show in the challenge. They're all that stays in storage, in a shorter form.
+- The question's number follows the other tabs while it's open. Drops that another tab has released are cleared too, even if they're still falling there or it couldn't save them.
+- It works when storage is full, and whatever else couldn't be saved is then tried again. It also removes a list that was set aside. If storage is blocked, the list is cleared for this visit.
+- If one tab releases in the very instant that another clears, that drop is either cleared or becomes number 1. It counts in its challenge either way.
 
 ### Undo and Redo
 
@@ -62,7 +67,8 @@ For a harder game, press **New challenge.** Some rows are bolted, the forecast i
 - **You could look the answer up in ordinary play,** by choosing or making the same pair and stacking it the same way. Nothing stops that.
 - Each challenge has its own board and Undo steps. It never touches its pair's board or star, or adds to "Yours". Choosing a pair leaves it, and "Your challenges" or "Restack" brings it back. The address and "Copy link" give the challenge without your board.
 - "New challenge" deals at random from a deck of 240, leaving out any that this browser has opened, and says so once there are none left. Each has a non-stock pair and three bolts. Its start loses, its best reaches 60%, at most 5% of its set-ups win, and at most one of the ten that repeat AB or BA wins.
-- A challenge's drops are those in "Your drops", and follow its rules. So changing the board or reloading lands one at once, and another tab treats it as landed from its release. If two tabs release in the same instant, their order in that list settles which came first. A saved list that can't be read takes the spent drops with it.
+- A challenge's drops follow the rules of "Your drops", but still count once they're cleared. So changing the board or reloading lands one at once, and another tab treats it as landed from its release. If two tabs release in the same instant, their order in that list settles which came first. A saved list that can't be read takes the spent drops with it.
+- **A limit:** play goes on when the browser can't save, and the page says that it couldn't. A reload then gives back the challenge's drops that weren't saved.
 
 ## The rules, and how they're kept
 
