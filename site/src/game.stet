@@ -56,7 +56,7 @@ pub live can_redo = @trails.get(@trail_key)?.can_redo() else false
 // The one that was played last comes first.
 pub live home_made = @saved.value.pairs().filter(is_home_made)
 
-pub fn progress_in(played: Challenge) -> Progress { Progress(played, @rounds, @falling_id) }
+pub fn progress_in(played: Challenge) -> Progress { Progress(played, @ledger.value, @falling_id) }
 
 pub fn hides(set: Board) -> Bool {
   @is_undecided and @standing is some(progress) and progress.hides(set)

@@ -1,10 +1,17 @@
-// Every drop that has been released in this browser, by any tab. A drop's number is its place here,
-// and drops are only ever added at the end, so no number is shared or changed.
+// Every drop that has been released in this browser, by any tab, since the list was last cleared. A
+// drop's number is its place here, and drops are added at the end, so no number is shared.
 import json { Json }
+import ./bolts { Challenge }
 import ./round { Round }
+import ./spent { Spent }
 
 // Anyone can change what's saved, so these rounds' pairs haven't been inspected.
-pub type Ledger { pub readonly rounds: List<Round> = [] }
+pub type Ledger {
+  pub readonly rounds: List<Round> = [],
+  pub readonly spent: Spent = Spent(),
+  // The latest clearing's, by which a tab tells a cleared drop from one that was overwritten.
+  pub readonly clearing_id: Text? = none,
+}
 pub Ledger is Json
 
 pub data Entry { number: Int, round: Round }
@@ -40,6 +47,18 @@ pub fn Ledger.keep(edit self, released: [Round]) {
     noted.add(round.id)
     @rounds.push(round)
   }
+}
+
+pub fn Ledger.clear(edit self, take id: Text) {
+  @spent.add(@rounds)
+  @rounds = []
+  @clearing_id = id
+}
+
+// A challenge's drops in the order of their release, with the cleared ones that still count.
+pub fn Ledger.drops_in(self, challenge: Challenge) -> List<Round> {
+  @spent.rounds.filter(round => round.challenge() == challenge)
+    + @rounds.filter(round => round.challenge() == challenge)
 }
 
 // What a tab lists, which is every drop but the one that's still falling there.

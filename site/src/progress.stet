@@ -1,8 +1,8 @@
-// How a challenge stands. It's worked out from the ledger, which only grows, so there's no count of
-// drops for anything to put back.
+// How a challenge stands. It's worked out from the ledger, which never loses a drop that counts, so
+// there's no count of drops for anything to put back.
 import ./board { Board }
 import ./bolts { Challenge, keeps_bolts }
-import ./ledger { Entry }
+import ./ledger { Entry, Ledger }
 import ./round { Round }
 
 pub const drops_allowed = 3
@@ -12,12 +12,13 @@ pub type Outcome = won(drop_number: Int) | lost
 // A challenge's drops in the order of their release, and the one that's still falling in this tab.
 pub data Progress { challenge: Challenge, drops: List<Round>, falling_id: Text? }
 
-pub fn Progress.new(challenge: Challenge, rounds: [Round], take falling_id: Text?) -> Progress {
+pub fn Progress.new(challenge: Challenge, ledger: Ledger, take falling_id: Text?) -> Progress {
   claim result.challenge == challenge and result.falling_id == falling_id
-  claim result.drops
-    == rounds.filter(round => round.bolts == challenge.bolts and round.board.pair == challenge.pair)
+  claim result.drops == (ledger.spent.rounds + ledger.rounds).filter(
+    round => round.bolts == challenge.bolts and round.board.pair == challenge.pair
+  )
 
-  Progress { challenge, drops: rounds.filter(round => round.challenge() == challenge), falling_id }
+  Progress { challenge, drops: ledger.drops_in(challenge), falling_id }
 }
 
 // A drop is spent at its release.

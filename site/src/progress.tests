@@ -25,7 +25,9 @@ fn after(drops: Str) -> Progress {
     })
   }
 
-  Progress(challenge, rounds, falling_id)
+  var ledger = Ledger()
+  ledger.keep(rounds)
+  Progress(challenge, ledger, falling_id)
 }
 
 test "the first three drops decide, once they've landed" {

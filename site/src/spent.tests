@@ -1,0 +1,61 @@
+import ./helpers { challenge_of, stacked }
+import ./ledger { Ledger }
+import ./progress { Progress }
+
+// The last has the first one's bolts, on another pair.
+const challenges =
+  ["17-71_xxBxxxAxxxxxB", "17-71_xxBxxxAxxxxxx", "18-71_xxBxxxAxxxxxB"].map(challenge_of)
+
+type Place = Int where 0 <= it <= 3
+type Step = release(place: Place, is_winner: Bool) | clear
+type Steps = List<Step> where it.size <= 24
+
+// The fourth place is ordinary play.
+fn round_in(place: Place, is_winner: Bool, take id: Text) -> Round {
+  challenge = challenges[place % 3]
+  Round {
+    id,
+    board: stacked(challenge.pair, "BABABAAABABAB"),
+    won: if is_winner { 440 } else { 250 },
+    bolts: if place == 3 { none } else { challenge.bolts },
+  }
+}
+
+test "each challenge stands as if the list had never been cleared" (steps: Steps) {
+  var ledger = Ledger(), uncleared = Ledger(), listed = List<Round>()
+  for at, step in steps {
+    match step {
+      :release(place, is_winner) => {
+        listed.push(round_in(place, is_winner, "{at}"))
+        ledger.keep(listed)
+        uncleared.keep(listed)
+      }
+      :clear => {
+        listed.clear()
+        ledger.clear("{at}")
+      }
+    }
+
+    expect ledger.rounds == listed and ledger.spent.rounds.size <= 9
+    for challenge in challenges {
+      (got, due) = (Progress(challenge, ledger, "2"), Progress(challenge, uncleared, "2"))
+      expect got.in_words() == due.in_words() and got.spent() == due.spent()
+    }
+  }
+}
+
+test "a cleared drop that still counts is read back as it was" (round: Round) {
+  var ledger = Ledger()
+  ledger.keep([round])
+  ledger.clear("first")
+  expect ledger.spent.rounds == if round.bolts is none { [] } else { [round] }
+  expect json.decode<Ledger>(json.encode(ledger)) == ledger
+}
+
+test "clearing shortens even a list of one drop, as the last version saved it" {
+  round = round_in(each(0, 3), true, "")
+  text = `{"rounds":[` + json.encode(round) + `]}`
+  var ledger = json.decode<Ledger>(text)
+  ledger.clear("c".repeat(36))
+  expect json.encode(ledger).size < text.size
+}
