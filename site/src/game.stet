@@ -6,6 +6,7 @@ import ./attempts { Attempt, Attempts }
 import ./ball { ticket_count }
 import ./board { Aim, Board, Order, row_count }
 import ./bolts { Bolts, Challenge, with_panel_moved }
+import ./clerk { Clerk }
 import ./deck
 import ./drop { ball_count }
 import ./figures { percent }
@@ -22,6 +23,7 @@ import ./stall { Stall }
 import ./trail { Trail }
 
 var stall = Stall(shelf.puzzles[0])
+var clerk = Clerk()
 var trails = Map<(Pair, Bolts?), Trail>()
 pub var seconds_falling = 0.0
 
@@ -213,14 +215,17 @@ pub fn release() {
 }
 
 fn save_drops() {
-  released = @stall.released
-  @ledger.change(it => it.keep(released))
+  (before, released) = (@clerk, @stall.released)
+  @clerk = @ledger.change(it => {
+    var after = before
+    after.file(edit it, released)
+    after
+  })
 }
 
-// Storage has no lock, so another tab that saved in the same instant may have left out this one's.
+// Storage has no lock, so another tab that saved in the same instant may have overwritten this one.
 fn restore_drops() {
-  latest = @stall.released.last() else return
-  if not @rounds.any(round => round.id == latest.id) { save_drops() }
+  if @clerk.is_behind(@ledger.value, @stall.released) { save_drops() }
 }
 
 fn restore_attempt() {

@@ -55,6 +55,21 @@ pub fn Ledger.clear(edit self, take id: Text) {
   @clearing_id = id
 }
 
+// Makes a clearing again, and leaves the drops that it never saw.
+pub fn Ledger.clear_only(edit self, round_ids: Set<Text>, take id: Text) {
+  @spent.add(@rounds.filter(round => round_ids.has(round.id)))
+  @rounds = @rounds.filter(round => not round_ids.has(round.id))
+  @clearing_id = id
+}
+
+// A tab's drop still counts in its challenge if it was cleared before it could be saved.
+pub fn Ledger.keep_cleared(edit self, cleared: [Round]) {
+  in_challenges = cleared.filter(round => round.bolts is not none)
+  if in_challenges.is_empty() { return }
+  noted = Set.of(@spent.rounds.map(round => round.id) + @rounds.map(round => round.id))
+  @spent.add(in_challenges.filter(round => not noted.has(round.id)))
+}
+
 // A challenge's drops in the order of their release, with the cleared ones that still count.
 pub fn Ledger.drops_in(self, challenge: Challenge) -> List<Round> {
   @spent.rounds.filter(round => round.challenge() == challenge)

@@ -1,0 +1,61 @@
+// What one tab remembers in order to keep the ledger right. Storage has no lock, so another tab may
+// overwrite this one's drop or its clearing, and either is then put back. A cleared drop never is.
+import ./ledger { Ledger }
+import ./round { Round }
+
+// One that this tab made, with the id of the clearing before it.
+data Clearing { id: Text, earlier_id: Text?, round_ids: Set<Text> }
+
+pub type Clerk {
+  // The latest clearing that this tab has heard of.
+  pub readonly clearing_id: Text? = none,
+  // How many of this tab's releases have been filed, and how many of those have been cleared.
+  pub readonly filed_count: Size = 0,
+  pub readonly cleared_count: Size = 0,
+  own: Clearing? = none,
+}
+  claim @cleared_count <= @filed_count
+
+pub fn Clerk.new() -> Clerk { Clerk {} }
+
+pub fn Clerk.clear(edit self, edit ledger: Ledger, id: Str) {
+  round_ids = Set.of(ledger.rounds.map(round => round.id))
+  @own = Clearing { id, earlier_id: ledger.clearing_id, round_ids }
+  ledger.clear(id)
+  @clearing_id = id
+  @cleared_count = @filed_count
+}
+
+// Whether the ledger is from before this tab's own clearing.
+fn Clerk.is_overwritten(self, ledger: Ledger) -> Bool {
+  @own is some(clearing) and ledger.clearing_id == clearing.earlier_id
+}
+
+fn Clerk.is_news(self, ledger: Ledger) -> Bool {
+  ledger.clearing_id is not none and ledger.clearing_id != @clearing_id
+}
+
+// Whether there's anything to file, now that another tab has saved.
+pub fn Clerk.is_behind(self, ledger: Ledger, released: [Round]) -> Bool {
+  if @is_overwritten(ledger) or @is_news(ledger) { return true }
+  latest = released[@cleared_count..].last() else return false
+  not ledger.rounds.any(round => round.id == latest.id)
+}
+
+// Brings the ledger up to date with all of this tab's releases so far.
+pub fn Clerk.file(edit self, edit ledger: Ledger, released: [Round]) {
+  require @filed_count <= released.size
+
+  if @is_overwritten(ledger) {
+    // This is only done once, since a tab that runs an older version would undo it without end.
+    if @own.take() is some(clearing) { ledger.clear_only(clearing.round_ids, clearing.id) }
+  } else if @is_news(ledger) {
+    @own = none
+    @clearing_id = ledger.clearing_id
+    @cleared_count = @filed_count
+  }
+
+  ledger.keep_cleared(released[..@cleared_count])
+  ledger.keep(released[@cleared_count..])
+  @filed_count = released.size
+}

@@ -1,0 +1,92 @@
+import ./helpers { challenge_of, stacked, zigzag }
+
+const challenge = challenge_of("17-71_xxBxxxAxxxxxB")
+
+// Three tabs, and the ledger that they share. Every drop is in the same challenge.
+type Browser {
+  saved: Ledger = Ledger(),
+  clerks: List<Clerk> = List.filled(3, Clerk()),
+  released: List<List<Round>> = List.filled(3, []),
+}
+
+type Tab = Int where 0 <= it <= 2
+type Act = release | clear
+
+// Returns what the tab would save, having read `ledger`.
+fn Browser.act(edit self, tab: Tab, act: Act, id: Str, take ledger: Ledger) -> Ledger {
+  match act {
+    :release => {
+      board = stacked(zigzag, "AAB")
+      @released[tab].push(Round { id, board, won: 0, bolts: challenge.bolts })
+      @clerks[tab].file(edit ledger, @released[tab])
+    }
+    :clear => @clerks[tab].clear(edit ledger, id)
+  }
+
+  ledger
+}
+
+// Each tab hears of what's saved, starting from `first`, after which none has more to say.
+fn Browser.settle(edit self, first: Tab) {
+  for turn in 0..6 {
+    tab = (first + turn) % 3
+    if @clerks[tab].is_behind(@saved, @released[tab]) {
+      @clerks[tab].file(edit @saved, @released[tab])
+    }
+  }
+
+  for tab in 0..3 { expect not @clerks[tab].is_behind(@saved, @released[tab]) }
+}
+
+fn ids(rounds: [Round]) -> List<Text> { rounds.map(round => round.id) }
+
+// A rival acts in the same instant in the next tab, and its save is the one that stays.
+data Step { tab: Tab, act: Act, rival: Act?, first_to_hear: Tab }
+type Steps = List<Step> where it.size <= 10
+
+test "tabs list just what was released since the last clearing, even if two act at once" (
+  steps: Steps,
+) {
+  var browser = Browser {}, due = List<Text>(), release_count = 0
+  for at, step in steps {
+    before = copy browser.saved
+    (own, other) = ("own {at}", "other {at}")
+    browser.saved = browser.act(step.tab, step.act, own, before)
+    if step.rival is some(act) {
+      browser.saved = browser.act((step.tab + 1) % 3, act, other, before)
+    }
+
+    browser.settle(step.first_to_hear)
+
+    match (step.act, step.rival) {
+      (:release, none) => due.push(own)
+      (:release, some(:release)) => due += [other, own]
+      (:clear, some(:release)) => due = [other]
+      (:clear, none) | (_, some(:clear)) => due = []
+    }
+
+    expect ids(browser.saved.rounds) == due
+    release_count += Int(step.act is :release) + Int(step.rival is some(:release))
+    counted = ids(browser.saved.drops_in(challenge))
+    expect min(3, counted.size) == min(3, release_count) and Set.of(counted).size == counted.size
+  }
+}
+
+test "a tab that hasn't heard of a clearing lists its new drop, and none of its old ones" {
+  var browser = Browser {}
+  browser.saved = browser.act(0, :release, "old", browser.saved)
+  browser.saved = browser.act(1, :clear, "clearing", browser.saved)
+  browser.saved = browser.act(0, :release, "new", browser.saved)
+  expect ids(browser.saved.rounds) == ["new"]
+  expect ids(browser.saved.drops_in(challenge)) == ["old", "new"]
+}
+
+test "a tab doesn't fight for ever with an older version, which knows nothing of clearing" {
+  var browser = Browser {}
+  stubborn = browser.act(0, :release, "old", Ledger())
+  _ = browser.act(1, :clear, "clearing", stubborn)
+  browser.saved = stubborn
+  browser.settle(1)
+  expect browser.saved.rounds.is_empty()
+  expect not browser.clerks[1].is_behind(stubborn, [])
+}
