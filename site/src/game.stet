@@ -228,6 +228,15 @@ fn restore_drops() {
   if @clerk.is_behind(@ledger.value, @stall.released) { save_drops() }
 }
 
+pub fn clear_drops() {
+  (before, id) = (@clerk, page.uuid())
+  @clerk = @ledger.change(it => {
+    var after = before
+    after.clear(edit it, id)
+    after
+  })
+}
+
 fn restore_attempt() {
   if @challenge is some(challenge) and not @opened.has(challenge) { save() }
 }

@@ -67,6 +67,18 @@ pub fn drops_listed(tab: BrowserTab) -> List<Text> {
   tab.texts(css("tbody tr:has(.order)")).map(line => line.replace(" Restack", ""))
 }
 
+// Presses "Clear the list", and returns what it asks.
+pub fn ask_to_clear(tab: BrowserTab) -> Text {
+  tab.click(role(:tab, "Your drops"))
+  tab.click("Clear the list")
+  tab.texts(css("dialog h2")).join("")
+}
+
+pub fn clear_list(tab: BrowserTab) {
+  _ = ask_to_clear(tab)
+  tab.click("Clear")
+}
+
 pub fn starred(tab: BrowserTab) -> List<Text> {
   tab.texts(css("[role=tab]:has(.star)")).map(label => label.replace(" beaten", ""))
 }

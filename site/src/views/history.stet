@@ -1,4 +1,4 @@
-// Every drop that the player has made.
+// Every drop that the player has made since the list was last cleared.
 import fields
 import extra/data_table { column }
 import ../board { Board, Order, spell }
@@ -8,6 +8,7 @@ import ../game
 import ../link
 import ../round { Round }
 import ../shelf { is_home_made, name_of }
+import ./clearing { ClearButton }
 
 data Line { number: Int, pair: Text, order: Text, aim: Int, won: Int, expected: F64? }
 Line is fields.Fields
@@ -56,6 +57,7 @@ pub view History() {
     }
   </data_table.Table>
   if @table.page_count > 1 { <data_table.Footer table={@table}/> }
+  <ClearButton/>
 }
 
 pub view Letters(order: Order) {

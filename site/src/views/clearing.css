@@ -1,0 +1,2 @@
+p { margin-top: 8px }
+footer { display: flex; justify-content: end; gap: 8px; margin-top: 16px }

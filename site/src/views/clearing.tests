@@ -1,0 +1,161 @@
+import test_tabs { BrowserTab, css, open_tab, role }
+import ../playing {
+  ask_to_clear, board_shown, bolted_zigzag, challenges_listed, chance_shown, clear_list,
+  drops_listed, landed, release_and_skip, repeat, spent_listed, standing, starred,
+}
+
+with test_tabs
+
+const key = "peg-boards.drops"
+
+// Drops on a stack that's all A, and returns its line less the number.
+fn play(tab: BrowserTab) -> Text {
+  release_and_skip(tab)
+  "Zigzag AAAAAAAAAAAAA middle {landed(tab).1} 57.8"
+}
+
+test "it asks first, and only Clear empties the list" {
+  tab = open_tab("/")
+  tab.click("Your drops")
+  expect tab.is_disabled("Clear the list")
+  (first, second) = (play(tab), play(tab))
+  expect ask_to_clear(tab) == "Clear all 2 drops?" and tab.is_focused("Keep")
+  tab.click("Keep")
+  expect drops_listed(tab) == ["2 {second}", "1 {first}"]
+  tab.click("Clear the list")
+  tab.press("escape")
+  expect drops_listed(tab) == ["2 {second}", "1 {first}"]
+  clear_list(tab)
+  expect tab.is_focused(role(:tab, "Your drops"))
+  expect drops_listed(tab).is_empty() and tab.is_disabled("Clear the list")
+  expect tab.is_visible("Release some balls, and they'll be noted here.")
+  tab.reload()
+  expect drops_listed(tab).is_empty()
+}
+
+test "the next drop is number 1, and restacks its own board" {
+  tab = open_tab("/")
+  for _ in 0..3 { release_and_skip(tab) }
+  clear_list(tab)
+  tab.click("Ripsaw")
+  tab.click("All B")
+  release_and_skip(tab)
+  line = "1 Ripsaw BBBBBBBBBBBBB middle {landed(tab).1} 219.9"
+  expect drops_listed(tab) == [line]
+  tab.reload()
+  expect drops_listed(tab) == [line]
+  tab.click("Zigzag")
+  tab.click("Restack drop 1")
+  expect board_shown(tab) == "1338-7155_BBBBBBBBBBBBB_0"
+}
+
+test "the star, the board, the balls and the Undo steps all stay" {
+  tab = open_tab("/")
+  repeat(tab, "BA")
+  release_and_skip(tab)
+  tray = landed(tab)
+  expect ask_to_clear(tab) == "Clear 1 drop?"
+  tab.click("Clear")
+  expect starred(tab) == ["Zigzag"] and chance_shown(tab) == "93.8%"
+  expect landed(tab) == tray and tray.0 + tray.1 == 500
+  tab.click("Undo")
+  expect board_shown(tab) == "17-71_AAAAAAAAAAAAA_0" and chance_shown(tab) == "11.6%"
+  expect drops_listed(tab).is_empty()
+  tab.reload()
+  expect starred(tab) == ["Zigzag"]
+}
+
+test "a pair stays under Yours" {
+  tab = open_tab("/?board=18-71_BA_0")
+  release_and_skip(tab)
+  tab.click("Misfits")
+  clear_list(tab)
+  tab.reload()
+  tab.click("Yours beaten")
+  expect board_shown(tab) == "18-71_BABABABABABAB_0"
+}
+
+test "the button is disabled while balls are falling" {
+  tab = open_tab("/")
+  release_and_skip(tab)
+  tab.click("Your drops")
+  expect tab.is_enabled("Clear the list")
+  tab.click("Release 500 balls")
+  expect tab.is_disabled("Clear the list")
+  tab.click("Skip")
+  expect ask_to_clear(tab) == "Clear all 2 drops?"
+}
+
+test "the list is cleared in both tabs, and both start again from 1" {
+  tabs = [open_tab("/"), open_tab("/")]
+  for at in 0..4 { release_and_skip(tabs[at / 2]) }
+  expect ask_to_clear(tabs[0]) == "Clear all 4 drops?"
+  tabs[0].click("Clear")
+  for tab in tabs { expect drops_listed(tab).is_empty() }
+  (first, second) = (play(tabs[1]), play(tabs[0]))
+  for tab in tabs { expect drops_listed(tab) == ["2 {second}", "1 {first}"] }
+  for tab in tabs { tab.reload() }
+  for tab in tabs { expect drops_listed(tab) == ["2 {second}", "1 {first}"] }
+}
+
+test "the question follows another tab's drops, and goes if that tab clears them" {
+  (tab, other) = (open_tab("/"), open_tab("/"))
+  release_and_skip(tab)
+  expect ask_to_clear(tab) == "Clear 1 drop?"
+  release_and_skip(other)
+  expect tab.is_visible("Clear all 2 drops?")
+  clear_list(other)
+  release_and_skip(other)
+  expect tab.count(css("dialog")) == 0 and drops_listed(tab).size == 1
+}
+
+test "a drop that's cleared while it falls in another tab isn't listed when it lands" {
+  (tab, other) = (open_tab(bolted_zigzag), open_tab("/"))
+  repeat(tab, "BA")
+  tab.click("Release 500 balls")
+  clear_list(other)
+  expect standing(tab) == "2 drops left" and chance_shown(tab) == "?"
+  tab.click("Skip")
+  expect standing(tab) == "Challenge won in 1." and drops_listed(tab).is_empty()
+}
+
+test "a challenge keeps its spent drops, its forecasts and its outcome" {
+  tab = open_tab(bolted_zigzag)
+  for _ in 0..2 { release_and_skip(tab) }
+  spent = spent_listed(tab)
+  clear_list(tab)
+  if each(true, false) { tab.reload() }
+  expect standing(tab) == "1 drop left" and spent_listed(tab) == spent and spent.size == 2
+  expect chance_shown(tab) == "39.9%" and drops_listed(tab).is_empty()
+  repeat(tab, "BA")
+  expect chance_shown(tab) == "?"
+  release_and_skip(tab)
+  expect drops_listed(tab)
+    == ["1 Challenge, 17-71 xxBxxxAxxxxxB BABABAAABABAB middle {landed(tab).1} 445.0"]
+  clear_list(tab)
+  tab.reload()
+  expect challenges_listed(tab) == ["1 17-71 xxBxxxAxxxxxB won in 3"]
+}
+
+test "a clearing that another tab's save overwrote is made again" {
+  tab = open_tab("/")
+  for _ in 0..2 { release_and_skip(tab) }
+  rival = open_tab("/", browser: "unaware")
+  rival.store(:local, key, tab.stored(:local, key))
+  clear_list(tab)
+  (own, rivals) = (play(tab), play(rival))
+  tab.store(:local, key, rival.stored(:local, key))
+  tab.reload()
+  expect drops_listed(tab) == ["2 {own}", "1 {rivals}"]
+}
+
+test "a tab that slept through a clearing doesn't bring its drops back" {
+  tab = open_tab("/")
+  for _ in 0..2 { release_and_skip(tab) }
+  other = open_tab("/", browser: "awake")
+  other.store(:local, key, tab.stored(:local, key))
+  clear_list(other)
+  tab.store(:local, key, other.stored(:local, key), is_heard: false)
+  line = play(tab)
+  expect drops_listed(tab) == ["1 {line}"]
+}
