@@ -26,6 +26,12 @@ pub fn Clerk.clear(edit self, edit ledger: Ledger, id: Str) {
   @cleared_count = @filed_count
 }
 
+// For when another tab has cleared the list by removing it, which leaves no id to go by.
+pub fn Clerk.count_all_as_cleared(edit self) {
+  @own = none
+  @cleared_count = @filed_count
+}
+
 // Whether the ledger is from before this tab's own clearing.
 fn Clerk.is_overwritten(self, ledger: Ledger) -> Bool {
   @own is some(clearing) and ledger.clearing_id == clearing.earlier_id

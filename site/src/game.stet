@@ -1,4 +1,5 @@
 // What the player has set up, and the balls that are on it.
+import json
 import page
 import storage
 import widgets/toasts
@@ -22,6 +23,8 @@ import ./stacks { Stacks }
 import ./stall { Stall }
 import ./trail { Trail }
 
+const drops_key = "peg-boards.drops"
+
 var stall = Stall(shelf.puzzles[0])
 var clerk = Clerk()
 var trails = Map<(Pair, Bolts?), Trail>()
@@ -30,12 +33,20 @@ pub var seconds_falling = 0.0
 // Whether the latest release won a star that its pair didn't have.
 var is_star_new = false
 
+// Whether storage had a list when this tab last looked, to tell if another tab has removed it.
+var was_list_saved = is_list_saved()
+
 live saved = storage.slot("peg-boards.stacks", Stacks())
 
 live attempts =
   storage.slot("peg-boards.challenges", Attempts(), on.outside_change: restore_attempt())
 
-live ledger = storage.slot("peg-boards.drops", Ledger(), on.outside_change: restore_drops())
+live ledger = storage.slot(drops_key, Ledger(), on.outside_change: restore_drops())
+
+// A slot that couldn't save doesn't tell of the other tabs.
+live other_tabs =
+  storage.watch(drops_key, on.outside_change: if @ledger.has_failed { restore_drops() })
+
 live falling_id = @stall.in_air()?.id
 live trail_key = (@board.pair, @bolts)
 
@@ -221,20 +232,47 @@ fn save_drops() {
     after.file(edit it, released)
     after
   })
+
+  @was_list_saved = is_list_saved()
 }
 
 // Storage has no lock, so another tab that saved in the same instant may have overwritten this one.
 fn restore_drops() {
+  is_removed = @was_list_saved and not is_list_saved()
+  @was_list_saved = is_list_saved()
+  if is_removed { @clerk.count_all_as_cleared() }
+
+  // A slot that couldn't save keeps its own list, which mustn't outlast a clearing.
+  if @ledger.has_failed {
+    theirs = saved_ledger()
+    if is_removed or (theirs is some(newest) and newest.clearing_id != @ledger.value.clearing_id) {
+      @ledger.set(theirs else Ledger())
+      return save_drops()
+    }
+  }
+
   if @clerk.is_behind(@ledger.value, @stall.released) { save_drops() }
 }
 
+fn is_list_saved() -> Bool { Storage.keys(:local).has(drops_key) }
+
+fn saved_ledger() -> Ledger? { json.try_decode<Ledger>(try Storage.get(:local, drops_key)) }
+
 pub fn clear_drops() {
-  (before, id) = (@clerk, page.uuid())
-  @clerk = @ledger.change(it => {
-    var after = before
-    after.clear(edit it, id)
-    after
-  })
+  // Without this tab's unsaved drops, what's written is shorter than what it replaces.
+  var cleared = saved_ledger() else copy @ledger.value
+  @clerk.clear(edit cleared, page.uuid())
+  @ledger.set(cleared)
+
+  // A full browser may refuse even that. Removing the list mustn't give a challenge its drops back.
+  if @ledger.has_failed and cleared.spent.rounds.is_empty() {
+    _ = Storage.set(:local, drops_key, none)
+    @ledger.set(cleared)
+  }
+
+  // The slot sets a list aside under these if it can't read all of it.
+  for suffix in ["unread", "replaced"] { _ = Storage.set(:local, "{drops_key}.{suffix}", none) }
+  save_drops()
 }
 
 fn restore_attempt() {

@@ -12,6 +12,7 @@ pub type Ledger {
   // The latest clearing's, by which a tab tells a cleared drop from one that was overwritten.
   pub readonly clearing_id: Text? = none,
 }
+
 pub Ledger is Json
 
 pub data Entry { number: Int, round: Round }

@@ -1,4 +1,4 @@
-import test_tabs { BrowserTab, css, open_tab, role }
+import test_tabs { BrowserTab, css, open_blank_tab, open_tab, role }
 import ../playing {
   ask_to_clear, board_shown, bolted_zigzag, challenges_listed, chance_shown, clear_list,
   drops_listed, landed, release_and_skip, repeat, spent_listed, standing, starred,
@@ -158,4 +158,98 @@ test "a tab that slept through a clearing doesn't bring its drops back" {
   tab.store(:local, key, other.stored(:local, key), is_heard: false)
   line = play(tab)
   expect drops_listed(tab) == ["1 {line}"]
+}
+
+fn saved_size(tab: BrowserTab) -> Int {
+  names = tab.stored_keys(:local).filter(name => name.starts_with("peg-boards"))
+  names.sum(name => name.size + (tab.stored(:local, name)?.size else 0))
+}
+
+fn says_unsaved(tab: BrowserTab) -> Bool { tab.screen().contains("couldn't be saved") }
+
+// A list as the last version saved it.
+fn old_list(count: Int) -> Text {
+  pair = `{"a":{"tooth":[1,7]},"b":{"tooth":[7,1]}}`
+  board = `{"pair":` + pair + `,"order":[` + List.filled(13, `"a"`).join(",") + `],"aim":0}`
+  lines =
+    List.filled_by(count, at => `{"id":"` + at.zero_pad(36) + `","board":` + board + `,"won":58}`)
+  `{"rounds":[` + lines.join(",") + `]}`
+}
+
+test "10,000 drops are cleared from a full browser, which has room again" {
+  set_time_limit(180s)
+  tab = open_blank_tab()
+  tab.store(:local, key, old_list(10_000))
+  tab.visit("/")
+  tab.set_storage_full(true)
+  expect ask_to_clear(tab) == "Clear all 10,000 drops?"
+  tab.click("Clear")
+  expect drops_listed(tab).is_empty() and saved_size(tab) < 5000
+
+  // The test's browser doesn't notice for itself that there's room.
+  tab.set_storage_full(false)
+  line = play(tab)
+  expect not says_unsaved(tab)
+  tab.reload()
+  expect drops_listed(tab) == ["1 {line}"]
+}
+
+test "every page is cleared from the last one, and so is a list that was set aside" {
+  tab = open_blank_tab()
+  for name in [key, "{key}.unread", "{key}.replaced"] { tab.store(:local, name, old_list(60)) }
+  tab.visit("/")
+  tab.click("Your drops")
+  while tab.is_enabled("Next page") { tab.click("Next page") }
+  expect ask_to_clear(tab) == "Clear all 60 drops?"
+  tab.click("Clear")
+  expect drops_listed(tab).is_empty() and saved_size(tab) < 200
+  line = play(tab)
+  expect drops_listed(tab) == ["1 {line}"]
+}
+
+test "a tab that couldn't save can clear, and hears another that does" {
+  set_time_limit(60s)
+  tabs = [open_tab("/"), open_tab("/")]
+  release_and_skip(tabs[0])
+  tabs[0].set_storage_full(true)
+  release_and_skip(tabs[0])
+  tabs[0].set_storage_full(false)
+  release_and_skip(tabs[1])
+  tabs[0].set_storage_full(each(false, true))
+  clear_list(tabs[each(0, 1)])
+  for tab in tabs { expect drops_listed(tab).is_empty() }
+  tabs[0].set_storage_full(false)
+  (first, second) = (play(tabs[0]), play(tabs[1]))
+  for tab in tabs {
+    expect drops_listed(tab) == ["2 {second}", "1 {first}"] and not says_unsaved(tab)
+    tab.reload()
+    expect drops_listed(tab) == ["2 {second}", "1 {first}"]
+  }
+}
+
+test "a challenge's drop that couldn't be saved still counts once it's cleared" {
+  tabs = [open_tab(bolted_zigzag), open_tab(bolted_zigzag)]
+  release_and_skip(tabs[0])
+  tabs[0].set_storage_full(true)
+  release_and_skip(tabs[0])
+  tabs[0].set_storage_full(false)
+  clear_list(tabs[each(0, 1)])
+  for tab in tabs {
+    tab.reload()
+    expect standing(tab) == "1 drop left" and drops_listed(tab).is_empty()
+  }
+}
+
+test "if nothing can be written, the list is cleared for the visit, and a challenge still stands" {
+  tab = open_tab(bolted_zigzag)
+  release_and_skip(tab)
+  tab.set_storage_full(true)
+  release_and_skip(tab)
+  clear_list(tab)
+  expect drops_listed(tab).is_empty() and standing(tab) == "1 drop left" and says_unsaved(tab)
+  release_and_skip(tab)
+  expect drops_listed(tab).map(line => line[..11]) == ["1 Challenge"]
+  expect standing(tab) == "Challenge lost."
+  tab.reload()
+  expect standing(tab) == "2 drops left"
 }
