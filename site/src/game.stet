@@ -57,6 +57,7 @@ pub live challenge = @bolts.map(bolted => Challenge { pair: @board.pair, bolts: 
 pub live opened = @attempts.value.opened.map(attempt => attempt.challenge)
 pub live drop = @stall.drop
 pub live rounds = @ledger.value.rounds
+pub live clearing_id = @ledger.value.clearing_id
 pub live history = @ledger.value.entries(@falling_id)
 pub live is_falling = @stall.is_falling()
 pub live standing = @challenge.map(progress_in)
@@ -78,11 +79,16 @@ pub fn hides(set: Board) -> Bool {
 // A star is saved with its release, but waits for the last ball unless another drop has won it too.
 pub fn has_star(pair: Pair) -> Bool {
   is_early = @is_falling and @is_star_new and pair == @board.pair
-  if is_early {
-    return @history.any(it => it.round.board.pair == pair and it.round.earns_star())
-  }
+  not is_early and prizes.has_beaten(pair)
+}
 
-  prizes.has_beaten(pair)
+// This is remembered, so the star stays if that other drop is cleared.
+task notice_shared_star {
+  run while @is_falling
+    and @is_star_new
+    and @history.any(it => it.round.board.pair == @board.pair and it.round.earns_star())
+
+  @is_star_new = false
 }
 
 // Returns false if the pair is refused.
@@ -273,6 +279,15 @@ pub fn clear_drops() {
   // The slot sets a list aside under these if it can't read all of it.
   for suffix in ["unread", "replaced"] { _ = Storage.set(:local, "{drops_key}.{suffix}", none) }
   save_drops()
+}
+
+// A clearing makes room for whatever else couldn't be saved.
+task save_again {
+  restart on @clearing_id
+
+  if @saved.has_failed { @saved.change(_ => {}) }
+  if @attempts.has_failed { @attempts.change(_ => {}) }
+  prizes.save_again()
 }
 
 fn restore_attempt() {

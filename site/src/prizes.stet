@@ -17,3 +17,9 @@ pub fn award(round: Round) {
   spelling = round.board.pair.spelling()
   @saved.change(it => if not it.beaten.has(spelling) { it.beaten.push(spelling) })
 }
+
+pub fn save_again() {
+  if @saved.has_failed {
+    @saved.change(_ => {})
+  }
+}

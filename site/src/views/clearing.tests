@@ -253,3 +253,35 @@ test "if nothing can be written, the list is cleared for the visit, and a challe
   tab.reload()
   expect standing(tab) == "2 drops left"
 }
+
+test "a star, a stack, a challenge and a draft that had no room are saved by a clearing" {
+  set_time_limit(60s)
+  tabs = [open_tab("/"), open_tab("/")]
+  tab = tabs[0]
+  release_and_skip(tab)
+  tab.set_storage_full(true)
+  repeat(tab, "BA")
+  release_and_skip(tab)
+  tab.click("New challenge")
+  tab.click("Zigzag beaten")
+  tab.click("Make a pair")
+  tab.type(css(".editor.kind-a .sliders > div:first-child input"), "2")
+  tab.press("escape")
+  tab.set_storage_full(false)
+  expect says_unsaved(tab)
+  clear_list(tabs[each(0, 1)])
+  expect not says_unsaved(tab)
+  tab.visit("/")
+  expect starred(tab) == ["Zigzag"] and board_shown(tab) == "17-71_BABABABABABAB_0"
+  expect challenges_listed(tab).size == 1
+  tab.click("Make a pair")
+  expect tab.texts(css(".editor .peg")).join("") == "2771"
+}
+
+test "a star that another tab's drop has won stays, while this tab's balls fall" {
+  (tab, other) = (open_tab("/?board=17-71_BA_0"), open_tab("/?board=17-71_BA_0"))
+  tab.click("Release 500 balls")
+  release_and_skip(other)
+  clear_list(other)
+  expect tab.is_enabled("Skip") and starred(tab) == ["Zigzag"]
+}

@@ -16,6 +16,13 @@ Bench is Json
 
 live bench = storage.slot("peg-boards.bench", Bench {})
 
+// A clearing of "Your drops" makes room for a draft that couldn't be saved.
+task save_again {
+  restart on game.clearing_id
+
+  if @bench.has_failed { @bench.change(_ => {}) }
+}
+
 type Finding = offered(Offer) | refused(Refusal)
 
 fn finding_for(pair: Pair) -> Finding {
