@@ -1,8 +1,8 @@
 import random
 import test_tabs { BrowserTab, css, open_blank_tab, open_tab, wait }
 import ./playing {
-  board_shown, bolted_zigzag, drops_listed, landed, numbers_in, order_shown, release_and_skip,
-  repeat, standing, starred,
+  board_shown, bolted_zigzag, clear_list, drops_listed, landed, numbers_in, order_shown,
+  release_and_skip, repeat, standing, starred,
 }
 
 with test_tabs
@@ -150,7 +150,8 @@ type Move = release | skip | change | reload
 // These are a few long runs, since a browser takes too long over Stet's usual hundreds.
 test "whatever two tabs do, each lists every release once, but for its own that's falling" {
   set_time_limit(180s)
-  var luck = random.new(each(0..2))
+  (seed, does_clear) = each((0, false), (1, false), (2, true))
+  var luck = random.new(seed)
   tabs = [open_tab("/?board=17-71_BA_0"), open_tab("/?board=1338-7155_A_0")]
   for tab in tabs { tab.set_frame_rate(1) }
   var due = List<Text>(), counts = Map<Int, Int>(), falling: List<Int?> = [none, none]
@@ -169,7 +170,7 @@ test "whatever two tabs do, each lists every release once, but for its own that'
       }
       :skip => if falling[at].take() is some(number) {
         tab.click("Skip")
-        expect counts.get_or_insert(number, landed(tab).1) == landed(tab).1
+        expect number == 0 or counts.get_or_insert(number, landed(tab).1) == landed(tab).1
       }
       :change => {
         tab.click(css(".rack li:nth-child({1 + luck.below(13)}) .letter"))
@@ -179,6 +180,14 @@ test "whatever two tabs do, each lists every release once, but for its own that'
         tab.reload()
         falling[at] = none
       }
+    }
+
+    if does_clear and falling[at] is none and not due.is_empty() and luck.chance(0.5) {
+      clear_list(tab)
+      (due, counts) = ([], Map())
+
+      // The other tab's balls go on falling, but their drop has no number now.
+      falling[1 - at] = falling[1 - at].map(_ => 0)
     }
 
     for reader in 0..2 {

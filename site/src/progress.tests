@@ -2,8 +2,8 @@ import random
 import test_tabs { css, open_tab, wait }
 import ./helpers { challenge_of, stacked, zigzag }
 import ./playing {
-  board_shown, bolted_zigzag, challenges_listed, chance_shown, drops_listed, landed, order_shown,
-  release_and_skip, repeat, spent_listed, standing, starred,
+  board_shown, bolted_zigzag, challenges_listed, chance_shown, clear_list, drops_listed, landed,
+  order_shown, release_and_skip, repeat, spent_listed, standing, starred,
 }
 
 // Each letter is a drop: w wins, l loses, u is unlucky, k is lucky, o is ordinary play's and n is
@@ -179,7 +179,9 @@ fn standing_due(dropped: [Text], falling: Int?) -> Text {
 test "whatever two tabs do, the first three drops decide, and only what has landed is shown"
     with test_tabs {
   set_time_limit(300s)
-  var luck = random.new(each(0..6))
+  seed = each(0..8)
+  does_clear = seed >= 6
+  var luck = random.new(seed)
   tabs = [open_tab(bolted_zigzag), open_tab(bolted_zigzag)]
   for tab in tabs { tab.set_frame_rate(1) }
   var dropped = List<Text>(), falling: List<Int?> = [none, none]
@@ -211,6 +213,7 @@ test "whatever two tabs do, the first three drops decide, and only what has land
     }
 
     if order_shown(tab) != before { falling[at] = none }
+    if does_clear and falling[at] is none and not drops_listed(tab).is_empty() { clear_list(tab) }
     for reader in 0..2 {
       due = standing_due(dropped, falling[reader])
       expect standing(tabs[reader]) == due
