@@ -19,6 +19,12 @@ pub type Clerk {
 pub fn Clerk.new() -> Clerk { Clerk {} }
 
 pub fn Clerk.clear(edit self, edit ledger: Ledger, id: Str) {
+  claim ledger.rounds.is_empty() and @cleared_count == old @filed_count
+  claim ledger.clearing_id == id and @clearing_id == id
+  claim @own is some(clearing)
+    and clearing.earlier_id == (old ledger).clearing_id
+    and every round in (old ledger).rounds { clearing.round_ids.has(round.id) }
+
   round_ids = Set.of(ledger.rounds.map(round => round.id))
   @own = Clearing { id, earlier_id: ledger.clearing_id, round_ids }
   ledger.clear(id)
@@ -51,6 +57,28 @@ pub fn Clerk.is_behind(self, ledger: Ledger, released: [Round]) -> Bool {
 // Brings the ledger up to date with all of this tab's releases so far.
 pub fn Clerk.file(edit self, edit ledger: Ledger, released: [Round]) {
   require @filed_count <= released.size
+
+  // Whatever was filed before another tab's clearing is cleared, and stays so.
+  spec found = old ledger
+  spec is_undone = old @own is some(clearing) and found.clearing_id == clearing.earlier_id
+  spec is_cleared = not is_undone and found.clearing_id is some(id) and old @clearing_id != id
+  claim @cleared_count == if is_cleared { old @filed_count } else { old @cleared_count }
+  claim @filed_count == released.size
+
+  // No cleared drop is put back, and this tab's clearing is made again if it was overwritten.
+  claim every round in ledger.rounds {
+    released[@cleared_count..].has(round)
+      or (found.rounds.has(round)
+        and not (is_undone and old @own is some(clearing) and clearing.round_ids.has(round.id)))
+  }
+
+  // Otherwise no listed drop is lost, altered or renumbered.
+  claim is_undone or every at, round in found.rounds { ledger.rounds.get(at) == round }
+
+  // Every later one is listed, and none is added twice.
+  claim every round in released[@cleared_count..] {
+    1 <= ledger.times_noted(round.id) <= max(1, found.times_noted(round.id))
+  }
 
   if @is_overwritten(ledger) {
     // This is only done once, since a tab that runs an older version would undo it without end.

@@ -285,8 +285,14 @@ pub fn clear_drops() {
 task save_again {
   restart on @clearing_id
 
-  if @saved.has_failed { @saved.change(_ => {}) }
-  if @attempts.has_failed { @attempts.change(_ => {}) }
+  if @saved.has_failed {
+    @saved.change(_ => {})
+  }
+
+  if @attempts.has_failed {
+    @attempts.change(_ => {})
+  }
+
   prizes.save_again()
 }
 

@@ -3,7 +3,7 @@
 import json { Json }
 import ./bolts { Challenge }
 import ./round { Round }
-import ./spent { Spent }
+import ./spent { Spent, first_three }
 
 // Anyone can change what's saved, so these rounds' pairs haven't been inspected.
 pub type Ledger {
@@ -24,6 +24,8 @@ pub spec fn Ledger.times_noted(self, id: Str) -> Int { @rounds.count(round => ro
 // Adds those of a tab's drops that aren't here yet.
 pub fn Ledger.keep(edit self, released: [Round]) {
   spec earlier = old @rounds
+
+  claim @spent == old @spent and @clearing_id == old @clearing_id
 
   // No earlier drop is lost, altered or renumbered.
   claim @rounds.size >= earlier.size and every at, round in earlier { @rounds[at] == round }
@@ -51,6 +53,13 @@ pub fn Ledger.keep(edit self, released: [Round]) {
 }
 
 pub fn Ledger.clear(edit self, take id: Text) {
+  claim @rounds.is_empty() and @clearing_id == id
+
+  // Each challenge keeps its first three drops.
+  claim every challenge: Challenge {
+    first_three(@drops_in(challenge)) == first_three((old self).drops_in(challenge))
+  }
+
   @spent.add(@rounds)
   @rounds = []
   @clearing_id = id
@@ -58,6 +67,9 @@ pub fn Ledger.clear(edit self, take id: Text) {
 
 // Makes a clearing again, and leaves the drops that it never saw.
 pub fn Ledger.clear_only(edit self, round_ids: Set<Text>, take id: Text) {
+  claim @rounds == (old @rounds).filter(round => not round_ids.has(round.id))
+  claim @clearing_id == id
+
   @spent.add(@rounds.filter(round => round_ids.has(round.id)))
   @rounds = @rounds.filter(round => not round_ids.has(round.id))
   @clearing_id = id
@@ -65,6 +77,8 @@ pub fn Ledger.clear_only(edit self, round_ids: Set<Text>, take id: Text) {
 
 // A tab's drop still counts in its challenge if it was cleared before it could be saved.
 pub fn Ledger.keep_cleared(edit self, cleared: [Round]) {
+  claim @rounds == old @rounds and @clearing_id == old @clearing_id
+
   in_challenges = cleared.filter(round => round.bolts is not none)
   if in_challenges.is_empty() { return }
   noted = Set.of(@spent.rounds.map(round => round.id) + @rounds.map(round => round.id))

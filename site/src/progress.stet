@@ -4,6 +4,7 @@ import ./board { Board }
 import ./bolts { Challenge, keeps_bolts }
 import ./ledger { Entry, Ledger }
 import ./round { Round }
+import ./spent { first_three }
 
 pub const drops_allowed = 3
 
@@ -60,6 +61,14 @@ pub proof fn later_drops_undo_nothing(earlier: Progress, later: Progress) {
 
   claim later.drops_left() <= earlier.drops_left()
   claim earlier.outcome() is none or later.outcome() == earlier.outcome()
+}
+
+// So a clearing, which keeps these, changes no challenge.
+pub proof fn only_the_first_three_count(earlier: Progress, later: Progress) {
+  require first_three(later.drops) == first_three(earlier.drops)
+  require later.falling_id == earlier.falling_id
+
+  claim later.drops_left() == earlier.drops_left() and later.outcome() == earlier.outcome()
 }
 
 // The drops that counted and have landed, numbered within the challenge.

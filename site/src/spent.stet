@@ -34,16 +34,41 @@ fn round_of(brief: Brief) -> Round? {
 
 pub fn Spent.new() -> Spent { Spent {} }
 
+pub spec fn first_three(drops: [Round]) -> [Round] { drops[..min(3, drops.size)] }
+
+spec fn among(rounds: [Round], challenge: Challenge) -> [Round] {
+  rounds.filter(round => round.challenge() == challenge)
+}
+
 // Keeps those of these drops that count, which are taken to be later than any that are here.
 pub fn Spent.add(edit self, cleared: [Round]) {
+  claim every challenge: Challenge {
+    first_three(among(@rounds, challenge))
+      == first_three(among(old @rounds, challenge) + among(cleared, challenge))
+  }
+
   var counts = Map<Challenge, Int>()
-  for round in @rounds {
+  for done, round in @rounds {
+    invariant every challenge: Challenge {
+      (counts.get(challenge) else 0) == among(@rounds[..done], challenge).size
+    }
+
     counts.get_or_insert(round.challenge() else continue, 0) += 1
   }
 
-  for round in cleared {
+  for done, round in cleared {
+    invariant every challenge: Challenge {
+      (counts.get(challenge) else 0) == among(@rounds, challenge).size
+    }
+
+    invariant every challenge: Challenge {
+      first_three(among(@rounds, challenge))
+        == first_three(among(old @rounds, challenge) + among(cleared[..done], challenge))
+    }
+
     edit count = counts.get_or_insert(round.challenge() else continue, 0)
-    if count < drops_allowed { @rounds.push(round) }
+    if count >= drops_allowed { continue }
     count += 1
+    @rounds.push(round)
   }
 }

@@ -20,7 +20,9 @@ live bench = storage.slot("peg-boards.bench", Bench {})
 task save_again {
   restart on game.clearing_id
 
-  if @bench.has_failed { @bench.change(_ => {}) }
+  if @bench.has_failed {
+    @bench.change(_ => {})
+  }
 }
 
 type Finding = offered(Offer) | refused(Refusal)
