@@ -15,6 +15,7 @@ It's written in Stet, whose pages are experimental. It has only been tried in Ch
 - **Aim** the chute, by dragging it or with its arrows.
 - **Undo** and **Redo** any change to the stack or the chute.
 - **Release** 500 balls. They pile up against gold marks, which show the exact expected spread.
+- **Compare** your drops under "Your drops", and **clear the list** when it grows too long.
 - **Read why,** below the board. It compares your stack with each panel alone, and shows what either panel would do with the balls that reach each row.
 
 There are four pairs, each with hints. You get a pair's star when more than half the balls win, on a stack that was expected to. You can also make a pair of your own, and copy a link to any stack.
@@ -48,7 +49,8 @@ For a harder game, press **New challenge.** Some rows are bolted, the forecast i
 - Nothing else changes, so **every challenge stands as it did.** Its first three drops leave the list, but still count, and still show in the challenge. They're all that stays in storage, in a shorter form.
 - The question's number follows the other tabs while it's open. Drops that another tab has released are cleared too, even if they're still falling there or it couldn't save them.
 - It works when storage is full, and whatever else couldn't be saved is then tried again. It also removes a list that was set aside. If storage is blocked, the list is cleared for this visit.
-- If one tab releases in the very instant that another clears, that drop is either cleared or becomes number 1. It counts in its challenge either way.
+- If one tab releases in the very instant that another clears, that drop is either cleared or becomes number 1. It counts in its challenge either way. If its save overwrites the clearing, the tab that cleared does so again, provided that it's still open.
+- **Limits.** Other tabs only hear of a clearing that changes what's saved, so they keep their unsaved drops if there was never room for a list. A browser that refuses even a shorter list has it removed, unless that would give a challenge its drops back, and then it counts as blocked. A tab that still runs a version from before clearing puts its own drops back, and loses the cleared ones of challenges.
 
 ### Undo and Redo
 
@@ -78,7 +80,9 @@ The proofs are about calls that return. Except for a drop's balls, it's only tes
 
 **Expected results come from the odds that the balls use** (board.stet, drop.stet, forecast.stet). A ball's path is settled by a ticket of thirteen digits. It's proved that a peg's odds are those of its row's panel in its column, and that every ball of a drop bounces as its ticket and the pegs of that drop's board say. It's also proved that the forecast for each pocket, and for each bin, is exactly how many of the 10¹³ tickets would take a ball there. That tickets are drawn evenly, and afresh for each drop, is only tested.
 
-**Every release is listed once, with its own board and its true count** (stall.stet, ledger.stet). It's proved that the stall's drop always fell through the stall's present board, and that each release makes exactly one note, with that board and the count of its balls that end in the winning bin. Releasing, landing and restacking never alter an earlier note. It's also proved that saving a tab's notes adds one line for each id that isn't in the list yet, adds nothing else, and alters or renumbers no earlier line. So is that a tab's list has every saved drop under a number of its own, except for the one that's named as falling. It's only tested that each release gets an id of its own and is saved at once, that it outlasts a reload, and that two tabs don't lose each other's.
+**Every release is listed once, with its own board and its true count** (stall.stet, ledger.stet, clerk.stet). It's proved that the stall's drop always fell through the stall's present board, and that each release makes exactly one note, with that board and the count of its balls that end in the winning bin. Releasing, landing and restacking never alter an earlier note. It's also proved that saving a tab's uncleared notes adds one line for each id that isn't in the list yet and adds nothing else. It alters or renumbers no earlier line, except when it makes an overwritten clearing again. It's proved too that a tab's list has every saved drop under a number of its own, except for the one that's named as falling. It's only tested that each release gets an id of its own and is saved at once, that it outlasts a reload, and that two tabs don't lose each other's.
+
+**A cleared drop never comes back, and clearing changes no challenge** (ledger.stet, clerk.stet, spent.stet). It's proved that clearing empties the list and keeps each challenge's first three drops, and that those alone settle its outcome and the number left. It's also proved that a tab that makes a clearing, or finds another tab's, counts all its earlier drops as cleared, never adds those to the list, and does add every later one. If it finds its own clearing overwritten, it takes the cleared drops out again, once. It's only tested that tabs hear of a clearing, that the kept drops are read back from their shorter form, that a challenge's unsaved or overwritten drop still counts, and what happens when storage is full or refuses a save. Storage that can't even be read was only tried by hand.
 
 **A star takes a winning drop on a winning stack** (round.stet, prizes.stet). It's proved that a drop's note earns one just when it isn't a challenge's, it has more than 250 winners and its stack's chance is over a half, and that the page awards one for no other note. It's only tested that each release's note is passed on for this, that the star is saved for the right pair, and that it's hidden until the last ball lands.
 
@@ -104,6 +108,6 @@ Everything else is only tested: the explanation's figures, hints and the boards 
 
 ## The code
 
-In site/src, the rules are in panel, board, bolts, ball, drop, forecast, search, offer, shelf, deck, stall, stacks, attempts, round, ledger, progress, trail, hint, insight and link. None has vars or views. game, prizes and sharing hold the state, picture/ paints the canvas, and views/ has the markup.
+In site/src, the rules are in panel, board, bolts, ball, drop, forecast, search, offer, shelf, deck, stall, stacks, attempts, round, ledger, spent, clerk, progress, trail, hint, insight and link. None has vars or views. game, prizes and sharing hold the state, picture/ paints the canvas, and views/ has the markup.
 
-The page uses Stet's look, sortable, data_table, undo, tabs, dialog, toasts, tooltips and icons. It leaves out widgets/shortcuts, since there are few controls, and each can be reached by the keyboard already. "Your pairs" is a plain select and not a combobox, since a pair has no name to search by.
+The page uses Stet's look, sortable, data_table, undo, tabs, dialog, toasts, tooltips and icons. It leaves out widgets/shortcuts, since there are few controls, and each can be reached by the keyboard already. "Your pairs" is a plain select and not a combobox, since a pair has no name to search by. "Clear the list" draws an AlertDialog and doesn't call `dialog.confirm`, whose words can't follow another tab's drops.
