@@ -74,17 +74,23 @@ For a harder game, press **New challenge.** Some rows are bolted, the forecast i
 
 ## The rules, and how they're kept
 
-The proofs are about calls that return. Except for a drop's balls, it's only tested that the code ends and doesn't panic, and ranges and `require` lines that the compiler couldn't prove are checked at run time. The proofs stop at values: what a control asks for, and what the page then shows, are only tested.
+The proofs cover the game's calculations and records. They leave three gaps, which all the rules below share:
 
-**Every ball ends in exactly one bin** (ball.stet, drop.stet). It's proved that a drop has 500 balls, that each goes one column left or right in every row, and that each pocket and bin counts just the landed balls whose paths end there. When all have landed, the two bins add up to 500. Working out the paths and landing the balls always end, and can't panic unless the stack runs out. That the animation follows those paths, and goes on until all have landed, is only tested.
+- **Controls and the screen.** It's only tested that each control does what it says, and that the page shows what was worked out.
+- **Saving, reloads and other tabs.** It's only tested that things are saved and read back, and that tabs hear of each other's changes and don't lose them. The same goes for full storage, where REVIEWS.md lists two open bugs. Storage that can't even be read was only tried by hand.
+- **Hangs and crashes.** A proof says what's true if the code finishes. That it does finish is only tested, except as the first rule says. Ranges and preconditions that couldn't be proved are checked as the page runs.
 
-**Expected results come from the odds that the balls use** (board.stet, drop.stet, forecast.stet). A ball's path is settled by a ticket of thirteen digits. It's proved that a peg's odds are those of its row's panel in its column, and that every ball of a drop bounces as its ticket and the pegs of that drop's board say. It's also proved that the forecast for each pocket, and for each bin, is exactly how many of the 10¹³ tickets would take a ball there. That tickets are drawn evenly, and afresh for each drop, is only tested.
+**Every ball ends in exactly one bin** (ball.stet, drop.stet). It's proved that a drop has 500 balls, that each goes one column left or right in every row, and that each pocket and bin counts just the landed balls whose paths end there. When all have landed, the two bins add up to 500. Working out the paths and landing the balls always finish, and can't crash unless the browser's call stack overflows. That the animation follows those paths, and goes on until all have landed, is only tested.
 
-**Every release is listed once, with its own board and its true count** (stall.stet, ledger.stet, clerk.stet). It's proved that the stall's drop always fell through the stall's present board, and that each release makes exactly one note, with that board and the count of its balls that end in the winning bin. Releasing, landing and restacking never alter an earlier note. It's also proved that saving a tab's uncleared notes adds one line for each id that isn't in the list yet and adds nothing else. It alters or renumbers no earlier line, except when it makes an overwritten clearing again. It's proved too that a tab's list has every saved drop under a number of its own, except for the one that's named as falling. It's only tested that each release gets an id of its own and is saved at once, that it outlasts a reload, and that two tabs don't lose each other's.
+**Expected results come from the odds that the balls use** (board.stet, drop.stet, forecast.stet). Each ball draws a random ticket, with a digit for each row, and goes right where its digit is less than the peg's number. It's proved that a peg's odds are those of its row's panel in its column, and that every ball of a drop bounces as its ticket and the pegs of that drop's board say. It's also proved that the forecast for each pocket, and for each bin, is exactly how many of the 10¹³ tickets would take a ball there. That tickets are drawn evenly, and afresh for each drop, is only tested.
 
-**A cleared drop never comes back, and clearing changes no challenge** (ledger.stet, clerk.stet, spent.stet). It's proved that clearing empties the list and keeps each challenge's first three drops, and that those alone settle its outcome and the number left. It's also proved that a tab that makes a clearing, or finds another tab's, counts all its earlier drops as cleared, never adds those to the list, and does add every later one. If it finds its own clearing overwritten, it takes the cleared drops out again, once. It's only tested that tabs hear of a clearing, that the kept drops are read back from their shorter form, that a challenge's unsaved or overwritten drop still counts, and what happens when storage is full or refuses a save. Storage that can't even be read was only tried by hand.
+**Every release is listed once, with its own board and its true count** (stall.stet, ledger.stet, clerk.stet). It's proved that the balls on show fell through the board on show. Each release makes one record of that board and of how many balls win, and later play never alters it. Adding a tab's records to the list adds each missing one once, and nothing else. Only a clearing removes or renumbers a line. A tab shows every drop in its list under a number of its own, except the one that's still falling there. It's only tested that two releases never share an id, which is how they're told apart.
 
-**A star takes a winning drop on a winning stack** (round.stet, prizes.stet). It's proved that a drop's note earns one just when it isn't a challenge's, it has more than 250 winners and its stack's chance is over a half, and that the page awards one for no other note. It's only tested that each release's note is passed on for this, that the star is saved for the right pair, and that it's hidden until the last ball lands.
+**A cleared drop never comes back** (ledger.stet, clerk.stet). It's proved that clearing empties the list. A tab that clears, or finds another tab's clearing, never adds its earlier drops again, and does add every later one. If its own clearing has been overwritten, it takes the cleared drops out again. It's only tested that it does so just once, and "Clearing the list" above gives the cases where a drop can still come back.
+
+**Clearing changes no challenge, star or stack** (ledger.stet, spent.stet, progress.stet). It's proved that emptying the list keeps each challenge's first three saved drops, and that the first three alone settle how a challenge stands. It's only tested that later saves go on keeping them, that unsaved or overwritten drops still count, and that stars and stacks stay. **This rule is broken today when storage is full and two tabs both have unsaved play:** clearing can then give a challenge its drops back, or lose a star and a stack (REVIEWS.md).
+
+**A star takes a winning drop on a winning stack** (round.stet, prizes.stet). It's proved that a drop earns one exactly when it's outside a challenge, more than 250 balls win, and its stack's chance is over a half. The page awards one for no other drop. It's only tested that an earned star is always given, to the right pair, and is hidden until the last ball lands.
 
 **A pair is offered only if each panel loses alone and some mixture wins** (offer.stet, search.stet). Each pair is checked by calculation: the stall's own when the page is built, and home-made, linked or saved ones before they can be played. These are proved for every pair:
 
@@ -94,15 +100,15 @@ The proofs are about calls that return. Except for a drop's balls, it's only tes
 
 A test of every possible panel shows that one that loses alone also drifts left on average.
 
-**Each pair is found as you left it** (stacks.stet). It's proved that keeping a board loses no other pair and alters no other pair's board, and that keeping a link's board replaces only an untouched one. The compiler checks that the board is only changed by the one function that saves it, or by bringing back a pair or opening a link (app.stet). That each control's change really is saved and brought back, and that the workshop's draft is kept, is only tested.
+**Each pair is found as you left it** (stacks.stet). It's proved that keeping one pair's board loses or alters no other's, and that a link's board replaces yours only if yours is all A under the middle. The compiler also checks that only three functions set the board up: the one that saves it, the one that brings a pair back, and the one that opens a link (app.stet). That the workshop's draft is kept is only tested.
 
 **Undo gives back what you had, and Redo what you undid** (trail.stet). It's proved that Undo after a step gives the board from before it, that Redo exactly reverses an Undo and Undo a Redo, that a step clears Redo, and that asking for the board that you have changes nothing. It's only tested that a long run of Undos goes back in order, that each control makes one step of the right pair, and where the steps stand when you come back to a pair.
 
 **Every challenge that's offered can be won, and nothing moves a bolt** (bolts.stet, offer.stet, stall.stet). What's proved of pairs above is proved with any bolts too, for the set-ups that keep them: one that's offered has a winning set-up, a refusal is true, and the best chance and the count of winners are exact. It's also proved that the stall's board always keeps its challenge's bolts, whatever order it's asked for, and that each free row gets the letter that was asked for. Reading the bolts from a link, and where a dragged panel goes, are only tested. So is that a challenge is fit to be dealt, though the test tries every set-up of the whole deck.
 
-**The first three drops decide a challenge** (progress.stet, attempts.stet). It's proved that a release's note has its challenge's bolts, and that a challenge's drops are just the saved ones with its pair and bolts. It's won by the first of its first three that would earn a star, and lost if none would, once those have landed. It's also proved that later drops never raise the number left or change an outcome, and that keeping one challenge's board alters no other's. That tabs and reloads share the drops, the list of spent ones, and that a challenge leaves its pair's board alone, are only tested.
+**The first three drops decide a challenge** (progress.stet, attempts.stet). It's proved that each release records its challenge's bolts, and that a challenge counts just the recorded drops with its pair and bolts. It's won by the first of its first three that would earn a star, and lost if none would, once those have landed. As long as those records aren't lost, later drops never raise the number left or change the outcome. Keeping one challenge's board alters no other's. It's only tested that every spent drop is shown, and that a challenge leaves its pair's board alone.
 
-**Until it's decided, only the forecasts that you've dropped on are shown** (progress.stet). It's proved that the rule hides a set-up of the challenge just when there's no outcome yet, and no drop on it has landed in that challenge. That every part of the page and the canvas obeys the rule is only tested.
+**Until it's decided, only the forecasts that you've dropped on are shown** (progress.stet). It's proved that a set-up counts as hidden exactly when its challenge has no outcome yet, and no drop on it has landed in that challenge. That every part of the page and the canvas then hides its forecast is only tested.
 
 Everything else is only tested: the explanation's figures, hints and the boards that they lead to, links and controls. Tests read the canvas's pegs, streams, bins, marks and piles by their pixels. Its lettering goes through a port, where tests read each figure and its place, and pixels show that each kind of figure is really painted. The shapes of the letters and the confetti's motion were only checked by eye.
 
