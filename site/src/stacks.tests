@@ -1,0 +1,41 @@
+import test_tabs { css }
+import ./playing { board_shown, chance_shown, order_shown, release_and_skip, starred }
+import ./racing { Race }
+
+with test_tabs
+
+test "of two links that are opened in the same instant, both pairs are kept" {
+  set_time_limit(60s)
+  var race = Race("/?board=18-71_BA_0", "/?board=3715-327_BA_0")
+  race.settle(each(0, 1))
+  for tab in race.tabs { release_and_skip(tab) }
+  race.settle(0)
+  tab = race.next_visit()
+  tab.click(css("#pairs [role=tab]", showing: "Yours"))
+  expect tab.texts(css(".posted option")) == ["18-71", "3715-327"]
+  tab.type("Your pairs", "18-71")
+  expect board_shown(tab) == "18-71_BABABABABABAB_0" and chance_shown(tab) == "97.5%"
+  expect starred(tab) == ["Yours"]
+  tab.type("Your pairs", "3715-327")
+  expect board_shown(tab) == "3715-327_BABABABABABAB_0" and chance_shown(tab) == "38.1%"
+  expect starred(tab).is_empty()
+}
+
+test "a stack that's changed while a link loads is kept, and so is the link's pair" {
+  set_time_limit(60s)
+  var race = Race("/", "/")
+  first = race.tabs[0]
+  first.click("All B")
+  race.settle(0)
+  race.tabs[1].visit("/?board=18-71_BA_0")
+  first.click("Swap panel 1, now B")
+  race.settle(each(0, 1))
+  first.click("Ripsaw")
+  first.click("Zigzag")
+  expect order_shown(first) == "ABBBBBBBBBBBB"
+  race.settle(0)
+  tab = race.next_visit()
+  expect order_shown(tab) == "ABBBBBBBBBBBB"
+  tab.click("Yours")
+  expect board_shown(tab) == "18-71_BABABABABABAB_0"
+}
