@@ -64,9 +64,7 @@ test "fifty deals, with a reload halfway, are all different" with test_tabs {
 
 test "the last challenge is dealt, and then the page says that there are no more" with test_tabs {
   var had = Attempts()
-  for challenge in deck[1..] {
-    had.keep(Attempt { challenge, order: numbered(challenge.pair, 0, 0).order, aim: 0 })
-  }
+  for challenge in deck[1..] { had.keep_opened(challenge) }
 
   tab = open_blank_tab()
   tab.store(:local, "peg-boards.challenges", json.encode(had))

@@ -3,7 +3,7 @@ import json
 import page
 import storage
 import widgets/toasts
-import ./attempts { Attempt, Attempts }
+import ./attempts { Attempts }
 import ./ball { ticket_count }
 import ./board { Aim, Board, Order, row_count }
 import ./bolts { Bolts, Challenge, with_panel_moved }
@@ -18,11 +18,14 @@ import ./picture/flight
 import ./prizes
 import ./progress { Progress }
 import ./round { Round }
+import ./saving { merging }
 import ./shelf { Puzzle, is_home_made, puzzle_for, puzzle_for_challenge }
 import ./stacks { Stacks }
 import ./stall { Stall }
 import ./trail { Trail }
 
+const stacks_key = "peg-boards.stacks"
+const attempts_key = "peg-boards.challenges"
 const drops_key = "peg-boards.drops"
 
 var stall = Stall(shelf.puzzles[0])
@@ -36,10 +39,11 @@ var is_star_new = false
 // Whether storage had a list when this tab last looked, to tell if another tab has removed it.
 var was_list_saved = is_list_saved()
 
-live saved = storage.slot("peg-boards.stacks", Stacks())
+live stacks_slot = storage.slot(stacks_key, Stacks())
+live saved = merging(@stacks_slot, stacks_key)
 
-live attempts =
-  storage.slot("peg-boards.challenges", Attempts(), on.outside_change: restore_attempt())
+live attempts_slot = storage.slot(attempts_key, Attempts())
+live attempts = merging(@attempts_slot, attempts_key)
 
 live ledger = storage.slot(drops_key, Ledger(), on.outside_change: restore_drops())
 
@@ -100,7 +104,7 @@ pub fn choose(pair: Pair) -> ignorable Bool {
   }
 
   resume(chosen)
-  save()
+  @saved.change(it => it.keep_chosen(pair))
   true
 }
 
@@ -113,7 +117,7 @@ pub fn open(wanted: Challenge) -> ignorable Bool {
   }
 
   resume(chosen)
-  save()
+  @attempts.change(it => it.keep_opened(wanted))
   true
 }
 
@@ -209,12 +213,11 @@ fn step_to(take kinds: Order, column: Aim) {
 }
 
 fn save() {
-  shown = @board
+  (shown, now) = (@board, Clock.now().ms())
   if @challenge is some(challenge) {
-    attempt = Attempt { challenge, order: shown.order, aim: shown.aim }
-    @attempts.change(it => it.keep(attempt))
+    @attempts.change(it => it.keep(challenge, shown, now))
   } else {
-    @saved.change(it => it.keep(shown))
+    @saved.change(it => it.keep(shown, now))
   }
 }
 
@@ -285,19 +288,9 @@ pub fn clear_drops() {
 task save_again {
   restart on @clearing_id
 
-  if @saved.has_failed {
-    @saved.change(_ => {})
-  }
-
-  if @attempts.has_failed {
-    @attempts.change(_ => {})
-  }
-
+  @saved.save_again()
+  @attempts.save_again()
   prizes.save_again()
-}
-
-fn restore_attempt() {
-  if @challenge is some(challenge) and not @opened.has(challenge) { save() }
 }
 
 fn reward(round: Round) {

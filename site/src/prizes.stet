@@ -3,11 +3,25 @@ import json { Json }
 import storage
 import ./panel { Pair }
 import ./round { Round }
+import ./saving { Merged, merging }
 
 data Prizes { beaten: List<Text> = [] }
 Prizes is Json
 
-live saved = storage.slot("peg-boards.prizes", Prizes {})
+Prizes is Merged {
+  fn merge(edit self, other: Prizes) {
+    claim every pair: Text {
+      @beaten.has(pair) == (old @beaten.has(pair) or other.beaten.has(pair))
+    }
+
+    @beaten += other.beaten.filter(pair => not @beaten.has(pair))
+  }
+}
+
+const key = "peg-boards.prizes"
+
+live slot = storage.slot(key, Prizes {})
+live saved = merging(@slot, key)
 
 pub fn has_beaten(pair: Pair) -> Bool { @saved.value.beaten.has(pair.spelling()) }
 
@@ -18,8 +32,4 @@ pub fn award(round: Round) {
   @saved.change(it => if not it.beaten.has(spelling) { it.beaten.push(spelling) })
 }
 
-pub fn save_again() {
-  if @saved.has_failed {
-    @saved.change(_ => {})
-  }
-}
+pub fn save_again() { @saved.save_again() }

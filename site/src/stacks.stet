@@ -1,47 +1,105 @@
 // How the player left each pair that they've played.
 import json { Json }
-import ./board { Board }
+import ./board { Aim, Board, Order }
 import ./panel { Pair }
+import ./saving { Merged, Stamp, stamp_after }
 
-pub type Stacks { latest_first: List<Board> = [] }
+pub data Left { pair: Pair, order: Order, aim: Aim, changed_at: Stamp = 0 }
+pub Left is Json
+
+fn Left.new(board: Board, changed_at: Stamp) -> Left {
+  Left { pair: board.pair, order: board.order, aim: board.aim, changed_at }
+}
+
+pub fn Left.board(self) -> Board { Board { pair: @pair, order: @order, aim: @aim } }
+
+// A link's board has the stamp of the untouched one that it replaced, so any change outranks it.
+pub fn Left.outranks(self, other: Left) -> Bool {
+  claim if @changed_at != other.changed_at { result == (@changed_at > other.changed_at) }
+
+  if @changed_at != other.changed_at { return @changed_at > other.changed_at }
+  other.board() == untouched(other.pair) and @board() != untouched(@pair)
+}
+
+pub type Stacks { latest_first: List<Left> = [] }
 pub Stacks is Json
 
 pub fn Stacks.new() -> Stacks { Stacks {} }
 
-pub fn Stacks.find(self, pair: Pair) -> Board? {
-  claim if result is some(board) { board.pair == pair }
+pub fn Stacks.find(self, pair: Pair) -> Left? {
+  claim if result is some(left) { left.pair == pair }
 
-  @latest_first.first_where(board => board.pair == pair)
+  @latest_first.first_where(left => left.pair == pair)
 }
 
 pub fn Stacks.pairs(self) -> List<Pair> {
   claim every pair: Pair { result.has(pair) == (@find(pair) is not none) }
 
-  @latest_first.map(board => board.pair)
+  @latest_first.map(left => left.pair)
 }
 
 // A pair that hasn't been played starts with all its panels A, under the middle.
-pub fn Stacks.board_for(self, pair: Pair) -> Board { @find(pair) else untouched(pair) }
+pub fn Stacks.board_for(self, pair: Pair) -> Board { @find(pair)?.board() else untouched(pair) }
+
+pub fn Stacks.changed_at(self, pair: Pair) -> Stamp { @find(pair)?.changed_at else 0 }
 
 fn untouched(pair: Pair) -> Board { Board.alone(pair, :a, 0) }
 
-pub fn Stacks.keep(edit self, board: Board) {
-  claim @find(board.pair) == board
+fn Stacks.put_first(edit self, left: Left) {
+  claim @find(left.pair) == left
+  claim every other: Pair { other == left.pair or @find(other) == (old self).find(other) }
+
+  @latest_first = [left] + @latest_first.filter(kept => kept.pair != left.pair)
+}
+
+// Keeps a change that the player has made.
+pub fn Stacks.keep(edit self, board: Board, now: Stamp) {
+  claim @find(board.pair)?.board() == board
+  claim @changed_at(board.pair) >= now and @changed_at(board.pair) > old @changed_at(board.pair)
   claim every other: Pair {
     other == board.pair or @find(other) == (old self).find(other)
   }
 
-  @latest_first = [board] + @latest_first.filter(kept => kept.pair != board.pair)
+  @put_first(Left(board, stamp_after(@changed_at(board.pair), now)))
 }
 
 // A link may be anyone's, so its board doesn't replace one that the player has worked on.
 pub fn Stacks.keep_linked(edit self, board: Board) {
   spec earlier = (old self).board_for(board.pair)
-  claim @find(board.pair) == if earlier == untouched(board.pair) { board } else { earlier }
+  claim @find(board.pair)?.board() == if earlier == untouched(board.pair) { board } else { earlier }
+  claim @changed_at(board.pair) == old @changed_at(board.pair)
   claim every other: Pair {
     other == board.pair or @find(other) == (old self).find(other)
   }
 
   own = @board_for(board.pair)
-  @keep(if own == untouched(board.pair) { board } else { own })
+  @put_first(Left(if own == untouched(board.pair) { board } else { own }, @changed_at(board.pair)))
+}
+
+// Choosing a pair lists it first, and is no change to its board.
+pub fn Stacks.keep_chosen(edit self, pair: Pair) {
+  claim @find(pair) is not none
+  claim every it: Pair {
+    @board_for(it) == (old self).board_for(it) and @changed_at(it) == (old self).changed_at(it)
+  }
+
+  @keep_linked(untouched(pair))
+}
+
+pub Stacks is Merged {
+  fn merge(edit self, other: Stacks) {
+    // No pair is lost, and each keeps the later of its two boards.
+    claim every pair: Pair {
+      match ((old self).find(pair), other.find(pair)) {
+        (some(own), some(theirs)) => @find(pair) == if theirs.outranks(own) { theirs } else { own }
+        (own, none) => @find(pair) == own
+        (none, theirs) => @find(pair) == theirs
+      }
+    }
+
+    added = other.latest_first.filter(theirs => @find(theirs.pair) is none)
+    @latest_first = @latest_first.map(own => {
+      if other.find(own.pair) is some(theirs) and theirs.outranks(own) { theirs } else { own }
+    }) + added
+  }
 }

@@ -1,8 +1,10 @@
-import test_tabs { css }
-import ./playing { board_shown, chance_shown, order_shown, release_and_skip, starred }
+import test_tabs { css, open_tab, wait }
+import ./playing { board_shown, chance_shown, order_shown, release_and_skip, repeat, starred }
 import ./racing { Race }
 
 with test_tabs
+
+const key = "peg-boards.stacks"
 
 test "of two links that are opened in the same instant, both pairs are kept" {
   set_time_limit(60s)
@@ -38,4 +40,39 @@ test "a stack that's changed while a link loads is kept, and so is the link's pa
   expect order_shown(tab) == "ABBBBBBBBBBBB"
   tab.click("Yours")
   expect board_shown(tab) == "18-71_BABABABABABAB_0"
+}
+
+test "a link doesn't replace a stack that's first changed while it loads" {
+  var race = Race("/", "/")
+  race.tabs[0].click("All B")
+  wait(1s)
+  race.tabs[1].visit("/?board=17-71_AB_1")
+  race.settle(each(0, 1))
+  expect board_shown(race.next_visit()) == "17-71_BBBBBBBBBBBBB_0"
+}
+
+test "a change outranks a stack that was saved while the clock was wrong" {
+  var race = Race("/", "/")
+  tab = race.tabs[0]
+  tab.store(:local, key, saved_zigzag("b", `,"changed_at":4102444800000`))
+  race.settle(0)
+  repeat(tab, "BA")
+  race.settle(0)
+  expect board_shown(race.next_visit()) == "17-71_BABABABABABAB_0"
+}
+
+test "an open tab doesn't undo an older version's change, or the removal of the site's data" {
+  (text, order) = each((some(saved_zigzag("b", "")), "BBBBBBBBBBBBB"), (none, "AAAAAAAAAAAAA"))
+  tab = open_tab("/")
+  repeat(tab, "BA")
+  tab.store(:local, key, text)
+  tab.click("Ripsaw")
+  tab.visit("/")
+  expect order_shown(tab) == order
+}
+
+fn saved_zigzag(kind: Str, stamp: Str) -> Text {
+  pair = `{"a":{"tooth":[1,7]},"b":{"tooth":[7,1]}}`
+  order = List.filled(13, "\"{kind}\"").join(",")
+  `{"latest_first":[{"pair":` + pair + `,"order":[` + order + `],"aim":0` + stamp + `}]}`
 }

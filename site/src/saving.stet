@@ -1,0 +1,74 @@
+// Keeps a slot's value so that no tab's save loses another's. Storage has no lock, and a tab that's
+// busy, as it is while it loads, writes over saves that it hasn't heard of. So each tab remembers
+// all that it has seen, and puts back whatever goes missing.
+import browser
+import json { Json }
+import storage
+
+// Two tabs' values can be made into one, which has the later of whatever they both have.
+pub trait Merged { merge(edit self, other: Self) uses nothing }
+
+// When a change was made, in milliseconds. What the player hasn't changed has 0, and so has what an
+// older version saved.
+pub type Stamp = Int
+
+// A change counts as later than the one that it replaces, even if the clock has been put back.
+pub fn stamp_after(replaced: Stamp, now: Stamp) -> Stamp {
+  claim result > replaced and result >= now
+  claim now <= replaced or result == now
+
+  max(now, replaced + 1)
+}
+
+// `key` is the slot's own, which has to be spelled out where it's made for its type to be checked.
+pub helper merging<T: Merged + Json + Equal + Copy + Owned>(slot: storage.slot<T>, key: Str) {
+  pub var value: T = slot.value
+  live other_tabs = storage.watch(key, on.outside_change: catch_up())
+
+  pub fn change(make_change: pure fn(edit T)) {
+    known = newest()
+    @value = slot.change(it => {
+      it = known
+      make_change(edit it)
+      it
+    })
+  }
+
+  pub fn save_again() {
+    if slot.has_failed {
+      change(_ => {})
+    }
+  }
+
+  fn catch_up() {
+    @value = newest()
+    if @value != slot.value {
+      change(_ => {})
+    }
+  }
+
+  fn newest() -> T {
+    if slot.has_failed { return @value }
+    slot.read_again()
+    var merged = slot.value
+    if as_saved_here<T>(Storage.get(:local, key)) is not none { merged.merge(@value) }
+    merged
+  }
+
+  // The tab whose save this one overwrote may have been closed since, but its event has the text.
+  task hear_overwritten_saves {
+    window.on_storage(
+      event => if event.key == key and as_saved_here<T>(event.new_value) is some(theirs) {
+        @value.merge(theirs)
+        catch_up()
+      }
+    )
+    await until false
+  }
+}
+
+// What has been removed, damaged or saved by another version wasn't lost in a race, and is left so.
+fn as_saved_here<T: Json + Copy + Owned>(text: Text?) -> T? {
+  value = try json.try_decode<T>(try text)
+  if json.encode(value) == text { value } else { none }
+}
