@@ -3,7 +3,9 @@ import test_tabs { BrowserTab, css, open_blank_tab, open_tab, wait }
 import ./board { Board }
 import ./helpers { stacked, zigzag }
 import ./link
-import ./playing { board_shown, order_shown, release_and_skip, repeat, teeth_in }
+import ./playing {
+  board_shown, chance_shown, drops_listed, order_shown, release_and_skip, repeat, starred, teeth_in,
+}
 
 with test_tabs
 
@@ -279,6 +281,34 @@ test "a friend's link doesn't replace the player's own stack" {
   expect board_shown(tab) == "17-71_ABABABABABABA_1"
   tab.visit("/")
   expect board_shown(tab) == "17-71_BBABBABBABBAB_0"
+}
+
+test "Restack, Repeat and All A leave the player's own stack if they leave the link's" {
+  set_time_limit(60s)
+  tab = open_tab("/")
+  repeat(tab, "BBA")
+  tab.visit("/?board=17-71_AB_1")
+  release_and_skip(tab)
+  tab.click("Your drops")
+  tab.click("Restack drop 1")
+  repeat(tab, "AB")
+  tab.visit("/")
+  expect board_shown(tab) == "17-71_BBABBABBABBAB_0" and chance_shown(tab) == "23.8%"
+  expect starred(tab) == ["Zigzag"] and drops_listed(tab).size == 1
+  tab.visit("/?board=17-71_A_0")
+  tab.click("All A")
+  tab.visit("/")
+  expect board_shown(tab) == "17-71_BBABBABBABBAB_0"
+}
+
+test "a link's board that's changed and changed back is the player's own" {
+  tab = open_tab("/")
+  repeat(tab, "BBA")
+  tab.visit("/?board=17-71_AB_1")
+  tab.click("Aim left")
+  tab.click("Aim right")
+  tab.visit("/")
+  expect board_shown(tab) == "17-71_ABABABABABABA_1" and chance_shown(tab) == "93.8%"
 }
 
 test "with no room in the browser, the stall still plays and keeps its stacks for the visit" {
