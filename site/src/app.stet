@@ -1,6 +1,8 @@
 import widgets/toasts
 import widgets/tooltips
+import ./attempts { Attempts }
 import ./game
+import ./stacks { Stacks }
 import ./stall { Stall }
 import ./picture/lettering { CanvasLettering, Lettering }
 import ./views/cabinet { Cabinet }
@@ -17,6 +19,10 @@ with Lettering = CanvasLettering {}
 // A control can only change the board through `game.set_up`, which saves it. The other two put up
 // a board that the player hasn't changed.
 claim never uses Stall.set_up except [game.set_up, game.resume, game.show_linked]
+
+// Nothing else saves a board as one that the player has changed.
+claim never uses Stacks.keep except [game.save_change]
+claim never uses Attempts.keep except [game.save_change]
 
 view Page() {
   <main class="dark">

@@ -202,8 +202,9 @@ pub fn show_linked(take chosen: Puzzle, take kinds: Order, column: Aim) {
 }
 
 fn set_up(take kinds: Order, column: Aim) {
+  before = @stall.board
   step_to(kinds, column)
-  save()
+  save_change(before)
 }
 
 fn step_to(take kinds: Order, column: Aim) {
@@ -212,7 +213,10 @@ fn step_to(take kinds: Order, column: Aim) {
   @trails.get_or_insert(@trail_key, Trail(before)).step_to(@board)
 }
 
-fn save() {
+// The board on show may be a link's, so it only becomes the player's own when they change it.
+fn save_change(before: Board) {
+  proved require @stall.board != before
+
   (shown, now) = (@board, Clock.now().ms())
   if @challenge is some(challenge) {
     @attempts.change(it => it.keep(challenge, shown, now))
