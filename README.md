@@ -31,7 +31,7 @@ For a harder game, press **New challenge.** Some rows are bolted, the forecast i
 - If you change the board while balls are falling, they land at once on the old board, and the result goes in "Your drops".
 - The address holds the board. The browser keeps your stars, your drops, and the stack and aim that you last had for each pair.
 - Every home-made or linked pair that you've played stays under "Yours", where it goes by its pegs, as in 18-71. The workshop's draft is kept until you play it or press Cancel.
-- A link's stack only takes the place of your own once you change it.
+- A link's stack only takes the place of your own once you change it or its chute. A press that leaves the board as it was saves nothing.
 - No tab's save loses a pair, a stack or a star that another has saved, even in the same instant. If two tabs change the same pair or challenge, the later stack is kept. Choosing a pair or opening a link is no change.
 
 ### Your drops

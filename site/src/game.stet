@@ -202,9 +202,10 @@ pub fn show_linked(take chosen: Puzzle, take kinds: Order, column: Aim) {
 }
 
 fn set_up(take kinds: Order, column: Aim) {
-  before = @stall.board
+  before = @board
   step_to(kinds, column)
-  save_change(before)
+  after = @board
+  if after != before { save_change(before, after) }
 }
 
 fn step_to(take kinds: Order, column: Aim) {
@@ -214,14 +215,14 @@ fn step_to(take kinds: Order, column: Aim) {
 }
 
 // The board on show may be a link's, so it only becomes the player's own when they change it.
-fn save_change(before: Board) {
-  proved require @stall.board != before
+fn save_change(before: Board, after: Board) {
+  proved require after != before
 
-  (shown, now) = (@board, Clock.now().ms())
+  now = Clock.now().ms()
   if @challenge is some(challenge) {
-    @attempts.change(it => it.keep(challenge, shown, now))
+    @attempts.change(it => it.keep(challenge, after, now))
   } else {
-    @saved.change(it => it.keep(shown, now))
+    @saved.change(it => it.keep(after, now))
   }
 }
 
