@@ -1,5 +1,7 @@
 import test_tabs { BrowserTab, TestColor, css, open_tab, wait }
-import ../playing { color_in, landed, release_and_skip, repeat }
+import ../playing {
+  bolted_zigzag, color_in, drops_listed, landed, release_and_skip, repeat, standing,
+}
 
 with test_tabs
 
@@ -45,6 +47,22 @@ test "someone who wants less motion gets the result at once" {
   tab.set_reduced_motion(true)
   tab.click("Release 500 balls")
   expect landed(tab).0 + landed(tab).1 == 500
+}
+
+test "with less motion, a double-click spends one of a challenge's drops" {
+  set_time_limit(60s)
+  tab = open_tab(bolted_zigzag)
+  tab.set_reduced_motion(true)
+  tab.click("Release 500 balls")
+  wait(each(100ms, 250ms))
+  tab.click("Release 500 balls")
+  expect standing(tab) == "2 drops left" and drops_listed(tab).size == 1
+  wait(1s)
+  tab.click("Release 500 balls")
+  expect standing(tab) == "1 drop left"
+  wait(1s)
+  tab.press("enter")
+  expect standing(tab) == "Challenge lost." and drops_listed(tab).size == 3
 }
 
 // Whether a pile of balls reaches 40 pixels above the tray's floor.
