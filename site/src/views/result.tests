@@ -1,3 +1,4 @@
+import random
 import test_tabs { BrowserTab, TestColor, css, open_tab, wait }
 import ../playing {
   bolted_zigzag, color_in, drops_listed, landed, release_and_skip, repeat, standing,
@@ -63,6 +64,34 @@ test "with less motion, a double-click spends one of a challenge's drops" {
   wait(1s)
   tab.press("enter")
   expect standing(tab) == "Challenge lost." and drops_listed(tab).size == 3
+}
+
+// A run is up to three presses in half a second, by the mouse or the keyboard.
+test "each run of quick presses is one release, whether or not the balls are seen to fall" {
+  set_time_limit(120s)
+  (address, is_reduced, seed) =
+    each(("/", true, 0), (bolted_zigzag, true, 1), ("/", false, 2), (bolted_zigzag, false, 3))
+  var luck = random.new(seed)
+  tab = open_tab(address)
+  tab.set_frame_rate(10)
+  tab.set_reduced_motion(is_reduced)
+  for run in 1..=6 {
+    for _ in 0..=luck.below(3) {
+      if luck.chance(0.5) {
+        tab.click("Release 500 balls")
+      } else {
+        tab.press_in("Release 500 balls", "enter")
+      }
+
+      wait(Duration.from_ms(luck.below(251)))
+    }
+
+    if not is_reduced { tab.click("Skip") }
+    expect drops_listed(tab).size == run
+
+    // However soon it comes, a press isn't the same run's if the player has done something between.
+    if luck.chance(0.4) { tab.click("Stack at random") } else if is_reduced { wait(1s) }
+  }
 }
 
 // Whether a pile of balls reaches 40 pixels above the tray's floor.
