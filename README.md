@@ -29,6 +29,7 @@ For a harder game, press **New challenge.** Some rows are bolted, the forecast i
 - A stack *loses* if a ball's chance of the losing bin is over a half, and *wins* if its chance of the winning bin is.
 - A pair doesn't have to reverse the drift, since winning by count is winning. For many home-made pairs, such as 4543-2811, the average ball still ends left of the chute on every stack. The explanation says when a stack wins without drifting right.
 - If you change the board while balls are falling, they land at once on the old board, and the result goes in "Your drops".
+- A double-click on "Release" is one release. With reduced motion the balls land at once, so a press on the same board within three quarters of a second of that release does nothing.
 - The address holds the board. The browser keeps your stars, your drops, and the stack and aim that you last had for each pair.
 - Every home-made or linked pair that you've played stays under "Yours", where it goes by its pegs, as in 18-71. The workshop's draft is kept until you play it or press Cancel.
 - A link's stack only takes the place of your own once you change it or its chute. A press that leaves the board as it was saves nothing.

@@ -28,10 +28,16 @@ const stacks_key = "peg-boards.stacks"
 const attempts_key = "peg-boards.challenges"
 const drops_key = "peg-boards.drops"
 
+// This is longer than a slow double-click, and shorter than a second.
+const double_click_ms = 750.0
+
 var stall = Stall(shelf.puzzles[0])
 var clerk = Clerk()
 var trails = Map<(Pair, Bolts?), Trail>()
 pub var seconds_falling = 0.0
+
+// Balls that land at once can't keep a second click out, so the same board waits until this time.
+var ready_at = 0.0
 
 // Whether the latest release won a star that its pair didn't have.
 var is_star_new = false
@@ -230,13 +236,18 @@ fn show(take chosen: Puzzle, take kinds: Order, column: Aim) {
   @stall.set_up(chosen, kinds, column)
 }
 
-pub fn release() {
-  if @is_falling { return }
+// `pressed_at` is the event's own time, since a long list can keep a second click waiting.
+pub fn release(pressed_at: F64) {
+  is_too_soon = @drop is not none and pressed_at < @ready_at
+  if @is_falling or is_too_soon { return }
   @stall.release(page.uuid(), Random.bytes(8).load_le64(0))
   save_drops()
   reward(@stall.in_air() else panic("nothing was released"))
   @seconds_falling = 0.0
-  if Window.matches_media("(prefers-reduced-motion: reduce)") { land_all() }
+  if Window.matches_media("(prefers-reduced-motion: reduce)") {
+    land_all()
+    @ready_at = pressed_at + double_click_ms
+  }
 }
 
 fn save_drops() {

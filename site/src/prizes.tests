@@ -33,9 +33,11 @@ test "a stack that should win gets no star for a tie or a loss, even by one ball
   set_time_limit(120s)
   tab = open_tab("/?board=1338-7155_ABABBBABBABAA_-1")
   tab.set_reduced_motion(true)
+  tab.set_frame_rate(1)
   expect tab.texts(css(".chance b")) == ["50.001%"]
   var unseen: List<Int> = [249, 250, 251]
   for _ in 0..300 {
+    wait(1s)
     tab.click("Release 500 balls")
     (_, won) = landed(tab)
     stars = if won > 250 { 1 } else { 0 }

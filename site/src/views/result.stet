@@ -6,15 +6,15 @@ import ../forecast { Verdict, chance, judge, verdict }
 import ../game
 
 pub view Release() {
-  fn release() {
-    game.release()
+  fn release(pressed_at: F64) {
+    game.release(pressed_at)
 
     // On a narrow screen, the button can be in view when the tray isn't.
     if Window.matches_media("(max-width: 960px)") { Window.scroll_into_view("cabinet") }
   }
 
   <div class="release">
-    <button class="primary" aria-disabled={game.is_falling} on.click={release()}>
+    <button class="primary" aria-disabled={game.is_falling} on.click={release(event.time_stamp)}>
       "Release {ball_count} balls"
     </button>
     <button disabled={not game.is_falling} on.click={game.land_all()}>"Skip"</button>
