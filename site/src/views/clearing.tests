@@ -240,6 +240,61 @@ test "a challenge's drop that couldn't be saved still counts once it's cleared" 
   }
 }
 
+// Stores 10,000 drops, and then filler until the browser itself refuses any more.
+fn fill_storage() {
+  tab = open_blank_tab()
+  tab.store(:local, key, old_list(10_000))
+  used = tab.stored_keys(:local).sum(name => name.size + (tab.stored(:local, name)?.size else 0))
+  tab.store(:local, "filler", "x".repeat(5 * 1024 * 1024 - used - "filler".size))
+  tab.close()
+}
+
+test "two tabs' unsaved stars and stacks are all saved by a clearing" {
+  set_time_limit(180s)
+  fill_storage()
+  tabs = [open_tab("/"), open_tab("/")]
+  tabs[1].click("Ripsaw")
+  tabs[1].click("Show the best")
+  release_and_skip(tabs[1])
+  repeat(tabs[0], "BA")
+  release_and_skip(tabs[0])
+  expect tabs.all(says_unsaved)
+  clear_list(tabs[each(0, 1)])
+  for tab in tabs {
+    expect starred(tab) == ["Zigzag", "Ripsaw"] and not says_unsaved(tab)
+  }
+
+  for tab in tabs { tab.close() }
+  next = open_tab("/")
+  expect starred(next) == ["Zigzag", "Ripsaw"] and board_shown(next) == "17-71_BABABABABABAB_0"
+  next.click("Ripsaw beaten")
+  expect board_shown(next) == "1338-7155_ABABABABABABA_-1"
+}
+
+test "a clearing saves a tab's stacks, though another tab has saved one meanwhile" {
+  set_time_limit(180s)
+  earlier = open_tab("/")
+  earlier.click("All B")
+  earlier.close()
+  fill_storage()
+  (first, second) = (open_tab("/"), open_tab("/"))
+  first.click("Ripsaw")
+  first.click("All B")
+  second.click("All A")
+  expect says_unsaved(first) and not says_unsaved(second)
+  clear_list(second)
+  expect not says_unsaved(first) and not says_unsaved(second)
+  first.click("Misfits")
+  repeat(first, "BBA")
+  for tab in [first, second] { tab.close() }
+  next = open_tab("/")
+  expect board_shown(next) == "17-71_AAAAAAAAAAAAA_0"
+  next.click("Ripsaw")
+  expect board_shown(next) == "1338-7155_BBBBBBBBBBBBB_0"
+  next.click("Misfits")
+  expect board_shown(next) == "1557-55417_BBABBABBABBAB_0"
+}
+
 test "if nothing can be written, the list is cleared for the visit, and a challenge still stands" {
   tab = open_tab(bolted_zigzag)
   release_and_skip(tab)
