@@ -79,6 +79,8 @@ pub fn clear_list(tab: BrowserTab) {
   tab.click("Clear")
 }
 
+pub fn says_unsaved(tab: BrowserTab) -> Bool { tab.screen().contains("couldn't be saved") }
+
 pub fn starred(tab: BrowserTab) -> List<Text> {
   tab.texts(css("[role=tab]:has(.star)")).map(label => label.replace(" beaten", ""))
 }

@@ -1,7 +1,7 @@
 import test_tabs { BrowserTab, css, open_blank_tab, open_tab, role }
 import ../playing {
   ask_to_clear, board_shown, bolted_zigzag, challenges_listed, chance_shown, clear_list,
-  drops_listed, landed, release_and_skip, repeat, spent_listed, standing, starred,
+  drops_listed, landed, release_and_skip, repeat, says_unsaved, spent_listed, standing, starred,
 }
 
 with test_tabs
@@ -164,8 +164,6 @@ fn saved_size(tab: BrowserTab) -> Int {
   names = tab.stored_keys(:local).filter(name => name.starts_with("peg-boards"))
   names.sum(name => name.size + (tab.stored(:local, name)?.size else 0))
 }
-
-fn says_unsaved(tab: BrowserTab) -> Bool { tab.screen().contains("couldn't be saved") }
 
 // A list as the last version saved it.
 fn old_list(count: Int) -> Text {
