@@ -50,7 +50,7 @@ For a harder game, press **New challenge.** Some rows are bolted, the forecast i
 - A cleared drop never comes back. The next drop is number 1, and every later one is listed exactly once.
 - Nothing else changes, so **every challenge stands as it did.** Its first three drops leave the list, but still count, and still show in the challenge. They're all that stays in storage, in a shorter form.
 - The question's number follows the other tabs while it's open. Drops that another tab has released are cleared too, even if they're still falling there or it couldn't save them.
-- It works when storage is full, and whatever else couldn't be saved is then tried again. It also removes a list that was set aside. If storage is blocked, the list is cleared for this visit.
+- It works when storage is full, and every open tab then saves the stars, stacks, challenges and draft that it couldn't, whatever other tabs have saved meanwhile. It also removes a list that was set aside. If storage is blocked, the list is cleared for this visit.
 - If one tab releases in the very instant that another clears, that drop is either cleared or becomes number 1. It counts in its challenge either way. If its save overwrites the clearing, the tab that cleared does so again, provided that it's still open.
 - **Limits.** Other tabs only hear of a clearing that changes what's saved, so they keep their unsaved drops if there was never room for a list. A browser that refuses even a shorter list has it removed, unless that would give a challenge its drops back, and then it counts as blocked. A tab that still runs a version from before clearing puts its own drops back, and loses the cleared ones of challenges.
 

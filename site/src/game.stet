@@ -304,8 +304,8 @@ pub fn clear_drops() {
 task save_again {
   restart on @clearing_id
 
-  @saved.save_again()
-  @attempts.save_again()
+  @saved.put_back()
+  @attempts.put_back()
   prizes.save_again()
 }
 

@@ -32,4 +32,4 @@ pub fn award(round: Round) {
   @saved.change(it => if not it.beaten.has(spelling) { it.beaten.push(spelling) })
 }
 
-pub fn save_again() { @saved.save_again() }
+pub fn save_again() { @saved.put_back() }

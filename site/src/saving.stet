@@ -1,6 +1,6 @@
 // Keeps a slot's value so that no tab's save loses another's. Storage has no lock, and a tab that's
 // busy, as it is while it loads, writes over saves that it hasn't heard of. So each tab remembers
-// all that it has seen, and puts back whatever goes missing.
+// all that it has seen, and puts back whatever has gone missing or had no room.
 import browser
 import json { Json }
 import storage
@@ -23,36 +23,32 @@ pub fn stamp_after(replaced: Stamp, now: Stamp) -> Stamp {
 // `key` is the slot's own, which has to be spelled out where it's made for its type to be checked.
 pub helper merging<T: Merged + Json + Equal + Copy + Owned>(slot: storage.slot<T>, key: Str) {
   pub var value: T = slot.value
-  live other_tabs = storage.watch(key, on.outside_change: catch_up())
+  live other_tabs = storage.watch(key, on.outside_change: put_back())
 
-  pub fn change(make_change: pure fn(edit T)) {
-    known = newest()
-    @value = slot.change(it => {
-      it = known
-      make_change(edit it)
-      it
-    })
+  pub fn change(make_change: fn(edit T)) {
+    catch_up()
+    make_change(edit @value)
+    slot.set(@value)
   }
 
-  pub fn save_again() {
-    if slot.has_failed {
-      change(_ => {})
-    }
+  pub fn put_back() {
+    catch_up()
+    if slot.has_failed or @value != slot.value { slot.set(@value) }
   }
 
+  // Makes one value of this tab's and what's saved.
   fn catch_up() {
-    @value = newest()
-    if @value != slot.value {
-      change(_ => {})
-    }
-  }
+    text = Storage.get(:local, key)
 
-  fn newest() -> T {
-    if slot.has_failed { return @value }
+    // A slot that couldn't save no longer reads what other tabs save.
+    if slot.has_failed {
+      @value.merge(json.try_decode<T>(text else return) else return)
+      return
+    }
+
     slot.read_again()
-    var merged = slot.value
-    if as_saved_here<T>(Storage.get(:local, key)) is not none { merged.merge(@value) }
-    merged
+    seen = replace(edit @value, slot.value)
+    if seen != @value and as_saved_here<T>(text) is not none { @value.merge(seen) }
   }
 
   // The tab whose save this one overwrote may have been closed since, but its event has the text.
@@ -60,7 +56,7 @@ pub helper merging<T: Merged + Json + Equal + Copy + Owned>(slot: storage.slot<T
     window.on_storage(
       event => if event.key == key and as_saved_here<T>(event.new_value) is some(theirs) {
         @value.merge(theirs)
-        catch_up()
+        put_back()
       }
     )
     await until false

@@ -86,7 +86,7 @@ test "whatever two tabs save in the same instant, every pair, star and latest st
   var luck = random.new(each(0..4)), race = Race("/", "/"), due = Due {}
   for _ in 0..5 {
     for tab in race.tabs {
-      due.play(tab, Place.all[luck.below(4)], Deed.all[luck.below(4)])
+      due.play(tab, Place.all[luck.below(4)], Deed.all[luck.below(5)])
     }
 
     race.settle(luck.below(2))

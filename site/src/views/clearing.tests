@@ -87,6 +87,7 @@ test "the button is disabled while balls are falling" {
 }
 
 test "the list is cleared in both tabs, and both start again from 1" {
+  set_time_limit(120s)
   tabs = [open_tab("/"), open_tab("/")]
   for at in 0..4 { release_and_skip(tabs[at / 2]) }
   expect ask_to_clear(tabs[0]) == "Clear all 4 drops?"

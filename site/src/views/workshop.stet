@@ -8,21 +8,34 @@ import ../figures { percent }
 import ../game
 import ../offer { Offer, Refusal, best_alone, inspect, loses_alone }
 import ../panel { Kind, Odds, Pair, Tooth, longest_tooth, shortest_tooth }
+import ../saving { Merged, Stamp, merging, stamp_after }
 import ./pairs { Peg }
 
 // A draft is kept until it's played or canceled, however else the workshop is left.
-data Bench { draft: Pair? = none }
+data Bench { draft: Pair? = none, changed_at: Stamp = 0 }
 Bench is Json
 
-live bench = storage.slot("peg-boards.bench", Bench {})
+Bench is Merged {
+  fn merge(edit self, other: Bench) {
+    if other.changed_at > @changed_at { self = other }
+  }
+}
+
+const key = "peg-boards.bench"
+
+live slot = storage.slot(key, Bench {})
+live bench = merging(@slot, key)
+
+fn keep(draft: Pair?) {
+  now = Clock.now().ms()
+  @bench.change(it => it = Bench { draft, changed_at: stamp_after(it.changed_at, now) })
+}
 
 // A clearing of "Your drops" makes room for a draft that couldn't be saved.
 task save_again {
   restart on game.clearing_id
 
-  if @bench.has_failed {
-    @bench.change(_ => {})
-  }
+  @bench.put_back()
 }
 
 type Finding = offered(Offer) | refused(Refusal)
@@ -36,10 +49,10 @@ pub view Workshop(on.close) {
   live draft = @bench.value.draft else game.board.pair
   live finding = finding_for(@draft)
 
-  fn cut(a: Tooth, b: Tooth) { @bench.set(Bench { draft: Pair(a, b) }) }
+  fn cut(a: Tooth, b: Tooth) { keep(Pair(a, b)) }
 
   fn clear_and_close() {
-    @bench.set(Bench {})
+    keep(none)
     on.close()
   }
 
