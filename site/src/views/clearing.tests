@@ -3,6 +3,7 @@ import ../playing {
   ask_to_clear, board_shown, bolted_zigzag, challenges_listed, chance_shown, clear_list,
   drops_listed, landed, release_and_skip, repeat, says_unsaved, spent_listed, standing, starred,
 }
+import ../racing { Race }
 
 with test_tabs
 
@@ -292,6 +293,45 @@ test "a clearing saves a tab's stacks, though another tab has saved one meanwhil
   expect board_shown(next) == "1338-7155_BBBBBBBBBBBBB_0"
   next.click("Misfits")
   expect board_shown(next) == "1557-55417_BBABBABBABBAB_0"
+}
+
+test "two challenges with unsaved drops both stand through a clearing" {
+  set_time_limit(180s)
+  fill_storage()
+  tabs = [open_tab(bolted_zigzag), open_tab("/?challenge=18-71_xxxBxxAxxxxxB")]
+  for at in [1, 0, 0, 0] { release_and_skip(tabs[at]) }
+  expect tabs.all(says_unsaved)
+  clear_list(tabs[each(0, 1)])
+  for _ in 0..2 {
+    expect tabs.map(standing) == ["Challenge lost.", "2 drops left"]
+    for tab in tabs {
+      expect drops_listed(tab).is_empty() and not says_unsaved(tab)
+    }
+
+    for tab in tabs { tab.reload() }
+  }
+}
+
+test "a challenge's cleared drops are put back if another tab's are saved over them" {
+  set_time_limit(120s)
+  var race = Race(bolted_zigzag, "/?challenge=18-71_xxxBxxAxxxxxB")
+  release_and_skip(race.tabs[1])
+  race.settle(0)
+  for tab in race.tabs { tab.set_storage_full(true) }
+  for at in [1, 0, 0, 0] { release_and_skip(race.tabs[at]) }
+  for tab in race.tabs { tab.set_storage_full(false) }
+  clear_list(race.tabs[0])
+
+  // The other tab hears of the clearing before the clearer's own drops have been saved.
+  cleared = race.tabs[0].stored(:local, key) else panic("nothing was saved")
+  own = cleared.find_bytes(`,{"id":`) else panic("no drops were kept")
+  rest = cleared.find_bytes(`],"clearing_id"`) else panic("it wasn't cleared")
+  race.tabs[1].store(:local, key, cleared[..own] + cleared[rest..])
+  race.settle(1)
+  for _ in 0..2 {
+    expect race.tabs.map(standing) == ["Challenge lost.", "1 drop left"]
+    for tab in race.tabs { tab.reload() }
+  }
 }
 
 test "if nothing can be written, the list is cleared for the visit, and a challenge still stands" {
