@@ -49,6 +49,9 @@ fn Clerk.is_news(self, ledger: Ledger) -> Bool {
 
 // Whether there's anything to file, now that another tab has saved.
 pub fn Clerk.is_behind(self, ledger: Ledger, released: [Round]) -> Bool {
+  // A tab never rests while a challenge has been given one of its cleared drops back.
+  claim result or every round in released[..@cleared_count] { ledger.accounts_for(round) }
+
   if @is_overwritten(ledger) or @is_news(ledger) { return true }
   latest = released[@cleared_count..].last() else return false
   not ledger.rounds.any(round => round.id == latest.id)

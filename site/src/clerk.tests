@@ -72,6 +72,54 @@ test "tabs list just what was released since the last clearing, even if two act 
   }
 }
 
+data Unsaved { tab: Tab, is_other_challenge: Bool }
+type UnsavedDrops = List<Unsaved> where it.size <= 8
+type Winners = List<Tab> where it.size <= 6
+
+test "every unsaved drop counts after a clearing, however the tabs' saves overwrite each other" (
+  drops: UnsavedDrops,
+  clearer: Tab,
+  first_winner: Tab,
+  winners: Winners,
+) {
+  challenges = [challenge, challenge_of("17-71_xxBxxxAxxxxxx")]
+  var browser = Browser {}
+  for at, drop in drops {
+    bolts = challenges[Int(drop.is_other_challenge)].bolts
+    browser.released[drop.tab].push(Round {
+      id: "{at}",
+      board: stacked(zigzag, "AAB"),
+      won: 0,
+      bolts,
+    })
+
+    var refused = Ledger()
+    browser.clerks[drop.tab].file(edit refused, browser.released[drop.tab])
+  }
+
+  browser.saved = browser.act(clearer, :clear, "clearing", browser.saved)
+
+  // All three tabs read the same ledger, and the winner saves last. Each files after a clearing.
+  for pass, winner in [first_winner] + winners {
+    heard = copy browser.saved
+    for turn in 1..=3 {
+      tab = (winner + turn) % 3
+      if browser.clerks[tab].is_behind(heard, browser.released[tab]) or pass == 0 {
+        browser.saved = heard
+        browser.clerks[tab].file(edit browser.saved, browser.released[tab])
+      }
+    }
+  }
+
+  browser.settle(0)
+  expect browser.saved.rounds.is_empty()
+  for at, played in challenges {
+    counted = ids(browser.saved.drops_in(played))
+    expect counted.size == min(3, drops.count(drop => Int(drop.is_other_challenge) == at))
+    expect Set.of(counted).size == counted.size
+  }
+}
+
 test "a tab that hasn't heard of a clearing lists its new drop, and none of its old ones" {
   var browser = Browser {}
   browser.saved = browser.act(0, :release, "old", browser.saved)

@@ -21,6 +21,13 @@ pub fn Ledger.new() -> Ledger { Ledger {} }
 
 pub spec fn Ledger.times_noted(self, id: Str) -> Int { @rounds.count(round => round.id == id) }
 
+// Whether a cleared drop has been counted in its challenge, or is too late to count.
+pub spec fn Ledger.accounts_for(self, cleared: Round) -> Bool {
+  cleared.bolts is none
+    or any round in @spent.rounds + @rounds { round.id == cleared.id }
+    or @spent.rounds.count(round => round.challenge() == cleared.challenge()) >= 3
+}
+
 // Adds those of a tab's drops that aren't here yet.
 pub fn Ledger.keep(edit self, released: [Round]) {
   spec earlier = old @rounds
