@@ -51,6 +51,7 @@ For a harder game, press **New challenge.** Some rows are bolted, the forecast i
 - Nothing else changes, so **every challenge stands as it did.** Its first three drops leave the list, but still count, and still show in the challenge. They're all that stays in storage, in a shorter form.
 - The question's number follows the other tabs while it's open. Drops that another tab has released are cleared too, even if they're still falling there or it couldn't save them.
 - It works when storage is full, and every open tab then saves the stars, stacks, challenges and draft that it couldn't, whatever other tabs have saved meanwhile. It also removes a list that was set aside. If storage is blocked, the list is cleared for this visit.
+- **If two tabs both have unsaved play on one pair or challenge, the later stack is kept, and every star and drop counts.** A challenge's saved drops come first, then those of the tab that cleared, and then the others', and the first three decide. So no drop is given back, but the two tabs now agree on one outcome.
 - If one tab releases in the very instant that another clears, that drop is either cleared or becomes number 1. It counts in its challenge either way. If its save overwrites the clearing, the tab that cleared does so again, provided that it's still open.
 - **Limits.** Other tabs only hear of a clearing that changes what's saved, so they keep their unsaved drops if there was never room for a list. A browser that refuses even a shorter list has it removed, unless that would give a challenge its drops back, and then it counts as blocked. A tab that still runs a version from before clearing puts its own drops back, and loses the cleared ones of challenges.
 

@@ -53,6 +53,7 @@ pub fn Clerk.is_behind(self, ledger: Ledger, released: [Round]) -> Bool {
   claim result or every round in released[..@cleared_count] { ledger.accounts_for(round) }
 
   if @is_overwritten(ledger) or @is_news(ledger) { return true }
+  if not ledger.uncounted(released[..@cleared_count]).is_empty() { return true }
   latest = released[@cleared_count..].last() else return false
   not ledger.rounds.any(round => round.id == latest.id)
 }

@@ -284,10 +284,18 @@ fn is_list_saved() -> Bool { Storage.keys(:local).has(drops_key) }
 fn saved_ledger() -> Ledger? { json.try_decode<Ledger>(try Storage.get(:local, drops_key)) }
 
 pub fn clear_drops() {
-  // Without this tab's unsaved drops, what's written is shorter than what it replaces.
+  // Other tabs save as soon as they hear of the clearing, so all the room is made by then.
+  remove_lists_set_aside()
   var cleared = saved_ledger() else copy @ledger.value
   @clerk.clear(edit cleared, page.uuid())
-  @ledger.set(cleared)
+
+  // This tab's unsaved drops go in the same write, so they count before any other tab's.
+  var with_unsaved = copy cleared
+  with_unsaved.keep_cleared(@stall.released)
+  @ledger.set(with_unsaved)
+
+  // Without them, what's written is shorter than what it replaces.
+  if @ledger.has_failed { @ledger.set(cleared) }
 
   // A full browser may refuse even that. Removing the list mustn't give a challenge its drops back.
   if @ledger.has_failed and cleared.spent.rounds.is_empty() {
@@ -295,9 +303,13 @@ pub fn clear_drops() {
     @ledger.set(cleared)
   }
 
-  // The slot sets a list aside under these if it can't read all of it.
-  for suffix in ["unread", "replaced"] { _ = Storage.set(:local, "{drops_key}.{suffix}", none) }
+  remove_lists_set_aside()
   save_drops()
+}
+
+// Any save sets the old list aside under these, if the slot couldn't read all of it.
+fn remove_lists_set_aside() {
+  for suffix in ["unread", "replaced"] { _ = Storage.set(:local, "{drops_key}.{suffix}", none) }
 }
 
 // A clearing makes room for whatever else couldn't be saved.

@@ -3,7 +3,7 @@
 import json { Json }
 import ./bolts { Challenge }
 import ./round { Round }
-import ./spent { Spent, first_three }
+import ./spent { Spent, among, first_three }
 
 // Anyone can change what's saved, so these rounds' pairs haven't been inspected.
 pub type Ledger {
@@ -23,9 +23,9 @@ pub spec fn Ledger.times_noted(self, id: Str) -> Int { @rounds.count(round => ro
 
 // Whether a cleared drop has been counted in its challenge, or is too late to count.
 pub spec fn Ledger.accounts_for(self, cleared: Round) -> Bool {
-  cleared.bolts is none
-    or any round in @spent.rounds + @rounds { round.id == cleared.id }
-    or @spent.rounds.count(round => round.challenge() == cleared.challenge()) >= 3
+  challenge = cleared.challenge() else return true
+  is_noted = any round in @spent.rounds + @rounds { round.id == cleared.id }
+  is_noted or among(@spent.rounds, challenge).size >= 3
 }
 
 // Adds those of a tab's drops that aren't here yet.
@@ -85,11 +85,20 @@ pub fn Ledger.clear_only(edit self, round_ids: Set<Text>, take id: Text) {
 // A tab's drop still counts in its challenge if it was cleared before it could be saved.
 pub fn Ledger.keep_cleared(edit self, cleared: [Round]) {
   claim @rounds == old @rounds and @clearing_id == old @clearing_id
+  claim every round in cleared { @accounts_for(round) }
+
+  @spent.add(@uncounted(cleared))
+}
+
+// Those of a tab's cleared drops that should count in their challenges, but aren't here.
+pub fn Ledger.uncounted(self, cleared: [Round]) -> List<Round> {
+  claim every round in cleared { result.has(round) or @accounts_for(round) }
+  claim every round in result { cleared.has(round) and not @accounts_for(round) }
 
   in_challenges = cleared.filter(round => round.bolts is not none)
-  if in_challenges.is_empty() { return }
+  if in_challenges.is_empty() { return [] }
   noted = Set.of(@spent.rounds.map(round => round.id) + @rounds.map(round => round.id))
-  @spent.add(in_challenges.filter(round => not noted.has(round.id)))
+  in_challenges.filter(round => not noted.has(round.id) and @spent.has_room_for(round))
 }
 
 // A challenge's drops in the order of their release, with the cleared ones that still count.

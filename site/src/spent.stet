@@ -36,8 +36,15 @@ pub fn Spent.new() -> Spent { Spent {} }
 
 pub spec fn first_three(drops: [Round]) -> [Round] { drops[..min(3, drops.size)] }
 
-spec fn among(rounds: [Round], challenge: Challenge) -> [Round] {
+pub spec fn among(rounds: [Round], challenge: Challenge) -> [Round] {
   rounds.filter(round => round.challenge() == challenge)
+}
+
+pub fn Spent.has_room_for(self, cleared: Round) -> Bool {
+  claim result == (cleared.challenge() is some(challenge) and among(@rounds, challenge).size < 3)
+
+  challenge = cleared.challenge() else return false
+  @rounds.count(round => round.challenge() == challenge) < drops_allowed
 }
 
 // Keeps those of these drops that count, which are taken to be later than any that are here.
@@ -46,6 +53,10 @@ pub fn Spent.add(edit self, cleared: [Round]) {
     first_three(among(@rounds, challenge))
       == first_three(among(old @rounds, challenge) + among(cleared, challenge))
   }
+
+  // None that was here is lost, and none is left out while its challenge has room.
+  claim every round in old @rounds { @rounds.has(round) }
+  claim every round in cleared { @rounds.has(round) or not @has_room_for(round) }
 
   var counts = Map<Challenge, Int>()
   for done, round in @rounds {
@@ -65,6 +76,9 @@ pub fn Spent.add(edit self, cleared: [Round]) {
       first_three(among(@rounds, challenge))
         == first_three(among(old @rounds, challenge) + among(cleared[..done], challenge))
     }
+
+    invariant every kept in old @rounds { @rounds.has(kept) }
+    invariant every seen in cleared[..done] { @rounds.has(seen) or not @has_room_for(seen) }
 
     edit count = counts.get_or_insert(round.challenge() else continue, 0)
     if count >= drops_allowed { continue }

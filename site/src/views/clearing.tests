@@ -1,4 +1,4 @@
-import test_tabs { BrowserTab, css, open_blank_tab, open_tab, role }
+import test_tabs { BrowserTab, css, open_blank_tab, open_tab, role, wait }
 import ../playing {
   ask_to_clear, board_shown, bolted_zigzag, challenges_listed, chance_shown, clear_list,
   drops_listed, landed, release_and_skip, repeat, says_unsaved, spent_listed, standing, starred,
@@ -309,6 +309,24 @@ test "two challenges with unsaved drops both stand through a clearing" {
     }
 
     for tab in tabs { tab.reload() }
+  }
+}
+
+test "two tabs' unsaved drops in one challenge all count, and the clearing tab's come first" {
+  set_time_limit(180s)
+  (clearer, outcome) = each((0, "Challenge won in 3."), (1, "Challenge won in 1."))
+  fill_storage()
+  tabs = [open_tab(bolted_zigzag), open_tab(bolted_zigzag)]
+  repeat(tabs[0], "AB")
+  wait(1s)
+  repeat(tabs[1], "BA")
+  for at in [0, 1, 0] { release_and_skip(tabs[at]) }
+  expect tabs.map(standing) == ["1 drop left", "Challenge won in 1."]
+  clear_list(tabs[clearer])
+  for tab in tabs {
+    expect standing(tab) == outcome and not says_unsaved(tab)
+    tab.reload()
+    expect standing(tab) == outcome and board_shown(tab) == "17-71_BABABAAABABAB_0"
   }
 }
 
