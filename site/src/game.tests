@@ -301,6 +301,15 @@ test "Restack, Repeat and All A leave the player's own stack if they leave the l
   expect board_shown(tab) == "17-71_BBABBABBABBAB_0"
 }
 
+test "a stack that the player has made all A again isn't replaced by a link's" {
+  tab = open_tab("/")
+  tab.click("All B")
+  tab.click("All A")
+  tab.visit("/?board=17-71_AB_1")
+  tab.visit("/")
+  expect board_shown(tab) == "17-71_AAAAAAAAAAAAA_0"
+}
+
 test "a link's board that's changed and changed back is the player's own" {
   tab = open_tab("/")
   repeat(tab, "BBA")
