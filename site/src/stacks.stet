@@ -65,6 +65,8 @@ pub fn Stacks.keep(edit self, board: Board, now: Stamp) {
 
 // A link may be anyone's, so its board doesn't replace one that the player has worked on.
 pub fn Stacks.keep_linked(edit self, board: Board) {
+  claim if old @changed_at(board.pair) > 0 { @find(board.pair) == (old self).find(board.pair) }
+
   spec earlier = (old self).board_for(board.pair)
   claim @find(board.pair)?.board() == if earlier == untouched(board.pair) { board } else { earlier }
   claim @changed_at(board.pair) == old @changed_at(board.pair)
