@@ -61,6 +61,7 @@ test "whatever the player does, their work is found as they left it" {
   tab = open_tab("/")
   var shown = stacked(zigzag, "A"), left = Map.of([zigzag], pair => (pair, stacked(pair, "A")))
   var draft: Pair? = none, pasts = Map.of([shown], board => (board.pair, Past { boards: [board] }))
+  var worked_on = Set<Pair>()
   for _ in 0..40 {
     at = luck.below(pairs.size)
     untouched = stacked(pairs[at], "A")
@@ -96,17 +97,14 @@ test "whatever the player does, their work is found as they left it" {
         pattern = ["A", "BBA"][luck.below(2)]
         repeat(tab, pattern)
         shown = stacked(shown.pair, pattern, aim: shown.aim)
-        left[shown.pair] = shown
       }
       :swap_top => {
         tab.click("Swap panel 1, now {shown.order[0].letter}")
         shown.order[0] = shown.order[0].other()
-        left[shown.pair] = shown
       }
       :aim => {
         shown.aim = if shown.aim == 0 { -2 } else { 0 }
         tab.type("Chute", "{shown.aim}")
-        left[shown.pair] = shown
       }
       :reload => tab.reload()
       :come_back => {
@@ -118,8 +116,13 @@ test "whatever the player does, their work is found as they left it" {
         tab.visit("/?board={link.write(shown)}")
 
         // Someone else's stack doesn't take the place of the player's own.
-        if (left.get(shown.pair) else untouched) == untouched { left[shown.pair] = shown }
+        if not worked_on.has(shown.pair) { left[shown.pair] = shown }
       }
+    }
+
+    if step is :stack | :swap_top | :aim and shown != before {
+      left[shown.pair] = shown
+      worked_on.add(shown.pair)
     }
 
     expect board_shown(tab) == link.write(shown)
@@ -141,6 +144,7 @@ test "whatever the player does, their work is found as they left it" {
         tab.click(label)
         shown = board
         left[shown.pair] = shown
+        worked_on.add(shown.pair)
         past.at += by
         expect board_shown(tab) == link.write(shown)
       }

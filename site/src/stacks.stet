@@ -13,12 +13,14 @@ fn Left.new(board: Board, changed_at: Stamp) -> Left {
 
 pub fn Left.board(self) -> Board { Board { pair: @pair, order: @order, aim: @aim } }
 
-// A link's board has the stamp of the untouched one that it replaced, so any change outranks it.
+fn Left.is_untouched(self) -> Bool { @changed_at == 0 and @board() == untouched(@pair) }
+
+// A link's board is no change of the player's, so it only outranks an untouched one.
 pub fn Left.outranks(self, other: Left) -> Bool {
   claim if @changed_at != other.changed_at { result == (@changed_at > other.changed_at) }
 
   if @changed_at != other.changed_at { return @changed_at > other.changed_at }
-  other.board() == untouched(other.pair) and @board() != untouched(@pair)
+  other.is_untouched() and not @is_untouched()
 }
 
 pub type Stacks { latest_first: List<Left> = [] }
@@ -67,15 +69,17 @@ pub fn Stacks.keep(edit self, board: Board, now: Stamp) {
 pub fn Stacks.keep_linked(edit self, board: Board) {
   claim if old @changed_at(board.pair) > 0 { @find(board.pair) == (old self).find(board.pair) }
 
+  // Nor one that an older version saved, or an earlier link's, unless it's how the pair starts.
   spec earlier = (old self).board_for(board.pair)
-  claim @find(board.pair)?.board() == if earlier == untouched(board.pair) { board } else { earlier }
+  spec is_free = earlier == untouched(board.pair) and old @changed_at(board.pair) == 0
+  claim @find(board.pair)?.board() == if is_free { board } else { earlier }
   claim @changed_at(board.pair) == old @changed_at(board.pair)
   claim every other: Pair {
     other == board.pair or @find(other) == (old self).find(other)
   }
 
-  own = @board_for(board.pair)
-  @put_first(Left(if own == untouched(board.pair) { board } else { own }, @changed_at(board.pair)))
+  own = @find(board.pair) else return @put_first(Left(board, 0))
+  @put_first(if own.is_untouched() { Left(board, 0) } else { own })
 }
 
 // Choosing a pair lists it first, and is no change to its board.
