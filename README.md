@@ -8,6 +8,7 @@ It's written in Stet, whose pages are experimental. It has only been tried in Ch
     stet prove          # proves the claims
     stet test           # runs the tests, which need Node 22.15 and Chromium
     stet release        # writes the site to site/dist
+    stet build && slow/tabs.py site/tmp/site    # races real tabs, with real full storage
 
 ## How to play
 
@@ -34,6 +35,12 @@ For a harder game, press **New challenge.** Some rows are bolted, the forecast i
 - Every home-made or linked pair that you've played stays under "Yours", where it goes by its pegs, as in 18-71. The workshop's draft is kept until you play it or press Cancel.
 - A link's stack only takes the place of your own once you change it or its chute. A press that leaves the board as it was saves nothing.
 - No tab's save loses a pair, a stack or a star that another has saved, even in the same instant. If two tabs change the same pair or challenge, the later stack is kept. Choosing a pair or opening a link is no change.
+
+### Limits of saving
+
+- **A browser that's killed can lose about its last minute,** including a clearing.
+- **A tab that's closed or reloaded in the very instant of a save,** its own or another tab's, can't put back what was overwritten. That can lose its latest drop, or those that it had just saved after a clearing. A pair, a stack or a star is only lost if the other tab goes in that instant too.
+- A tab that still runs an older version says that it can't save a stack once this version has saved one. A stack that an older version left all A under the middle counts as never worked on.
 
 ### Your drops
 
@@ -80,7 +87,7 @@ For a harder game, press **New challenge.** Some rows are bolted, the forecast i
 The proofs cover the game's calculations and records. They leave three gaps, which all the rules below share:
 
 - **Controls and the screen.** It's only tested that each control does what it says, and that the page shows what was worked out.
-- **Saving, reloads and other tabs.** It's only tested that things are saved and read back, and that tabs hear of each other's changes and don't lose them. The same goes for full storage, where REVIEWS.md lists two open bugs. Storage that can't even be read was only tried by hand.
+- **Saving, reloads and other tabs.** It's only tested that things are saved and read back, and that tabs hear of each other's changes and don't lose them. The same goes for full storage. Storage that can't even be read was only tried by hand.
 - **Hangs and crashes.** A proof says what's true if the code finishes. That it does finish is only tested, except as the first rule says. Ranges and preconditions that couldn't be proved are checked as the page runs.
 
 **Every ball ends in exactly one bin** (ball.stet, drop.stet). It's proved that a drop has 500 balls, that each goes one column left or right in every row, and that each pocket and bin counts just the landed balls whose paths end there. When all have landed, the two bins add up to 500. Working out the paths and landing the balls always finish, and can't crash unless the browser's call stack overflows. That the animation follows those paths, and goes on until all have landed, is only tested.
@@ -91,7 +98,7 @@ The proofs cover the game's calculations and records. They leave three gaps, whi
 
 **A cleared drop never comes back** (ledger.stet, clerk.stet). It's proved that clearing empties the list. A tab that clears, or finds another tab's clearing, never adds its earlier drops again, and does add every later one. If its own clearing has been overwritten, it takes the cleared drops out again. It's only tested that it does so just once, and "Clearing the list" above gives the cases where a drop can still come back.
 
-**Clearing changes no challenge, star or stack** (ledger.stet, spent.stet, progress.stet). It's proved that emptying the list keeps each challenge's first three saved drops, and that the first three alone settle how a challenge stands. It's only tested that later saves go on keeping them, that unsaved or overwritten drops still count, and that stars and stacks stay. **This rule is broken today when storage is full and two tabs both have unsaved play:** clearing can then give a challenge its drops back, or lose a star and a stack (REVIEWS.md).
+**Clearing changes no challenge, star or stack** (ledger.stet, spent.stet, clerk.stet, progress.stet). It's proved that emptying the list keeps each challenge's first three saved drops, and that the first three alone settle how a challenge stands. It's also proved that a tab notices whenever the list lacks one of its cleared drops that should count, and that adding those leaves none out. It's only tested that it then saves them, that later saves go on keeping them, and that stars and stacks stay and are saved.
 
 **A star takes a winning drop on a winning stack** (round.stet, prizes.stet). It's proved that a drop earns one exactly when it's outside a challenge, more than 250 balls win, and its stack's chance is over a half. The page awards one for no other drop. It's only tested that an earned star is always given, to the right pair, and is hidden until the last ball lands.
 
@@ -103,7 +110,9 @@ The proofs cover the game's calculations and records. They leave three gaps, whi
 
 A test of every possible panel shows that one that loses alone also drifts left on average.
 
-**Each pair is found as you left it** (stacks.stet). It's proved that keeping one pair's board loses or alters no other's, and that a link's board replaces yours only if yours is all A under the middle. The compiler also checks that only three functions set the board up: the one that saves it, the one that brings a pair back, and the one that opens a link (app.stet). That the workshop's draft is kept is only tested.
+**Each pair is found as you left it** (stacks.stet, game.stet). It's proved that keeping one pair's board loses or alters no other's, that choosing a pair alters none, and that a link's board replaces yours only if yours is all A under the middle and you've never changed it. The compiler also checks that only three functions set the board up: the one that saves it, the one that brings a pair back, and the one that opens a link (app.stet). Only one function saves a board as your change, and it's proved to be given two different boards. That those are the boards before and after your press is only tested, and so is that the workshop's draft is kept.
+
+**No tab loses what another has saved** (stacks.stet, attempts.stet, prizes.stet, saving.stet). It's proved that merging two tabs' records keeps every pair, challenge and star of both, and the board that was changed later, and that a change counts as later than the one that it replaces. It's only tested that each tab merges when it should, and saves the result.
 
 **Undo gives back what you had, and Redo what you undid** (trail.stet). It's proved that Undo after a step gives the board from before it, that Redo exactly reverses an Undo and Undo a Redo, that a step clears Redo, and that asking for the board that you have changes nothing. It's only tested that a long run of Undos goes back in order, that each control makes one step of the right pair, and where the steps stand when you come back to a pair.
 
@@ -113,10 +122,10 @@ A test of every possible panel shows that one that loses alone also drifts left 
 
 **Until it's decided, only the forecasts that you've dropped on are shown** (progress.stet). It's proved that a set-up counts as hidden exactly when its challenge has no outcome yet, and no drop on it has landed in that challenge. That every part of the page and the canvas then hides its forecast is only tested.
 
-Everything else is only tested: the explanation's figures, hints and the boards that they lead to, links and controls. Tests read the canvas's pegs, streams, bins, marks and piles by their pixels. Its lettering goes through a port, where tests read each figure and its place, and pixels show that each kind of figure is really painted. The shapes of the letters and the confetti's motion were only checked by eye.
+Everything else is only tested: the explanation's figures, hints and the boards that they lead to, links, and controls, including that a double-click is one release. Tests read the canvas's pegs, streams, bins, marks and piles by their pixels. Its lettering goes through a port, where tests read each figure and its place, and pixels show that each kind of figure is really painted. The shapes of the letters and the confetti's motion were only checked by eye.
 
 ## The code
 
-In site/src, the rules are in panel, board, bolts, ball, drop, forecast, search, offer, shelf, deck, stall, stacks, attempts, round, ledger, spent, clerk, progress, trail, hint, insight and link. None has vars or views. game, prizes and sharing hold the state, picture/ paints the canvas, and views/ has the markup.
+In site/src, the rules are in panel, board, bolts, ball, drop, forecast, search, offer, shelf, deck, stall, stacks, attempts, round, ledger, spent, clerk, progress, trail, hint, insight and link. None has vars or views. game, prizes and sharing hold the state, saving merges it with other tabs', picture/ paints the canvas, and views/ has the markup.
 
 The page uses Stet's look, sortable, data_table, undo, tabs, dialog, toasts, tooltips and icons. It leaves out widgets/shortcuts, since there are few controls, and each can be reached by the keyboard already. "Your pairs" is a plain select and not a combobox, since a pair has no name to search by. "Clear the list" draws an AlertDialog and doesn't call `dialog.confirm`, whose words can't follow another tab's drops.

@@ -1,5 +1,7 @@
 # Reviews
 
+The four bugs below have since been fixed, and the owner has settled the questions. README.md says what holds now.
+
 ## 2027-01-08, at 4f5d4d3
 
 I found two bugs. Both take full storage, two tabs, and a press of "Clear the list". I found no fault in the spec's three rules.
