@@ -1,7 +1,7 @@
 import random
 import test_tabs { BrowserTab, css, open_blank_tab, open_tab, wait }
 import ./playing {
-  board_shown, bolted_zigzag, clear_list, drops_listed, landed, numbers_in, order_shown,
+  board_shown, bolted_zigzag, clear_list, drops_listed, landed, next_visit, numbers_in, order_shown,
   release_and_skip, repeat, standing, starred,
 }
 
@@ -252,4 +252,21 @@ test "drops from before there were challenges still open, and count toward none"
   expect text.contains(line) and not text.contains("bolts")
   tab.visit(bolted_zigzag)
   expect standing(tab) == "3 drops left"
+}
+
+test "a damaged list gives way to a new one, and takes no star or stack with it" {
+  var tab = open_tab("/")
+  repeat(tab, "BA")
+  release_and_skip(tab)
+  text = tab.stored(:local, key) else panic("nothing was saved")
+  tab.close()
+
+  // An open page would notice the damage, and put its own drop back.
+  tab = open_blank_tab()
+  tab.store(:local, key, text[..text.size - 5])
+  tab = next_visit([tab])
+  expect drops_listed(tab).is_empty() and starred(tab) == ["Zigzag"]
+  expect board_shown(tab) == "17-71_BABABABABABAB_0"
+  line = "1 Zigzag BABABABABABAB middle {play(tab)} 468.8"
+  expect drops_listed(next_visit([tab])) == [line]
 }

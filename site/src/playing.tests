@@ -1,5 +1,5 @@
 // Steps and questions that the page tests share.
-import test_tabs { BrowserTab, TestColor, css, role, wait }
+import test_tabs { BrowserTab, TestColor, css, open_tab, role }
 import ./panel { Kind }
 
 pub const stingy_color = TestColor { r: 0xf7, g: 0x70, b: 0x8a, a: 255 }
@@ -95,4 +95,10 @@ pub fn chance_shown(tab: BrowserTab) -> Text { tab.texts(css(".chance b")).join(
 pub fn challenges_listed(tab: BrowserTab) -> List<Text> {
   tab.click(role(:tab, "Your challenges"))
   tab.texts(css("tbody tr:has(code)")).map(line => line.replace(" Reopen", ""))
+}
+
+// Closes these tabs, and opens the page with no link.
+pub fn next_visit(tabs: [BrowserTab]) -> BrowserTab {
+  for tab in tabs { tab.close() }
+  open_tab("/")
 }

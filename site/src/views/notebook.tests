@@ -1,5 +1,8 @@
-import test_tabs { css, open_tab, wait }
-import ../playing { landed, numbers_in, order_shown, release_and_skip, repeat }
+import test_tabs { css, open_tab, role, wait }
+import ../playing {
+  board_shown, chance_shown, drops_listed, landed, numbers_in, order_shown, release_and_skip,
+  repeat,
+}
 
 with test_tabs
 
@@ -86,4 +89,22 @@ test "every line of the exact spread is right, with the chute off the middle" {
     "11 right Win 0.01 0.00188939520%",
     "13 right Win 0.00 0.00007257600%",
   ]
+}
+
+test "drops are sorted by what was expected, and each line still restacks its own" {
+  tab = open_tab("/")
+  repeat(tab, "BA")
+  release_and_skip(tab)
+  tab.click("All A")
+  release_and_skip(tab)
+  tab.click("Ripsaw")
+  tab.click("All B")
+  release_and_skip(tab)
+  tab.click("Your drops")
+  tab.click(role(:button, "Expected"))
+  lines = drops_listed(tab)
+  expect lines.map(line => numbers_in(line)[0]) == [2, 3, 1]
+  expect lines.map(line => line.cut_last(' ').1 else "") == ["57.8", "219.9", "468.8"]
+  tab.click(css("tbody tr:first-child button"))
+  expect board_shown(tab) == "17-71_AAAAAAAAAAAAA_0" and chance_shown(tab) == "11.6%"
 }

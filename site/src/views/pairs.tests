@@ -1,5 +1,5 @@
 import test_tabs { css, open_tab, wait }
-import ../playing { landed, order_shown, repeat }
+import ../playing { board_shown, chance_shown, landed, next_visit, order_shown, repeat }
 
 with test_tabs
 
@@ -37,4 +37,16 @@ test "a stack is still there after a look at another pair" {
   tab.press_in("Zigzag", "right")
   tab.press("left")
   expect order_shown(tab) == "BBABAABBBABAA" and tab.texts(css(".aimed")) == ["Chute 1 right"]
+}
+
+test "Yours opens on the pair that was chosen last, and lists them all by their pegs" {
+  tab = open_tab("/?board=3715-327_BA_0")
+  tab.visit("/?board=16-51_A_0")
+  tab.visit("/?board=18-71_BA_0")
+  tab.type("Your pairs", "3715-327")
+  tab.click("Ripsaw")
+  next = next_visit([tab])
+  next.click("Yours")
+  expect board_shown(next) == "3715-327_BABABABABABAB_0" and chance_shown(next) == "38.1%"
+  expect next.texts(css(".posted option")) == ["16-51", "18-71", "3715-327"]
 }

@@ -1,7 +1,7 @@
 import random
 import test_tabs { BrowserTab, TestColor, css, open_tab, wait }
 import ../playing {
-  bolted_zigzag, color_in, drops_listed, landed, release_and_skip, repeat, standing,
+  bolted_zigzag, chance_shown, color_in, drops_listed, landed, release_and_skip, repeat, standing,
 }
 
 with test_tabs
@@ -117,4 +117,11 @@ test "the balls pile up on the winning side, and are cleared when the board chan
 test "an upset is put down to luck" {
   expect after_drop(:loses, :wins).starts_with("You win, but only by luck")
   expect after_drop(:wins, :loses).starts_with("The stall wins, but only by luck")
+}
+
+test "a stack that's exactly even is said to be" {
+  tab = open_tab("/?board=1565-51_BA_0")
+  expect chance_shown(tab) == "50.0%"
+  expect tab.texts(css(".tally"))[0] == "Expected 250.0 lose 250.0 win"
+  expect tab.texts(css(".remark")) == ["This stack is exactly even."]
 }

@@ -74,3 +74,19 @@ test "a challenge's link doesn't show its pair's forecast for a moment as it ope
   always(() => not tab.screen().contains("chance that a ball wins"), () => tab.visit(bolted_zigzag))
   expect chance_shown(tab) == "?"
 }
+
+test "a challenge says what's hidden, how each drop went, and when it's won" {
+  tab = open_tab(bolted_zigzag)
+  expect tab.texts(css(".remark")) == ["You'll see it once a drop on this set-up has landed."]
+  expect tab.texts(css(".topic"))
+    == ["This is hidden until a drop on this set-up has landed, or the challenge is decided."]
+  repeat(tab, "AB")
+  release_and_skip(tab)
+  expect chance_shown(tab) == "0.1%"
+  expect tab.texts(css(".remark")) == ["The stall wins, as expected."]
+  repeat(tab, "BA")
+  release_and_skip(tab)
+  expect tab.texts(css(".remark")) == ["Most balls won, as expected."]
+  expect tab.texts(css(".standing p"))
+    == ["Challenge won in 2. Drops are now free, and nothing is hidden."]
+}

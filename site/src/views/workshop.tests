@@ -1,5 +1,5 @@
 import test_tabs { css, open_tab }
-import ../playing { release_and_skip }
+import ../playing { release_and_skip, teeth_in }
 
 with test_tabs
 
@@ -107,4 +107,22 @@ test "the workshop quotes the draft's own figures, and the stall then quotes the
   ]
   tab.click("Play this pair")
   expect tab.is_visible("Only 9,845 of 40,960 set-ups win. The best reaches 97.8%.")
+}
+
+test "two tabs share a draft, and Cancel in either drops it" {
+  first = open_tab("/")
+  first.click("Make a pair")
+  first.type("A, peg 1", "7")
+  expect first.texts(css(".checks li")) == [
+    "A doesn't lose alone. At its best aim, 93.8% win.",
+    "B loses alone. At its best aim, 23.8% win.",
+    "Mixtures are tried once both panels lose.",
+  ]
+  first.press("escape")
+  second = open_tab("/")
+  second.click("Make a pair")
+  expect teeth_in(second, ".editor") == "77-71"
+  second.click("Cancel")
+  first.click("Make a pair")
+  expect teeth_in(first, ".editor") == "17-71"
 }
