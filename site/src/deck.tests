@@ -1,10 +1,10 @@
 import json
-import test_tabs { css, open_blank_tab, open_tab }
-import ./attempts { Attempt, Attempts }
+import test_tabs { open_blank_tab, open_tab }
+import ./attempts { Attempts }
 import ./forecast { chance, verdict }
 import ./helpers { challenge_of, numbered }
 import ./offer { inspect }
-import ./playing { board_shown, challenges_listed, standing }
+import ./playing { challenges_listed, standing }
 import ./shelf { is_home_made }
 
 // This goes by the ticket's words, and works out each set-up by itself.

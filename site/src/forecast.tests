@@ -1,4 +1,3 @@
-import ./board { Aim }
 import ./drop { Drop }
 import ./helpers { ramps, stacked, zigzag }
 import ./panel { Pair }

@@ -3,7 +3,7 @@ import browser
 import ../board { Board, row_count }
 import ../forecast { spread }
 import ../panel { mood_of }
-import ./ink { Pen, brass, cream, disc, faded, kind_color, mood_color, night, steel }
+import ./ink { Pen, cream, disc, faded, kind_color, mood_color, night, steel }
 import ./layout { Hop, Layout, Point, chute_height, last_column, row_height, row_top }
 import ./lettering { label }
 

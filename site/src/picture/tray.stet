@@ -1,6 +1,6 @@
 // Paints the two bins, their pockets, and the number of balls that each pocket expects.
 import browser
-import ../board { Bin, Board, bin_of, pocket_count, row_count }
+import ../board { Bin, Board, pocket_count, row_count }
 import ./ink { Pen, bin_color, brass, cream, faded, night }
 import ./layout { Layout, Point, chute_height, tray_floor, tray_top }
 import ./lettering { label }

@@ -1,5 +1,5 @@
 import random
-import test_tabs { BrowserTab, TestColor, css, open_tab, wait }
+import test_tabs { BrowserTab, css, open_tab, wait }
 import ../playing {
   bolted_zigzag, chance_shown, color_in, drops_listed, landed, release_and_skip, repeat, standing,
 }

@@ -1,4 +1,4 @@
-import test_tabs { open_tab, role }
+import test_tabs { open_tab }
 import ../playing { order_shown, repeat }
 
 with test_tabs
