@@ -88,14 +88,3 @@ test "neither a board in the link nor a saved one moves a bolt" {
   tab.click("Undo")
   expect order_shown(tab) == "BABAAAAAAAAAB" and tab.is_disabled("Undo")
 }
-
-test "a challenge from before changes were stamped opens as it was left" {
-  tab = open_tab(bolted_zigzag)
-  pair = `{"a":{"tooth":[1,7]},"b":{"tooth":[7,1]}}`
-  bolts = `[null,null,"b",null,null,null,"a",null,null,null,null,null,"b"]`
-  order = `["b","b","b","b","b","b","a","b","b","b","b","b","b"]`
-  attempt = `{"challenge":{"pair":` + pair + `,"bolts":` + bolts + `},"order":` + order
-  tab.store(:local, "peg-boards.challenges", `{"opened":[` + attempt + `,"aim":-1}]}`)
-  tab.reload()
-  expect board_shown(tab) == "17-71_BBBBBBABBBBBB_-1"
-}

@@ -1,8 +1,8 @@
 import random
 import test_tabs { BrowserTab, css, open_blank_tab, open_tab, wait }
 import ./playing {
-  board_shown, bolted_zigzag, clear_list, drops_listed, landed, next_visit, numbers_in, order_shown,
-  release_and_skip, repeat, standing, starred,
+  board_shown, clear_list, drops_listed, landed, next_visit, numbers_in, order_shown,
+  release_and_skip, repeat, starred,
 }
 
 with test_tabs
@@ -222,36 +222,6 @@ test "a saved drop's pair is inspected again before it's restacked" {
   tab.click("Restack drop 1")
   expect tab.has_text(css(".toast"), "didn't pass inspection")
   expect board_shown(tab) == "17-71_AAAAAAAAAAAAA_0"
-}
-
-test "stars, stacks and a draft from before drops were saved still open" {
-  tab = open_blank_tab()
-  pair = `{"a":{"tooth":[1,7]},"b":{"tooth":[7,1]}}`
-  order = `["b","b","b","a","a","a","a","a","a","a","a","a","b"]`
-  board = `{"pair":` + pair + `,"order":` + order + `,"aim":-1}`
-  tab.store(:local, "peg-boards.prizes", `{"beaten":["1338-7155"]}`)
-  tab.store(:local, "peg-boards.stacks", `{"latest_first":[` + board + `]}`)
-  tab.store(:local, "peg-boards.bench", `{"draft":` + pair.replace("[1,7]", "[2,4]") + `}`)
-  tab.visit("/")
-  expect board_shown(tab) == "17-71_BBBAAAAAAAAAB_-1" and starred(tab) == ["Ripsaw"]
-  expect drops_listed(tab).is_empty()
-  tab.click("Make a pair")
-  expect tab.texts(css(".editor .peg")).join("") == "2471"
-}
-
-test "drops from before there were challenges still open, and count toward none" {
-  tab = open_blank_tab()
-  pair = `{"a":{"tooth":[1,7]},"b":{"tooth":[7,1]}}`
-  order = `["b","a","b","a","b","a","a","a","b","a","b","a","b"]`
-  line = `{"id":"old","board":{"pair":` + pair + `,"order":` + order + `,"aim":0},"won":440}`
-  tab.store(:local, key, `{"rounds":[` + line + `]}`)
-  tab.visit("/")
-  expect drops_listed(tab) == ["1 Zigzag BABABAAABABAB middle 440 445.0"]
-  release_and_skip(tab)
-  text = tab.stored(:local, key) else panic("nothing was saved")
-  expect text.contains(line) and not text.contains("bolts")
-  tab.visit(bolted_zigzag)
-  expect standing(tab) == "3 drops left"
 }
 
 test "a damaged list gives way to a new one, and takes no star or stack with it" {

@@ -1,5 +1,6 @@
 import ./helpers { challenge_of, stacked }
 import ./ledger { Ledger }
+import ./old_saves { list_of }
 import ./progress { Progress }
 
 // The last has the first one's bolts, on another pair.
@@ -52,9 +53,9 @@ test "a cleared drop that still counts is read back as it was" (round: Round) {
   expect json.decode<Ledger>(json.encode(ledger)) == ledger
 }
 
-test "clearing shortens even a list of one drop, as the last version saved it" {
+test "clearing shortens even a list of one drop, that has never been cleared" {
   round = round_in(each(0, 3), true, "")
-  text = `{"rounds":[` + json.encode(round) + `]}`
+  text = list_of([json.encode(round)])
   var ledger = json.decode<Ledger>(text)
   ledger.clear("c".repeat(36))
   expect json.encode(ledger).size < text.size

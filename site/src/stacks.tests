@@ -1,4 +1,5 @@
 import test_tabs { css, open_tab, wait }
+import ./old_saves { all_b_from_the_future, unstamped_all_b }
 import ./playing { board_shown, chance_shown, order_shown, release_and_skip, repeat, starred }
 import ./racing { Race }
 
@@ -54,25 +55,19 @@ test "a link doesn't replace a stack that's first changed while it loads" {
 test "a change outranks a stack that was saved while the clock was wrong" {
   var race = Race("/", "/")
   tab = race.tabs[0]
-  tab.store(:local, key, saved_zigzag("b", `,"changed_at":4102444800000`))
+  tab.store(:local, key, all_b_from_the_future)
   race.settle(0)
   repeat(tab, "BA")
   race.settle(0)
   expect board_shown(race.next_visit()) == "17-71_BABABABABABAB_0"
 }
 
-test "an open tab doesn't undo an older version's change, or the removal of the site's data" {
-  (text, order) = each((some(saved_zigzag("b", "")), "BBBBBBBBBBBBB"), (none, "AAAAAAAAAAAAA"))
+test "an open tab doesn't undo a change that has no stamp, or the removal of the site's data" {
+  (text, order) = each((some(unstamped_all_b), "BBBBBBBBBBBBB"), (none, "AAAAAAAAAAAAA"))
   tab = open_tab("/")
   repeat(tab, "BA")
   tab.store(:local, key, text)
   tab.click("Ripsaw")
   tab.visit("/")
   expect order_shown(tab) == order
-}
-
-fn saved_zigzag(kind: Str, stamp: Str) -> Text {
-  pair = `{"a":{"tooth":[1,7]},"b":{"tooth":[7,1]}}`
-  order = List.filled(13, "\"{kind}\"").join(",")
-  `{"latest_first":[{"pair":` + pair + `,"order":[` + order + `],"aim":0` + stamp + `}]}`
 }

@@ -1,4 +1,5 @@
 import test_tabs { BrowserTab, css, open_blank_tab, open_tab, role, wait }
+import ../old_saves { losing_drops }
 import ../playing {
   ask_to_clear, board_shown, bolted_zigzag, challenges_listed, chance_shown, clear_list,
   drops_listed, landed, release_and_skip, repeat, says_unsaved, spent_listed, standing, starred,
@@ -167,19 +168,10 @@ fn saved_size(tab: BrowserTab) -> Int {
   names.sum(name => name.size + (tab.stored(:local, name)?.size else 0))
 }
 
-// A list as the last version saved it.
-fn old_list(count: Int) -> Text {
-  pair = `{"a":{"tooth":[1,7]},"b":{"tooth":[7,1]}}`
-  board = `{"pair":` + pair + `,"order":[` + List.filled(13, `"a"`).join(",") + `],"aim":0}`
-  lines =
-    List.filled_by(count, at => `{"id":"` + at.zero_pad(36) + `","board":` + board + `,"won":58}`)
-  `{"rounds":[` + lines.join(",") + `]}`
-}
-
 test "10,000 drops are cleared from a full browser, which has room again" {
   set_time_limit(180s)
   tab = open_blank_tab()
-  tab.store(:local, key, old_list(10_000))
+  tab.store(:local, key, losing_drops(10_000))
   tab.visit("/")
   tab.set_storage_full(true)
   expect ask_to_clear(tab) == "Clear all 10,000 drops?"
@@ -196,7 +188,7 @@ test "10,000 drops are cleared from a full browser, which has room again" {
 
 test "every page is cleared from the last one, and so is a list that was set aside" {
   tab = open_blank_tab()
-  for name in [key, "{key}.unread", "{key}.replaced"] { tab.store(:local, name, old_list(60)) }
+  for name in [key, "{key}.unread", "{key}.replaced"] { tab.store(:local, name, losing_drops(60)) }
   tab.visit("/")
   tab.click("Your drops")
   while tab.is_enabled("Next page") { tab.click("Next page") }
@@ -243,7 +235,7 @@ test "a challenge's drop that couldn't be saved still counts once it's cleared" 
 // Stores 10,000 drops, and then filler until the browser itself refuses any more.
 fn fill_storage() {
   tab = open_blank_tab()
-  tab.store(:local, key, old_list(10_000))
+  tab.store(:local, key, losing_drops(10_000))
   used = tab.stored_keys(:local).sum(name => name.size + (tab.stored(:local, name)?.size else 0))
   tab.store(:local, "filler", "x".repeat(5 * 1024 * 1024 - used - "filler".size))
   tab.close()
