@@ -7,7 +7,7 @@ import ./offer { inspect }
 import ./playing { challenges_listed, standing }
 import ./shelf { is_home_made }
 
-// This goes by the ticket's words, and works out each set-up by itself.
+// This goes by README.md's rule for "New challenge", and works out each set-up by itself.
 fn is_fit(challenge: Challenge) -> Bool {
   pair = challenge.pair
   var (bolted, bolted_b, count) = (0, 0, 0)

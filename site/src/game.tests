@@ -1,10 +1,11 @@
 import random
-import test_tabs { BrowserTab, css, open_blank_tab, open_tab, wait }
+import test_tabs { BrowserTab, css, open_blank_tab, open_tab }
 import ./board { Board }
 import ./helpers { stacked, zigzag }
 import ./link
 import ./playing {
-  board_shown, chance_shown, drops_listed, order_shown, release_and_skip, repeat, starred, teeth_in,
+  board_shown, chance_shown, drag_panel, drops_listed, order_shown, release_and_skip, repeat,
+  says_unsaved, starred, teeth_in,
 }
 
 with test_tabs
@@ -197,17 +198,7 @@ fn use(tab: BrowserTab, control: Control) {
     :pattern => repeat(tab, "BBA")
     :panel_tab => tab.click("Swap panel 1, now A")
     :pegs => tab.click(css("canvas"))
-    :drag => {
-      tab.point_at(css(".rack"), 45.0, 80.0)
-      tab.pointer_down()
-      for y in [100.0, 150.0] {
-        tab.point_at(css(".rack"), 45.0, y)
-        wait(300ms)
-      }
-
-      tab.pointer_up()
-      wait(500ms)
-    }
+    :drag => drag_panel(tab, 1, 3)
     :aim_left => tab.click("Aim left")
     :aim_right => tab.click("Aim right")
     :chute => tab.type("Chute", "2")
@@ -262,7 +253,7 @@ test "the best stack is still there after a look at another pair, and on the nex
   tab.click("Ripsaw")
   tab.click("Show the best")
   expect_ripsaw_kept(tab, "1338-7155_ABABABABABABA_-1")
-  expect tab.texts(css(".chance b")) == ["82.6%"]
+  expect chance_shown(tab) == "82.6%"
 }
 
 test "two tabs keep each other's stacks, and neither moves the other's board" {
@@ -337,9 +328,9 @@ test "a full browser isn't complained of until there's something to save" {
   tab = open_blank_tab()
   tab.set_storage_full(true)
   tab.visit("/")
-  expect not tab.screen().contains("couldn't be saved")
+  expect not says_unsaved(tab)
   tab.click("All B")
-  expect tab.screen().contains("couldn't be saved")
+  expect says_unsaved(tab)
 }
 
 test "a saved pair is inspected again before it's played" {

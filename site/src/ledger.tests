@@ -1,37 +1,31 @@
 import random
-import test_tabs { BrowserTab, css, open_blank_tab, open_tab, wait }
+import test_tabs { css, open_blank_tab, open_tab, wait }
 import ./playing {
-  board_shown, clear_list, drops_listed, landed, next_visit, numbers_in, order_shown,
-  release_and_skip, repeat, starred,
+  board_shown, chance_shown, clear_list, drop_and_count, drop_on_all_a, drops_listed, landed,
+  next_visit, numbers_in, order_shown, release_and_skip, repeat, says_unsaved, starred,
 }
 
 with test_tabs
 
 const key = "peg-boards.drops"
 
-// Releases the balls and skips to the end, and returns how many the page says have won.
-fn play(tab: BrowserTab) -> Int {
-  release_and_skip(tab)
-  landed(tab).1
-}
-
 test "drops outlast a reload, and the numbering goes on" {
   tab = open_tab("/")
   repeat(tab, "BA")
-  first = play(tab)
+  first = drop_and_count(tab)
   tab.click("Ripsaw")
   tab.click("All B")
-  second = play(tab)
+  second = drop_and_count(tab)
   tab.reload()
   earlier: List<Text> = [
     "2 Ripsaw BBBBBBBBBBBBB middle {second} 219.9",
     "1 Zigzag BABABABABABAB middle {first} 468.8",
   ]
   expect drops_listed(tab) == earlier
-  third = play(tab)
+  third = drop_and_count(tab)
   expect drops_listed(tab) == ["3 Ripsaw BBBBBBBBBBBBB middle {third} 219.9"] + earlier
   tab.click("Restack drop 1")
-  expect board_shown(tab) == "17-71_BABABABABABAB_0" and tab.texts(css(".chance b")) == ["93.8%"]
+  expect board_shown(tab) == "17-71_BABABABABABAB_0" and chance_shown(tab) == "93.8%"
 }
 
 test "balls that are in the air when the page goes are listed once, and earn their star" {
@@ -75,10 +69,10 @@ test "what's saved at the release is what then lands, and its own tab waits for 
 
 test "two tabs keep each other's drops" {
   (first, second) = (open_tab("/"), open_tab("/"))
-  zigzag_won = play(first)
+  zigzag_won = drop_and_count(first)
   second.click("Ripsaw")
   second.click("All B")
-  ripsaw_won = play(second)
+  ripsaw_won = drop_and_count(second)
   for tab in [first, second] {
     tab.reload()
     expect drops_listed(tab) == [
@@ -91,7 +85,7 @@ test "two tabs keep each other's drops" {
 test "another tab's drop has its own number and star while this tab's balls are falling" {
   (first, second) = (open_tab("/?board=17-71_BA_0"), open_tab("/?board=17-71_AB_1"))
   first.click("Release 500 balls")
-  later = "2 Zigzag ABABABABABABA 1 right {play(second)} 468.8"
+  later = "2 Zigzag ABABABABABABA 1 right {drop_and_count(second)} 468.8"
   expect drops_listed(first) == [later] and starred(first) == ["Zigzag"]
   first.click("Skip")
   expect drops_listed(first) == [later, "1 Zigzag BABABABABABAB middle {landed(first).1} 468.8"]
@@ -100,11 +94,11 @@ test "another tab's drop has its own number and star while this tab's balls are 
 
 test "with no room in the browser, the list lasts for the visit" {
   tab = open_tab("/")
-  saved = "1 Zigzag AAAAAAAAAAAAA middle {play(tab)} 57.8"
+  saved = "1 {drop_on_all_a(tab)}"
   tab.set_storage_full(true)
   repeat(tab, "BA")
-  second = "2 Zigzag BABABABABABAB middle {play(tab)} 468.8"
-  third = "3 Zigzag BABABABABABAB middle {play(tab)} 468.8"
+  second = "2 Zigzag BABABABABABAB middle {drop_and_count(tab)} 468.8"
+  third = "3 Zigzag BABABABABABAB middle {drop_and_count(tab)} 468.8"
   expect drops_listed(tab) == [third, second, saved] and starred(tab) == ["Zigzag"]
   tab.reload()
   expect drops_listed(tab) == [saved]
@@ -113,9 +107,9 @@ test "with no room in the browser, the list lasts for the visit" {
 test "a drop that couldn't be saved is saved with the next, if there's room by then" {
   tab = open_tab("/")
   tab.set_storage_full(true)
-  first = "1 Zigzag AAAAAAAAAAAAA middle {play(tab)} 57.8"
+  first = "1 {drop_on_all_a(tab)}"
   tab.set_storage_full(false)
-  second = "2 Zigzag AAAAAAAAAAAAA middle {play(tab)} 57.8"
+  second = "2 {drop_on_all_a(tab)}"
   tab.reload()
   expect drops_listed(tab) == [second, first]
 }
@@ -123,11 +117,11 @@ test "a drop that couldn't be saved is saved with the next, if there's room by t
 test "a tab that couldn't save keeps its list, and doesn't erase that of one that could" {
   (first, second) = (open_tab("/?board=17-71_BA_0"), open_tab("/?board=17-71_A_0"))
   first.set_storage_full(true)
-  unsaved = "1 Zigzag BABABABABABAB middle {play(first)} 468.8"
+  unsaved = "1 Zigzag BABABABABABAB middle {drop_and_count(first)} 468.8"
   first.set_storage_full(false)
-  saved = "1 Zigzag AAAAAAAAAAAAA middle {play(second)} 57.8"
-  later = "2 Zigzag BABABABABABAB middle {play(first)} 468.8"
-  expect drops_listed(first) == [later, unsaved] and first.screen().contains("couldn't be saved")
+  saved = "1 {drop_on_all_a(second)}"
+  later = "2 Zigzag BABABABABABAB middle {drop_and_count(first)} 468.8"
+  expect drops_listed(first) == [later, unsaved] and says_unsaved(first)
   second.reload()
   expect drops_listed(second) == [saved]
 }
@@ -136,7 +130,7 @@ test "a tab that couldn't save keeps its list, and doesn't erase that of one tha
 test "of two tabs that release in the same instant, neither loses its drop" {
   tab = open_tab("/")
   rival = open_tab("/?board=17-71_BA_0", browser: "unaware")
-  (own_won, rival_won) = (play(tab), play(rival))
+  (own_won, rival_won) = (drop_and_count(tab), drop_and_count(rival))
   tab.store(:local, key, rival.stored(:local, key))
   tab.reload()
   expect drops_listed(tab) == [
@@ -207,7 +201,7 @@ test "a saved drop's pair is inspected again before it's restacked" {
   tab = open_tab("/?board=18-71_BA_0")
   release_and_skip(tab)
   tab.click("Zigzag")
-  honest = "2 Zigzag AAAAAAAAAAAAA middle {play(tab)} 57.8"
+  honest = "2 {drop_on_all_a(tab)}"
   tab.reload()
   expect drops_listed(tab)[1].starts_with("1 Yours, 18-71 BABABABABABAB middle")
   tab.click("Restack drop 1")
@@ -237,6 +231,6 @@ test "a damaged list gives way to a new one, and takes no star or stack with it"
   tab = next_visit([tab])
   expect drops_listed(tab).is_empty() and starred(tab) == ["Zigzag"]
   expect board_shown(tab) == "17-71_BABABABABABAB_0"
-  line = "1 Zigzag BABABABABABAB middle {play(tab)} 468.8"
+  line = "1 Zigzag BABABABABABAB middle {drop_and_count(tab)} 468.8"
   expect drops_listed(next_visit([tab])) == [line]
 }

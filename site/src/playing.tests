@@ -1,12 +1,12 @@
 // Steps and questions that the page tests share.
-import test_tabs { BrowserTab, TestColor, css, open_tab, role }
+import test_tabs { BrowserTab, TestColor, css, open_tab, role, wait }
 import ./panel { Kind }
 
 pub const stingy_color = TestColor { r: 0xf7, g: 0x70, b: 0x8a, a: 255 }
 pub const generous_color = TestColor { r: 0x56, g: 0xdd, b: 0xa3, a: 255 }
 pub const expected_color = TestColor { r: 0xff, g: 0xd1, b: 0x66, a: 255 }
 
-// The ticket's challenge, which is Zigzag with rows 3, 7 and 13 bolted.
+// The challenge that most tests play, which is Zigzag with rows 3, 7 and 13 bolted.
 pub const bolted_zigzag = "/?challenge=17-71_xxBxxxAxxxxxB"
 
 // The rack has the free rows' tabs first, and then the bolted ones, which say where they are.
@@ -25,6 +25,23 @@ pub fn order_shown(tab: BrowserTab) -> Text {
 pub fn repeat(tab: BrowserTab, pattern: Str) {
   tab.type("Pattern", pattern)
   tab.click("Repeat")
+}
+
+// How far a row is below the top of the rack, or of the canvas. The top row is 1.
+pub fn middle_of(row: Int) -> F64 { 79.5 + 31.0 * F64(row - 1) }
+
+// Drags a panel by its tab. Escape cancels that, just before it's let go.
+pub fn drag_panel(tab: BrowserTab, from: Int, to: Int, is_canceled: Bool = false) {
+  tab.point_at(css(".rack"), 45.0, middle_of(from))
+  tab.pointer_down()
+  for y in [middle_of(from) + 20.0, middle_of(to)] {
+    tab.point_at(css(".rack"), 45.0, y)
+    wait(300ms)
+  }
+
+  if is_canceled { tab.press("escape") }
+  tab.pointer_up()
+  wait(500ms)
 }
 
 // The canvas is 33 columns wide, and column 0 is in the middle.
@@ -47,6 +64,17 @@ pub fn release_and_skip(tab: BrowserTab) {
 pub fn landed(tab: BrowserTab) -> (Int, Int) {
   counts = numbers_in(tab.texts(css(".tally"))[1])
   (counts[0], counts[1])
+}
+
+// Drops on the board that's on show, and returns how many balls the page says have won.
+pub fn drop_and_count(tab: BrowserTab) -> Int {
+  release_and_skip(tab)
+  landed(tab).1
+}
+
+// Drops on the board that the page starts with, and returns the line that's due, less its number.
+pub fn drop_on_all_a(tab: BrowserTab) -> Text {
+  "Zigzag AAAAAAAAAAAAA middle {drop_and_count(tab)} 57.8"
 }
 
 pub fn numbers_in(text: Str) -> List<Int> { text.words().list().filter_map(word => word.to_int()) }

@@ -1,5 +1,5 @@
 import test_tabs { css, open_tab, role, wait }
-import ./playing { landed, release_and_skip, repeat }
+import ./playing { chance_shown, landed, release_and_skip, repeat, starred }
 
 with test_tabs
 
@@ -19,7 +19,7 @@ test "a lucky drop earns no star" {
   tab = open_tab("/")
   tab.click("Two-Step")
   repeat(tab, "BBBABAABBBBAB")
-  expect tab.texts(css(".chance b")) == ["49.9%"]
+  expect chance_shown(tab) == "49.9%"
   for _ in 0..30 {
     release_and_skip(tab)
     if landed(tab).1 > 250 { break }
@@ -34,7 +34,7 @@ test "a stack that should win gets no star for a tie or a loss, even by one ball
   tab = open_tab("/?board=1338-7155_ABABBBABBABAA_-1")
   tab.set_reduced_motion(true)
   tab.set_frame_rate(1)
-  expect tab.texts(css(".chance b")) == ["50.001%"]
+  expect chance_shown(tab) == "50.001%"
   var unseen: List<Int> = [249, 250, 251]
   for _ in 0..300 {
     wait(1s)
@@ -64,8 +64,7 @@ test "a drop that's cut short earns a star by its own board, and for its own pai
   expect tab.count(css(".star")) == 0
   tab.click("Release 500 balls")
   tab.click("Ripsaw")
-  expect tab.texts(css("[role=tab]:has(.star)")) == ["Zigzag beaten"]
-  expect tab.count(css(".confetti")) == 0
+  expect starred(tab) == ["Zigzag"] and tab.count(css(".confetti")) == 0
 }
 
 test "the star waits for the last ball, and the confetti goes at the next release" {

@@ -2,8 +2,9 @@ import random
 import test_tabs { css, open_tab, wait }
 import ./helpers { challenge_of, stacked, zigzag }
 import ./playing {
-  board_shown, bolted_zigzag, challenges_listed, chance_shown, clear_list, drops_listed, landed,
-  order_shown, release_and_skip, repeat, spent_listed, standing, starred,
+  board_shown, bolted_zigzag, challenges_listed, chance_shown, clear_list, drop_and_count,
+  drops_listed, landed, order_shown, release_and_skip, repeat, says_unsaved, spent_listed, standing,
+  starred,
 }
 
 // Each letter is a drop: w wins, l loses, u is unlucky, k is lucky, o is ordinary play's and n is
@@ -104,8 +105,7 @@ test "once it's decided, hints lead to the best set-up that keeps the bolts" wit
 
 test "a challenge's drop is marked, and Restack goes into or out of the challenge" with test_tabs {
   tab = open_tab("/?challenge=18-71_xxxBxxAxxxxxB")
-  release_and_skip(tab)
-  won = landed(tab).1
+  won = drop_and_count(tab)
   tab.click("All B")
   tab.click("Ripsaw")
   expect drops_listed(tab) == ["1 Challenge, 18-71 xxxBxxAxxxxxB AAABAAAAAAAAB middle {won} 92.2"]
@@ -156,7 +156,7 @@ test "with no room in the browser, a challenge still counts its drops for the vi
   tab = open_tab(bolted_zigzag)
   tab.set_storage_full(true)
   for _ in 0..3 { release_and_skip(tab) }
-  expect standing(tab) == "Challenge lost." and tab.screen().contains("couldn't be saved")
+  expect standing(tab) == "Challenge lost." and says_unsaved(tab)
   tab.click("Zigzag")
   expect challenges_listed(tab) == ["1 17-71 xxBxxxAxxxxxB lost"]
 }

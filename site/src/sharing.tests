@@ -1,11 +1,11 @@
 import test_tabs { css, open_tab, wait }
-import ./playing { order_shown, repeat }
+import ./playing { order_shown, repeat, teeth_in }
 
 with test_tabs
 
 test "a link opens its pair, order and aim, and a reload keeps what has changed since" {
   tab = open_tab("/?board=18-71_AAB_-2")
-  expect tab.texts(css(".panel-card .peg")).join("") == "1871" and tab.is_visible("Yours")
+  expect teeth_in(tab, ".panel-card") == "18-71" and tab.is_visible("Yours")
   expect order_shown(tab) == "AABAABAABAABA" and tab.texts(css(".aimed")) == ["Chute 2 left"]
   tab.click("Swap panel 1, now A")
   wait(1s)
@@ -35,7 +35,7 @@ test "the copied link is for the board as it is now" {
 test "a link can't bring in a pair that fails inspection" {
   tab = open_tab("/?board={each("99-71", "11-22")}_AB_0")
   expect tab.has_text(css(".toast"), "didn't pass inspection")
-  expect tab.texts(css(".panel-card .peg")).join("") == "1771"
+  expect teeth_in(tab, ".panel-card") == "17-71"
 }
 
 test "a damaged link gets a notice and the usual board" {

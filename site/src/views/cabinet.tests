@@ -1,7 +1,7 @@
-import test_tabs { BrowserTab, TestColor, css, open_tab, wait }
+import test_tabs { TestColor, css, open_tab, wait }
 import ../playing {
-  bolted_zigzag, color_in, expected_color, generous_color, stingy_color, order_shown, peg_color,
-  repeat,
+  bolted_zigzag, color_in, drag_panel, expected_color, generous_color, middle_of, order_shown,
+  peg_color, repeat, stingy_color,
 }
 
 with test_tabs
@@ -32,16 +32,7 @@ test "a panel is dragged to a new place, unless Escape puts it back" {
   tab = open_tab("/")
   repeat(tab, "BAAAAAAAAAAAB")
   is_canceled = each(false, true)
-  tab.point_at(css(".rack"), 45.0, 80.0)
-  tab.pointer_down()
-  for y in [100.0, 150.0, 180.0] {
-    tab.point_at(css(".rack"), 45.0, y)
-    wait(300ms)
-  }
-
-  if is_canceled { tab.press("escape") }
-  tab.pointer_up()
-  wait(500ms)
+  drag_panel(tab, 1, 4, is_canceled: is_canceled)
   expect order_shown(tab) == if is_canceled { "BAAAAAAAAAAAB" } else { "AAABAAAAAAAAB" }
 }
 
@@ -71,20 +62,6 @@ test "the pegs and the expected spread follow the chute" {
   }
 }
 
-fn middle_of(row: Int) -> F64 { 79.5 + 31.0 * F64(row - 1) }
-
-fn drag_tab(tab: BrowserTab, from: Int, to: Int) {
-  tab.point_at(css(".rack"), 45.0, middle_of(from))
-  tab.pointer_down()
-  for y in [middle_of(from) + 20.0, middle_of(to)] {
-    tab.point_at(css(".rack"), 45.0, y)
-    wait(300ms)
-  }
-
-  tab.pointer_up()
-  wait(500ms)
-}
-
 test "a bolted row can't be clicked or dragged, and a free one is dragged past it" {
   tab = open_tab(bolted_zigzag)
   for target in [".rack", "canvas"] {
@@ -93,12 +70,12 @@ test "a bolted row can't be clicked or dragged, and a free one is dragged past i
     tab.pointer_up()
   }
 
-  drag_tab(tab, 3, 5)
+  drag_panel(tab, 3, 5)
   expect order_shown(tab) == "AABAAAAAAAAAB" and tab.is_disabled("Undo")
   repeat(tab, "AB")
-  drag_tab(tab, 1, 8)
+  drag_panel(tab, 1, 8)
   expect order_shown(tab) == "BBBABBAAABABB"
-  drag_tab(tab, 12, 4)
+  drag_panel(tab, 12, 4)
   expect order_shown(tab) == "BBBBABABAABAB"
   tab.click("Swap panel 8, now B")
   expect order_shown(tab) == "BBBBABAAAABAB"
@@ -110,7 +87,7 @@ test "a dragged panel lands on the free row that it's let go over" {
   tab.click("Swap panel 1, now A")
   var from = 1
   for to in [5, 9, 6, 13, 9, 11, 5, 1] {
-    drag_tab(tab, from, to)
+    drag_panel(tab, from, to)
     expect order_shown(tab).find('B') == to - 1
     from = to
   }

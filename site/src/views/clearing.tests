@@ -2,7 +2,8 @@ import test_tabs { BrowserTab, css, open_blank_tab, open_tab, role, wait }
 import ../old_saves { losing_drops }
 import ../playing {
   ask_to_clear, board_shown, bolted_zigzag, challenges_listed, chance_shown, clear_list,
-  drops_listed, landed, release_and_skip, repeat, says_unsaved, spent_listed, standing, starred,
+  drop_on_all_a, drops_listed, landed, next_visit, release_and_skip, repeat, says_unsaved,
+  spent_listed, standing, starred, teeth_in,
 }
 import ../racing { Race }
 
@@ -10,17 +11,11 @@ with test_tabs
 
 const key = "peg-boards.drops"
 
-// Drops on a stack that's all A, and returns its line less the number.
-fn play(tab: BrowserTab) -> Text {
-  release_and_skip(tab)
-  "Zigzag AAAAAAAAAAAAA middle {landed(tab).1} 57.8"
-}
-
 test "it asks first, and only Clear empties the list" {
   tab = open_tab("/")
   tab.click("Your drops")
   expect tab.is_disabled("Clear the list")
-  (first, second) = (play(tab), play(tab))
+  (first, second) = (drop_on_all_a(tab), drop_on_all_a(tab))
   expect ask_to_clear(tab) == "Clear all 2 drops?" and tab.is_focused("Keep")
   tab.click("Keep")
   expect drops_listed(tab) == ["2 {second}", "1 {first}"]
@@ -95,7 +90,7 @@ test "the list is cleared in both tabs, and both start again from 1" {
   expect ask_to_clear(tabs[0]) == "Clear all 4 drops?"
   tabs[0].click("Clear")
   for tab in tabs { expect drops_listed(tab).is_empty() }
-  (first, second) = (play(tabs[1]), play(tabs[0]))
+  (first, second) = (drop_on_all_a(tabs[1]), drop_on_all_a(tabs[0]))
   for tab in tabs { expect drops_listed(tab) == ["2 {second}", "1 {first}"] }
   for tab in tabs { tab.reload() }
   for tab in tabs { expect drops_listed(tab) == ["2 {second}", "1 {first}"] }
@@ -146,7 +141,7 @@ test "a clearing that another tab's save overwrote is made again" {
   rival = open_tab("/", browser: "unaware")
   rival.store(:local, key, tab.stored(:local, key))
   clear_list(tab)
-  (own, rivals) = (play(tab), play(rival))
+  (own, rivals) = (drop_on_all_a(tab), drop_on_all_a(rival))
   tab.store(:local, key, rival.stored(:local, key))
   tab.reload()
   expect drops_listed(tab) == ["2 {own}", "1 {rivals}"]
@@ -159,7 +154,7 @@ test "a tab that slept through a clearing doesn't bring its drops back" {
   other.store(:local, key, tab.stored(:local, key))
   clear_list(other)
   tab.store(:local, key, other.stored(:local, key), is_heard: false)
-  line = play(tab)
+  line = drop_on_all_a(tab)
   expect drops_listed(tab) == ["1 {line}"]
 }
 
@@ -180,7 +175,7 @@ test "10,000 drops are cleared from a full browser, which has room again" {
 
   // The test's browser doesn't notice for itself that there's room.
   tab.set_storage_full(false)
-  line = play(tab)
+  line = drop_on_all_a(tab)
   expect not says_unsaved(tab)
   tab.reload()
   expect drops_listed(tab) == ["1 {line}"]
@@ -195,7 +190,7 @@ test "every page is cleared from the last one, and so is a list that was set asi
   expect ask_to_clear(tab) == "Clear all 60 drops?"
   tab.click("Clear")
   expect drops_listed(tab).is_empty() and saved_size(tab) < 200
-  line = play(tab)
+  line = drop_on_all_a(tab)
   expect drops_listed(tab) == ["1 {line}"]
 }
 
@@ -211,7 +206,7 @@ test "a tab that couldn't save can clear, and hears another that does" {
   clear_list(tabs[each(0, 1)])
   for tab in tabs { expect drops_listed(tab).is_empty() }
   tabs[0].set_storage_full(false)
-  (first, second) = (play(tabs[0]), play(tabs[1]))
+  (first, second) = (drop_on_all_a(tabs[0]), drop_on_all_a(tabs[1]))
   for tab in tabs {
     expect drops_listed(tab) == ["2 {second}", "1 {first}"] and not says_unsaved(tab)
     tab.reload()
@@ -256,8 +251,7 @@ test "two tabs' unsaved stars and stacks are all saved by a clearing" {
     expect starred(tab) == ["Zigzag", "Ripsaw"] and not says_unsaved(tab)
   }
 
-  for tab in tabs { tab.close() }
-  next = open_tab("/")
+  next = next_visit(tabs)
   expect starred(next) == ["Zigzag", "Ripsaw"] and board_shown(next) == "17-71_BABABABABABAB_0"
   next.click("Ripsaw beaten")
   expect board_shown(next) == "1338-7155_ABABABABABABA_-1"
@@ -278,8 +272,7 @@ test "a clearing saves a tab's stacks, though another tab has saved one meanwhil
   expect not says_unsaved(first) and not says_unsaved(second)
   first.click("Misfits")
   repeat(first, "BBA")
-  for tab in [first, second] { tab.close() }
-  next = open_tab("/")
+  next = next_visit([first, second])
   expect board_shown(next) == "17-71_AAAAAAAAAAAAA_0"
   next.click("Ripsaw")
   expect board_shown(next) == "1338-7155_BBBBBBBBBBBBB_0"
@@ -379,7 +372,7 @@ test "a star, a stack, a challenge and a draft that had no room are saved by a c
   expect starred(tab) == ["Zigzag"] and board_shown(tab) == "17-71_BABABABABABAB_0"
   expect challenges_listed(tab).size == 1
   tab.click("Make a pair")
-  expect tab.texts(css(".editor .peg")).join("") == "2771"
+  expect teeth_in(tab, ".editor") == "27-71"
 }
 
 test "a star that another tab's drop has won stays, while this tab's balls fall" {

@@ -1,5 +1,5 @@
 import test_tabs { css, open_tab }
-import ../playing { order_shown, repeat }
+import ../playing { chance_shown, order_shown, repeat }
 
 with test_tabs
 
@@ -18,6 +18,6 @@ test "the best stack is as good as the page promised" {
   tab.click("Misfits")
   expect tab.is_visible("Only 269 of 40,960 set-ups win. The best reaches 61.9%.")
   tab.click("Show the best")
-  expect order_shown(tab) == "AABABABABABAA" and tab.texts(css(".chance b")) == ["61.9%"]
+  expect order_shown(tab) == "AABABABABABAA" and chance_shown(tab) == "61.9%"
   expect tab.has_text(css(".help"), "None beats this one.")
 }

@@ -1,7 +1,7 @@
 import test_tabs { css, open_tab, role, wait }
 import ../playing {
-  board_shown, chance_shown, drops_listed, landed, numbers_in, order_shown, release_and_skip,
-  repeat,
+  board_shown, chance_shown, drop_and_count, drops_listed, landed, numbers_in, order_shown,
+  release_and_skip, repeat,
 }
 
 with test_tabs
@@ -26,12 +26,11 @@ test "each drop is noted once, and can be stacked again" {
   expect tab.is_visible("Release some balls, and they'll be noted here.")
   repeat(tab, "AB")
   tab.click("Aim left")
-  release_and_skip(tab)
-  (_, won) = landed(tab)
+  won = drop_and_count(tab)
   tab.click("Ripsaw")
   expect tab.texts(css("tbody tr")) == ["1 Zigzag ABABABABABABA 1 left {won} 468.8 Restack"]
   tab.click("Restack drop 1")
-  expect order_shown(tab) == "ABABABABABABA" and tab.texts(css(".chance b")) == ["93.8%"]
+  expect order_shown(tab) == "ABABABABABABA" and chance_shown(tab) == "93.8%"
 }
 
 test "balls that are in the air when the board changes finish on the old one" {

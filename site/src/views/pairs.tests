@@ -1,13 +1,13 @@
 import test_tabs { css, open_tab, wait }
-import ../playing { board_shown, chance_shown, landed, next_visit, order_shown, repeat }
+import ../playing { board_shown, chance_shown, landed, next_visit, order_shown, repeat, teeth_in }
 
 with test_tabs
 
 test "each pair posts its odds, and how its panels do alone" {
   tab = open_tab("/")
-  expect tab.texts(css(".panel-card .peg")) == ["1", "7", "7", "1"]
+  expect teeth_in(tab, ".panel-card") == "17-71"
   tab.click("Ripsaw")
-  expect tab.texts(css(".panel-card .peg")).join("") == "13387155"
+  expect teeth_in(tab, ".panel-card") == "1338-7155"
   expect tab.texts(css(".panel-card small"))
     == ["Alone, at most 41.6% win", "Alone, at most 44.0% win"]
 }
@@ -27,7 +27,7 @@ test "another pair starts afresh, even in the middle of a drop" {
   expect order_shown(tab) == "AAAAAAAAAAAAA" and tab.is_disabled("Skip") and landed(tab) == (0, 0)
   repeat(tab, "BBAA")
   tab.click("Aim left")
-  expect tab.texts(css(".chance b")) == ["59.9%"]
+  expect chance_shown(tab) == "59.9%"
 }
 
 test "a stack is still there after a look at another pair" {

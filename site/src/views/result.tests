@@ -8,11 +8,11 @@ with test_tabs
 
 test "the forecast follows the stack" {
   tab = open_tab("/")
-  expect tab.texts(css(".chance b")) == ["11.6%"]
+  expect chance_shown(tab) == "11.6%"
   expect tab.texts(css(".tally")) == ["Expected 442.2 lose 57.8 win", "Landed 0 lose 0 win"]
   expect tab.has_text(css(".remark"), "should lose")
   repeat(tab, "BA")
-  expect tab.texts(css(".chance b")) == ["93.8%"] and tab.has_text(css(".remark"), "should win")
+  expect chance_shown(tab) == "93.8%" and tab.has_text(css(".remark"), "should win")
   won = tab.bounding_boxes(css("i.won"))[0].width / tab.bounding_boxes(css(".bar"))[0].width
   expect 0.93 < won < 0.945
 }

@@ -3,7 +3,7 @@ import ../forecast { spread }
 import ../helpers { numbered }
 import ../link
 import ../panel { Pair }
-import ../playing { repeat }
+import ../playing { chance_shown, repeat }
 import ../shelf { puzzles }
 
 with test_tabs
@@ -41,7 +41,7 @@ test "the close-up shows where the balls arrive, and what each panel would do wi
 
 test "the close-up opens on a row where the panels differ" {
   tab = open_tab("/?board=1185-5175_ABBBBBBBBBBBA_-2")
-  expect tab.count(css(".chance b")) == 1 and tab.has_text(css(".chance b"), "%")
+  expect tab.count(css(".chance b")) == 1 and chance_shown(tab).ends_with("%")
   expect [5, 7, 9, 11, 13].any(row => tab.is_visible("Row {row}, close up"))
   expect tab.texts(css(".choice.kind-a .peg")) != tab.texts(css(".choice.kind-b .peg"))
 }

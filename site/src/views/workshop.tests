@@ -10,10 +10,10 @@ test "a pair that passes all three checks can be played, and stays on the shelf"
   expect tab.count(css(".checks .passed")) == 3
   expect tab.texts(css(".checks li"))[1] == "B loses alone. At its best aim, 23.8% win."
   tab.click("Play this pair")
-  expect tab.texts(css(".panel-card .peg")).join("") == "1871"
+  expect teeth_in(tab, ".panel-card") == "18-71"
   tab.click("Ripsaw")
   tab.click("Yours")
-  expect tab.texts(css(".panel-card .peg")).join("") == "1871"
+  expect teeth_in(tab, ".panel-card") == "18-71"
 }
 
 test "a pair is refused if a panel doesn't lose alone, or if no mixture wins" {
@@ -34,9 +34,9 @@ test "a tooth has two to five pegs, and a draft that's left changes nothing" {
   for _ in 0..3 { tab.click("Add a peg to A") }
   expect tab.is_disabled("Add a peg to A")
   tab.click("Remove a peg from A")
-  expect tab.texts(css(".editor .peg")).join("") == "175571"
+  expect teeth_in(tab, ".editor") == "1755-71"
   tab.press("escape")
-  expect tab.texts(css(".panel-card .peg")).join("") == "1771"
+  expect teeth_in(tab, ".panel-card") == "17-71"
 
   // A pair that the stall already has keeps its own name.
   for label in ["Make a pair", "Cancel", "Make a pair", "Play this pair"] { tab.click(label) }
@@ -53,7 +53,7 @@ test "a stray click outside the workshop doesn't lose the draft" {
   tab.pointer_up()
   expect tab.count(css(".editor")) == 0
   tab.click("Make a pair")
-  expect tab.texts(css(".editor .peg")).join("") == "17591"
+  expect teeth_in(tab, ".editor") == "175-91"
 }
 
 test "restacking an earlier home-made pair puts it back on the shelf" {
@@ -68,7 +68,7 @@ test "restacking an earlier home-made pair puts it back on the shelf" {
   for label in ["Your drops", "Restack drop 1", "Zigzag", "Yours"] { tab.click(label) }
   expect tab.texts(css("tbody tr")).map(line => line.first_bytes(14))
     == ["2 Yours, 18-81", "1 Yours, 18-71"]
-  expect tab.texts(css(".panel-card .peg")).join("") == "1871"
+  expect teeth_in(tab, ".panel-card") == "18-71"
 }
 
 test "a home-made pair outlasts a reload on another pair's board" {
@@ -79,7 +79,7 @@ test "a home-made pair outlasts a reload on another pair's board" {
   tab.click("Ripsaw")
   tab.reload()
   tab.click("Yours")
-  expect tab.texts(css(".panel-card .peg")).join("") == "1871"
+  expect teeth_in(tab, ".panel-card") == "18-71"
 }
 
 test "making a second pair doesn't lose the first" {
@@ -92,7 +92,7 @@ test "making a second pair doesn't lose the first" {
 
   expect tab.value("Your pairs") == "18-81"
   tab.type("Your pairs", "18-71")
-  expect tab.texts(css(".panel-card .peg")).join("") == "1871"
+  expect teeth_in(tab, ".panel-card") == "18-71"
 }
 
 // These came from a separate program.
