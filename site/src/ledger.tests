@@ -4,6 +4,7 @@ import ./playing {
   board_shown, chance_shown, clear_list, drop_and_count, drop_on_all_a, drops_listed, landed,
   next_visit, numbers_in, order_shown, release_and_skip, repeat, says_unsaved, starred,
 }
+import ./racing { Race }
 
 with test_tabs
 
@@ -126,12 +127,11 @@ test "a tab that couldn't save keeps its list, and doesn't erase that of one tha
   expect drops_listed(second) == [saved]
 }
 
-// A browser has no lock on its storage, so the later of two saves may not have seen the earlier.
 test "of two tabs that release in the same instant, neither loses its drop" {
-  tab = open_tab("/")
-  rival = open_tab("/?board=17-71_BA_0", browser: "unaware")
+  var race = Race("/", "/?board=17-71_BA_0")
+  (tab, rival) = (race.tabs[0], race.tabs[1])
   (own_won, rival_won) = (drop_and_count(tab), drop_and_count(rival))
-  tab.store(:local, key, rival.stored(:local, key))
+  race.exchange(winner: 1)
   tab.reload()
   expect drops_listed(tab) == [
     "2 Zigzag AAAAAAAAAAAAA middle {own_won} 57.8",

@@ -6,6 +6,7 @@ import ./playing {
   drops_listed, landed, order_shown, release_and_skip, repeat, says_unsaved, spent_listed, standing,
   starred,
 }
+import ./racing { Race }
 
 // Each letter is a drop: w wins, l loses, u is unlucky, k is lucky, o is ordinary play's and n is
 // another challenge's. A capital is still falling.
@@ -139,14 +140,14 @@ test "restacking a drop that was altered in storage moves no bolt" with test_tab
 }
 
 test "of two last drops in the same instant, only one counts" with test_tabs {
-  tab = open_tab(bolted_zigzag)
+  var race = Race(bolted_zigzag, bolted_zigzag)
+  (tab, rival) = (race.tabs[0], race.tabs[1])
   for _ in 0..2 { release_and_skip(tab) }
-  rival = open_tab(bolted_zigzag, browser: "unaware")
-  rival.store(:local, "peg-boards.drops", tab.stored(:local, "peg-boards.drops"))
+  race.settle(winner: 0)
   repeat(tab, "BA")
   tab.click("Release 500 balls")
   release_and_skip(rival)
-  tab.store(:local, "peg-boards.drops", rival.stored(:local, "peg-boards.drops"))
+  race.exchange(winner: 1)
   tab.click("Skip")
   expect standing(tab) == "Challenge lost." and drops_listed(tab).size == 4
 }

@@ -2,6 +2,7 @@ import test_tabs { css, open_tab }
 import ../playing {
   board_shown, bolted_zigzag, challenges_listed, chance_shown, release_and_skip, repeat, standing,
 }
+import ../racing { Race }
 
 with test_tabs
 
@@ -70,11 +71,9 @@ test "a saved challenge is inspected again before it's reopened" {
   expect board_shown(tab) == "17-71_AAAAAAAAAAAAA_0"
 }
 
-// A browser has no lock on its storage, so the later of two saves may not have seen the earlier.
 test "of two challenges that are opened in the same instant, both are listed" {
-  tab = open_tab(bolted_zigzag)
-  rival = open_tab("/?challenge=18-71_xxxBxxAxxxxxB", browser: "unaware")
-  tab.store(:local, "peg-boards.challenges", rival.stored(:local, "peg-boards.challenges"))
-  expect challenges_listed(tab)
+  var race = Race(bolted_zigzag, "/?challenge=18-71_xxxBxxAxxxxxB")
+  race.exchange(winner: 1)
+  expect challenges_listed(race.tabs[0])
     == ["2 17-71 xxBxxxAxxxxxB 3 drops left", "1 18-71 xxxBxxAxxxxxB 3 drops left"]
 }

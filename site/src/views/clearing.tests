@@ -136,22 +136,22 @@ test "a challenge keeps its spent drops, its forecasts and its outcome" {
 }
 
 test "a clearing that another tab's save overwrote is made again" {
-  tab = open_tab("/")
+  var race = Race("/", "/")
+  (tab, rival) = (race.tabs[0], race.tabs[1])
   for _ in 0..2 { release_and_skip(tab) }
-  rival = open_tab("/", browser: "unaware")
-  rival.store(:local, key, tab.stored(:local, key))
+  race.settle(winner: 0)
   clear_list(tab)
   (own, rivals) = (drop_on_all_a(tab), drop_on_all_a(rival))
-  tab.store(:local, key, rival.stored(:local, key))
+  race.exchange(winner: 1)
   tab.reload()
   expect drops_listed(tab) == ["2 {own}", "1 {rivals}"]
 }
 
 test "a tab that slept through a clearing doesn't bring its drops back" {
-  tab = open_tab("/")
+  var race = Race("/", "/")
+  (tab, other) = (race.tabs[0], race.tabs[1])
   for _ in 0..2 { release_and_skip(tab) }
-  other = open_tab("/", browser: "awake")
-  other.store(:local, key, tab.stored(:local, key))
+  race.settle(winner: 0)
   clear_list(other)
   tab.store(:local, key, other.stored(:local, key), is_heard: false)
   line = drop_on_all_a(tab)
