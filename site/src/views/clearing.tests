@@ -1,15 +1,12 @@
-import test_tabs { BrowserTab, css, open_blank_tab, open_tab, role, wait }
-import ../old_saves { losing_drops }
+// The button and its question, and what a clearing leaves on the page. The tests of storage and of
+// other tabs are in clearing_for_room.tests and clearing_in_tabs.tests, one folder up.
+import test_tabs { css, open_tab, role }
 import ../playing {
   ask_to_clear, board_shown, bolted_zigzag, challenges_listed, chance_shown, clear_list,
-  drop_on_all_a, drops_listed, landed, next_visit, release_and_skip, repeat, says_unsaved,
-  spent_listed, standing, starred, teeth_in,
+  drop_on_all_a, drops_listed, landed, release_and_skip, repeat, spent_listed, standing, starred,
 }
-import ../racing { Race }
 
 with test_tabs
-
-const key = "peg-boards.drops"
 
 test "it asks first, and only Clear empties the list" {
   tab = open_tab("/")
@@ -83,19 +80,6 @@ test "the button is disabled while balls are falling" {
   expect ask_to_clear(tab) == "Clear all 2 drops?"
 }
 
-test "the list is cleared in both tabs, and both start again from 1" {
-  set_time_limit(120s)
-  tabs = [open_tab("/"), open_tab("/")]
-  for at in 0..4 { release_and_skip(tabs[at / 2]) }
-  expect ask_to_clear(tabs[0]) == "Clear all 4 drops?"
-  tabs[0].click("Clear")
-  for tab in tabs { expect drops_listed(tab).is_empty() }
-  (first, second) = (drop_on_all_a(tabs[1]), drop_on_all_a(tabs[0]))
-  for tab in tabs { expect drops_listed(tab) == ["2 {second}", "1 {first}"] }
-  for tab in tabs { tab.reload() }
-  for tab in tabs { expect drops_listed(tab) == ["2 {second}", "1 {first}"] }
-}
-
 test "the question follows another tab's drops, and goes if that tab clears them" {
   (tab, other) = (open_tab("/"), open_tab("/"))
   release_and_skip(tab)
@@ -105,16 +89,6 @@ test "the question follows another tab's drops, and goes if that tab clears them
   clear_list(other)
   release_and_skip(other)
   expect tab.count(css("dialog")) == 0 and drops_listed(tab).size == 1
-}
-
-test "a drop that's cleared while it falls in another tab isn't listed when it lands" {
-  (tab, other) = (open_tab(bolted_zigzag), open_tab("/"))
-  repeat(tab, "BA")
-  tab.click("Release 500 balls")
-  clear_list(other)
-  expect standing(tab) == "2 drops left" and chance_shown(tab) == "?"
-  tab.click("Skip")
-  expect standing(tab) == "Challenge won in 1." and drops_listed(tab).is_empty()
 }
 
 test "a challenge keeps its spent drops, its forecasts and its outcome" {
@@ -133,252 +107,4 @@ test "a challenge keeps its spent drops, its forecasts and its outcome" {
   clear_list(tab)
   tab.reload()
   expect challenges_listed(tab) == ["1 17-71 xxBxxxAxxxxxB won in 3"]
-}
-
-test "a clearing that another tab's save overwrote is made again" {
-  var race = Race("/", "/")
-  (tab, rival) = (race.tabs[0], race.tabs[1])
-  for _ in 0..2 { release_and_skip(tab) }
-  race.settle(winner: 0)
-  clear_list(tab)
-  (own, rivals) = (drop_on_all_a(tab), drop_on_all_a(rival))
-  race.exchange(winner: 1)
-  tab.reload()
-  expect drops_listed(tab) == ["2 {own}", "1 {rivals}"]
-}
-
-test "a tab that slept through a clearing doesn't bring its drops back" {
-  var race = Race("/", "/")
-  (tab, other) = (race.tabs[0], race.tabs[1])
-  for _ in 0..2 { release_and_skip(tab) }
-  race.settle(winner: 0)
-  clear_list(other)
-  tab.store(:local, key, other.stored(:local, key), is_heard: false)
-  line = drop_on_all_a(tab)
-  expect drops_listed(tab) == ["1 {line}"]
-}
-
-fn saved_size(tab: BrowserTab) -> Int {
-  names = tab.stored_keys(:local).filter(name => name.starts_with("peg-boards"))
-  names.sum(name => name.size + (tab.stored(:local, name)?.size else 0))
-}
-
-test "10,000 drops are cleared from a full browser, which has room again" {
-  set_time_limit(180s)
-  tab = open_blank_tab()
-  tab.store(:local, key, losing_drops(10_000))
-  tab.visit("/")
-  tab.set_storage_full(true)
-  expect ask_to_clear(tab) == "Clear all 10,000 drops?"
-  tab.click("Clear")
-  expect drops_listed(tab).is_empty() and saved_size(tab) < 5000
-
-  // The test's browser doesn't notice for itself that there's room.
-  tab.set_storage_full(false)
-  line = drop_on_all_a(tab)
-  expect not says_unsaved(tab)
-  tab.reload()
-  expect drops_listed(tab) == ["1 {line}"]
-}
-
-test "every page is cleared from the last one, and so is a list that was set aside" {
-  tab = open_blank_tab()
-  for name in [key, "{key}.unread", "{key}.replaced"] { tab.store(:local, name, losing_drops(60)) }
-  tab.visit("/")
-  tab.click("Your drops")
-  while tab.is_enabled("Next page") { tab.click("Next page") }
-  expect ask_to_clear(tab) == "Clear all 60 drops?"
-  tab.click("Clear")
-  expect drops_listed(tab).is_empty() and saved_size(tab) < 200
-  line = drop_on_all_a(tab)
-  expect drops_listed(tab) == ["1 {line}"]
-}
-
-test "a tab that couldn't save can clear, and hears another that does" {
-  set_time_limit(60s)
-  tabs = [open_tab("/"), open_tab("/")]
-  release_and_skip(tabs[0])
-  tabs[0].set_storage_full(true)
-  release_and_skip(tabs[0])
-  tabs[0].set_storage_full(false)
-  release_and_skip(tabs[1])
-  tabs[0].set_storage_full(each(false, true))
-  clear_list(tabs[each(0, 1)])
-  for tab in tabs { expect drops_listed(tab).is_empty() }
-  tabs[0].set_storage_full(false)
-  (first, second) = (drop_on_all_a(tabs[0]), drop_on_all_a(tabs[1]))
-  for tab in tabs {
-    expect drops_listed(tab) == ["2 {second}", "1 {first}"] and not says_unsaved(tab)
-    tab.reload()
-    expect drops_listed(tab) == ["2 {second}", "1 {first}"]
-  }
-}
-
-test "a challenge's drop that couldn't be saved still counts once it's cleared" {
-  tabs = [open_tab(bolted_zigzag), open_tab(bolted_zigzag)]
-  release_and_skip(tabs[0])
-  tabs[0].set_storage_full(true)
-  release_and_skip(tabs[0])
-  tabs[0].set_storage_full(false)
-  clear_list(tabs[each(0, 1)])
-  for tab in tabs {
-    tab.reload()
-    expect standing(tab) == "1 drop left" and drops_listed(tab).is_empty()
-  }
-}
-
-// Stores 10,000 drops, and then filler until the browser itself refuses any more.
-fn fill_storage() {
-  tab = open_blank_tab()
-  tab.store(:local, key, losing_drops(10_000))
-  used = tab.stored_keys(:local).sum(name => name.size + (tab.stored(:local, name)?.size else 0))
-  tab.store(:local, "filler", "x".repeat(5 * 1024 * 1024 - used - "filler".size))
-  tab.close()
-}
-
-test "two tabs' unsaved stars and stacks are all saved by a clearing" {
-  set_time_limit(180s)
-  fill_storage()
-  tabs = [open_tab("/"), open_tab("/")]
-  tabs[1].click("Ripsaw")
-  tabs[1].click("Show the best")
-  release_and_skip(tabs[1])
-  repeat(tabs[0], "BA")
-  release_and_skip(tabs[0])
-  expect tabs.all(says_unsaved)
-  clear_list(tabs[each(0, 1)])
-  for tab in tabs {
-    expect starred(tab) == ["Zigzag", "Ripsaw"] and not says_unsaved(tab)
-  }
-
-  next = next_visit(tabs)
-  expect starred(next) == ["Zigzag", "Ripsaw"] and board_shown(next) == "17-71_BABABABABABAB_0"
-  next.click("Ripsaw beaten")
-  expect board_shown(next) == "1338-7155_ABABABABABABA_-1"
-}
-
-test "a clearing saves a tab's stacks, though another tab has saved one meanwhile" {
-  set_time_limit(180s)
-  earlier = open_tab("/")
-  earlier.click("All B")
-  earlier.close()
-  fill_storage()
-  (first, second) = (open_tab("/"), open_tab("/"))
-  first.click("Ripsaw")
-  first.click("All B")
-  second.click("All A")
-  expect says_unsaved(first) and not says_unsaved(second)
-  clear_list(second)
-  expect not says_unsaved(first) and not says_unsaved(second)
-  first.click("Misfits")
-  repeat(first, "BBA")
-  next = next_visit([first, second])
-  expect board_shown(next) == "17-71_AAAAAAAAAAAAA_0"
-  next.click("Ripsaw")
-  expect board_shown(next) == "1338-7155_BBBBBBBBBBBBB_0"
-  next.click("Misfits")
-  expect board_shown(next) == "1557-55417_BBABBABBABBAB_0"
-}
-
-test "two challenges with unsaved drops both stand through a clearing" {
-  set_time_limit(180s)
-  fill_storage()
-  tabs = [open_tab(bolted_zigzag), open_tab("/?challenge=18-71_xxxBxxAxxxxxB")]
-  for at in [1, 0, 0, 0] { release_and_skip(tabs[at]) }
-  expect tabs.all(says_unsaved)
-  clear_list(tabs[each(0, 1)])
-  for _ in 0..2 {
-    expect tabs.map(standing) == ["Challenge lost.", "2 drops left"]
-    for tab in tabs {
-      expect drops_listed(tab).is_empty() and not says_unsaved(tab)
-    }
-
-    for tab in tabs { tab.reload() }
-  }
-}
-
-test "two tabs' unsaved drops in one challenge all count, and the clearing tab's come first" {
-  set_time_limit(180s)
-  (clearer, outcome) = each((0, "Challenge won in 3."), (1, "Challenge won in 1."))
-  fill_storage()
-  tabs = [open_tab(bolted_zigzag), open_tab(bolted_zigzag)]
-  repeat(tabs[0], "AB")
-  wait(1s)
-  repeat(tabs[1], "BA")
-  for at in [0, 1, 0] { release_and_skip(tabs[at]) }
-  expect tabs.map(standing) == ["1 drop left", "Challenge won in 1."]
-  clear_list(tabs[clearer])
-  for tab in tabs {
-    expect standing(tab) == outcome and not says_unsaved(tab)
-    tab.reload()
-    expect standing(tab) == outcome and board_shown(tab) == "17-71_BABABAAABABAB_0"
-  }
-}
-
-test "a challenge's cleared drops are put back if another tab's are saved over them" {
-  set_time_limit(120s)
-  var race = Race(bolted_zigzag, "/?challenge=18-71_xxxBxxAxxxxxB")
-  release_and_skip(race.tabs[1])
-  race.settle(0)
-  for tab in race.tabs { tab.set_storage_full(true) }
-  for at in [1, 0, 0, 0] { release_and_skip(race.tabs[at]) }
-  for tab in race.tabs { tab.set_storage_full(false) }
-  clear_list(race.tabs[0])
-
-  // The other tab hears of the clearing before the clearer's own drops have been saved.
-  cleared = race.tabs[0].stored(:local, key) else panic("nothing was saved")
-  own = cleared.find_bytes(`,{"id":`) else panic("no drops were kept")
-  rest = cleared.find_bytes(`],"clearing_id"`) else panic("it wasn't cleared")
-  race.tabs[1].store(:local, key, cleared[..own] + cleared[rest..])
-  race.settle(1)
-  for _ in 0..2 {
-    expect race.tabs.map(standing) == ["Challenge lost.", "1 drop left"]
-    for tab in race.tabs { tab.reload() }
-  }
-}
-
-test "if nothing can be written, the list is cleared for the visit, and a challenge still stands" {
-  tab = open_tab(bolted_zigzag)
-  release_and_skip(tab)
-  tab.set_storage_full(true)
-  release_and_skip(tab)
-  clear_list(tab)
-  expect drops_listed(tab).is_empty() and standing(tab) == "1 drop left" and says_unsaved(tab)
-  release_and_skip(tab)
-  expect drops_listed(tab).map(line => line[..11]) == ["1 Challenge"]
-  expect standing(tab) == "Challenge lost."
-  tab.reload()
-  expect standing(tab) == "2 drops left"
-}
-
-test "a star, a stack, a challenge and a draft that had no room are saved by a clearing" {
-  set_time_limit(60s)
-  tabs = [open_tab("/"), open_tab("/")]
-  tab = tabs[0]
-  release_and_skip(tab)
-  tab.set_storage_full(true)
-  repeat(tab, "BA")
-  release_and_skip(tab)
-  tab.click("New challenge")
-  tab.click("Zigzag beaten")
-  tab.click("Make a pair")
-  tab.type(css(".editor.kind-a .sliders > div:first-child input"), "2")
-  tab.press("escape")
-  tab.set_storage_full(false)
-  expect says_unsaved(tab)
-  clear_list(tabs[each(0, 1)])
-  expect not says_unsaved(tab)
-  tab.visit("/")
-  expect starred(tab) == ["Zigzag"] and board_shown(tab) == "17-71_BABABABABABAB_0"
-  expect challenges_listed(tab).size == 1
-  tab.click("Make a pair")
-  expect teeth_in(tab, ".editor") == "27-71"
-}
-
-test "a star that another tab's drop has won stays, while this tab's balls fall" {
-  (tab, other) = (open_tab("/?board=17-71_BA_0"), open_tab("/?board=17-71_BA_0"))
-  tab.click("Release 500 balls")
-  release_and_skip(other)
-  clear_list(other)
-  expect tab.is_enabled("Skip") and starred(tab) == ["Zigzag"]
 }

@@ -1,3 +1,4 @@
+// Saving "Your drops", across reloads and tabs.
 import random
 import test_tabs { css, open_blank_tab, open_tab, wait }
 import ./playing {
