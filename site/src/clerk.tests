@@ -129,7 +129,7 @@ test "a tab that hasn't heard of a clearing lists its new drop, and none of its 
   expect ids(browser.saved.drops_in(challenge)) == ["old", "new"]
 }
 
-test "a tab doesn't fight for ever with an older version, which knows nothing of clearing" {
+test "a tab doesn't fight for ever with one whose page is from before there was clearing" {
   var browser = Browser {}
   stubborn = browser.act(0, :release, "old", Ledger())
   _ = browser.act(1, :clear, "clearing", stubborn)
