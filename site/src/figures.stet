@@ -1,6 +1,6 @@
 // Turns exact counts of tickets into the figures that people read.
 import ./ball { ticket_count }
-import ./drop { ball_count }
+import ./cascade { ball_count }
 
 pub fn expected_balls(tickets: Int) -> F64 { F64(tickets * ball_count) / F64(ticket_count) }
 

@@ -1,4 +1,4 @@
-import ./drop { Drop }
+import ./cascade { Cascade }
 import ./helpers { ramps, stacked, zigzag }
 import ./panel { Pair }
 
@@ -25,9 +25,9 @@ test "ten thousand balls come close to the forecast in every pocket" {
   board = stacked(ramps, each("A", "BA", "AAB"), aim: each(-2, 1))
   var landed = List.filled(pocket_count, 0)
   for seed in 0..20 {
-    var drop = Drop(board, u64(seed))
-    drop.land(500)
-    for pocket, count in drop.in_pocket { landed[pocket] += count }
+    var cascade = Cascade(board, u64(seed))
+    cascade.land(500)
+    for pocket, count in cascade.in_pocket { landed[pocket] += count }
   }
 
   for pocket, tickets in spread(board, row_count) {

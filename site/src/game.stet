@@ -9,7 +9,7 @@ import ./board { Aim, Board, Order, row_count }
 import ./bolts { Bolts, Challenge, with_panel_moved }
 import ./clerk { Clerk }
 import ./deck
-import ./drop { ball_count }
+import ./cascade { ball_count }
 import ./figures { percent }
 import ./ledger { Ledger }
 import ./offer { Refusal }
@@ -65,7 +65,7 @@ pub live board = @stall.board
 pub live bolts = @stall.puzzle.offer.bolts
 pub live challenge = @bolts.map(bolted => Challenge { pair: @board.pair, bolts: bolted })
 pub live opened = @attempts.value.opened.map(attempt => attempt.challenge)
-pub live drop = @stall.drop
+pub live cascade = @stall.cascade
 pub live rounds = @ledger.value.rounds
 pub live clearing_id = @ledger.value.clearing_id
 pub live history = @ledger.value.entries(@falling_id)
@@ -238,7 +238,7 @@ fn show(take chosen: Puzzle, take kinds: Order, column: Aim) {
 
 // `pressed_at` is the event's own time, since a long list can keep a second click waiting.
 pub fn release(pressed_at: F64) {
-  is_too_soon = @drop is not none and pressed_at < @ready_at
+  is_too_soon = @cascade is not none and pressed_at < @ready_at
   if @is_falling or is_too_soon { return }
   @stall.release(page.uuid(), Random.bytes(8).load_le64(0))
   save_drops()

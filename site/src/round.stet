@@ -3,7 +3,7 @@ import json { Json }
 import ./ball { ticket_count }
 import ./board { Board }
 import ./bolts { Bolts, Challenge }
-import ./drop { ball_count }
+import ./cascade { ball_count }
 import ./forecast { tickets_into, verdict }
 
 // The id tells apart drops that are otherwise alike, whichever tabs released them. Only a

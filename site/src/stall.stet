@@ -2,7 +2,7 @@
 // record so that its claims can tie them together, whatever the player does and in whatever order.
 import ./board { Aim, Board, Order, bin_of }
 import ./bolts { keeps_bolts, starting_board, with_bolts }
-import ./drop { Drop, ball_count }
+import ./cascade { Cascade, ball_count }
 import ./forecast { verdict }
 import ./round { Round }
 import ./shelf { Puzzle }
@@ -10,7 +10,7 @@ import ./shelf { Puzzle }
 pub type Stall {
   pub readonly puzzle: Puzzle,
   pub readonly board: Board,
-  pub readonly drop: Drop? = none,
+  pub readonly cascade: Cascade? = none,
   // The note of each release so far, which its balls' paths settle at once.
   pub readonly released: List<Round> = [],
 }
@@ -18,14 +18,14 @@ pub type Stall {
   claim @board.pair == @puzzle.offer.pair
   // Nothing moves a bolt.
   claim keeps_bolts(@board.order, @puzzle.offer.bolts)
-  // The drop on show is the latest, and fell through the board on show.
-  claim if @drop is some(drop) {
-    drop.board == @board and @released.last() is some(round) and is_note_of(round, drop)
+  // The balls on show are the latest drop's, and fell through the board on show.
+  claim if @cascade is some(cascade) {
+    cascade.board == @board and @released.last() is some(round) and is_note_of(round, cascade)
   }
 
-pub spec fn is_note_of(round: Round, drop: Drop) -> Bool {
-  round.board == drop.board
-    and round.won == drop.balls.count(ball => bin_of(ball.pocket) == :winning)
+pub spec fn is_note_of(round: Round, cascade: Cascade) -> Bool {
+  round.board == cascade.board
+    and round.won == cascade.balls.count(ball => bin_of(ball.pocket) == :winning)
 }
 
 pub fn Stall.new(take puzzle: Puzzle) -> Stall {
@@ -35,9 +35,9 @@ pub fn Stall.new(take puzzle: Puzzle) -> Stall {
 }
 
 pub fn Stall.is_falling(self) -> Bool {
-  claim result == (@drop is some(drop) and drop.landed < drop.balls.size)
+  claim result == (@cascade is some(cascade) and cascade.landed < cascade.balls.size)
 
-  @drop is some(drop) and not drop.is_over()
+  @cascade is some(cascade) and not cascade.is_over()
 }
 
 // The note of the drop that's still falling, which isn't to be shown yet.
@@ -51,12 +51,12 @@ pub fn Stall.in_air(self) -> Round? {
 // Whether the drop on show has won, on a stack that deserved to.
 pub fn Stall.has_won(self) -> Bool {
   claim result
-    == (@drop is some(drop)
-      and drop.is_over()
-      and drop.won > drop.lost
+    == (@cascade is some(cascade)
+      and cascade.is_over()
+      and cascade.won > cascade.lost
       and verdict(@board) == :wins)
 
-  @drop is some(drop) and drop.is_over() and @released[@released.size - 1].is_winner()
+  @cascade is some(cascade) and cascade.is_over() and @released[@released.size - 1].is_winner()
 }
 
 // This does nothing while balls are falling.
@@ -65,7 +65,7 @@ pub fn Stall.release(edit self, take id: Text, seed: u64) {
   claim if old @is_falling() {
     identical(self, old self)
   } else {
-    @drop?.landed == 0
+    @cascade?.landed == 0
       and @in_air() is some(round)
       and round.id == id
       and round.bolts == @puzzle.offer.bolts
@@ -73,22 +73,22 @@ pub fn Stall.release(edit self, take id: Text, seed: u64) {
   }
 
   if @is_falling() { return }
-  drop = Drop(@board, seed)
-  won = drop.balls.count(ball => bin_of(ball.pocket) == :winning)
+  cascade = Cascade(@board, seed)
+  won = cascade.balls.count(ball => bin_of(ball.pocket) == :winning)
   @released.push(Round { id, board: @board, won, bolts: @puzzle.offer.bolts })
-  @drop = drop
+  @cascade = cascade
 }
 
 // Lands balls until `count` of them are down.
 pub fn Stall.land(edit self, count: Int) {
   claim @puzzle == old @puzzle and @board == old @board and @released == old @released
-  claim match old @drop {
-    none => @drop is none
-    some(drop) =>
-      @drop?.balls == drop.balls and @drop?.landed == max(drop.landed, min(count, ball_count))
+  claim match old @cascade {
+    none => @cascade is none
+    some(cascade) => @cascade?.balls == cascade.balls
+      and @cascade?.landed == max(cascade.landed, min(count, ball_count))
   }
 
-  if edit @drop is some(drop) { drop.land(count) }
+  if edit @cascade is some(cascade) { cascade.land(count) }
 }
 
 // Only the free rows are stacked as `order` says. If this changes the board, the balls are cleared.
@@ -101,10 +101,10 @@ pub fn Stall.set_up(edit self, take puzzle: Puzzle, order: Order, aim: Aim) {
   claim if @puzzle == old @puzzle and @board == old @board {
     identical(self, old self)
   } else {
-    @drop is none
+    @cascade is none
   }
 
   board = Board { pair: puzzle.offer.pair, order: with_bolts(order, puzzle.offer.bolts), aim }
   if puzzle == @puzzle and board == @board { return }
-  (@puzzle, @board, @drop) = (puzzle, board, none)
+  (@puzzle, @board, @cascade) = (puzzle, board, none)
 }

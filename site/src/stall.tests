@@ -23,7 +23,7 @@ test "a stall agrees with a plain list of drops" (steps: Steps) {
       :release(seed) => {
         stall.release("drop {due.size + 1}", seed)
         if landed is none or landed == 500 {
-          won = Drop(board, seed).balls.count(ball => ball.pocket >= 7)
+          won = Cascade(board, seed).balls.count(ball => ball.pocket >= 7)
           due.push(Round { id: "drop {due.size + 1}", board, won, bolts: puzzle.offer.bolts })
           landed = 0
         }
@@ -51,7 +51,7 @@ test "a stall agrees with a plain list of drops" (steps: Steps) {
     }
 
     is_falling = (landed else 500) < 500
-    expect stall.board == board and stall.drop?.landed == landed
+    expect stall.board == board and stall.cascade?.landed == landed
     expect stall.is_falling() == is_falling
     expect stall.released == due
     expect stall.in_air() == if is_falling { due.last() } else { none }

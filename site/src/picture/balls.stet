@@ -1,18 +1,18 @@
 // Paints the balls that are falling, and those that have landed.
 import ../board { Board, pocket_count, row_count }
-import ../drop { Drop }
+import ../cascade { Cascade }
 import ./flight
 import ./ink { Pen, cream, disc, night }
 import ./layout { Layout, ball_radius }
 import ./pile { Scale }
 
-pub fn paint(pen: Pen, space: Layout, board: Board, drop: Drop, seconds: F64, scale: Scale) {
+pub fn paint(pen: Pen, space: Layout, board: Board, cascade: Cascade, seconds: F64, scale: Scale) {
   var piled = [0; pocket_count]
-  for index, ball in drop.balls {
+  for index, ball in cascade.balls {
     rest = scale.resting_place(space, board.column(row_count, ball.pocket), piled[ball.pocket])
     piled[ball.pocket] += 1
     hops = flight.hops_made(index, seconds)
-    if index < drop.landed {
+    if index < cascade.landed {
       disc(pen, rest, ball_radius + 0.5, night)
       disc(pen, rest, ball_radius - 0.2, cream)
     } else if hops >= 0.0 {

@@ -2,7 +2,7 @@
 // nothing here can change where it lands.
 import ../ball { Ball }
 import ../board { Board, row_count }
-import ../drop { ball_count }
+import ../cascade { ball_count }
 import ./layout { Layout, Point, chute_height }
 
 const pouring_seconds = 5.5

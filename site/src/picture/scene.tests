@@ -5,10 +5,10 @@ import ../playing { color_in, generous_color, numbers_in, release_and_skip, stin
 test "each bin's sign gives its chance, and then its count" {
   board = stacked(zigzag, "BA")
   expect Bin.all.map(bin => sign(board, bin, none)) == ["LOSE  6.2%", "WIN  93.8%"]
-  var drop = Drop(board, 1)
-  expect left_in_chute(none, 9.0) == 500 and left_in_chute(drop, 0.0) == 499
-  drop.land(500)
-  expect sign(board, :winning, drop) == "WIN  {drop.won}" and left_in_chute(drop, 0.0) == 0
+  var cascade = Cascade(board, 1)
+  expect left_in_chute(none, 9.0) == 500 and left_in_chute(cascade, 0.0) == 499
+  cascade.land(500)
+  expect sign(board, :winning, cascade) == "WIN  {cascade.won}" and left_in_chute(cascade, 0.0) == 0
 }
 
 test "the losing bin is on the left" with test_tabs {

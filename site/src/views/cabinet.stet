@@ -25,7 +25,7 @@ view Picture() {
   var width = 0.0
   var pixel_ratio = 1.0
   var is_over_panel = false
-  live in_pocket = game.drop?.in_pocket
+  live in_pocket = game.cascade?.in_pocket
 
   fn watch(element: HTMLCanvasElement) {
     @canvas = element
@@ -49,7 +49,7 @@ view Picture() {
       Layout { width: @width },
       game.board,
       game.bolts,
-      game.drop,
+      game.cascade,
       game.seconds_falling,
       game.is_forecast_hidden,
     )

@@ -16,7 +16,7 @@ pub view Pockets() {
     bin: if bin_of(pocket) == :losing { "Lose" } else { "Win" },
     tickets: @pockets[pocket],
     expected: expected_balls(@pockets[pocket]),
-    landed: game.drop.map(drop => drop.in_pocket[pocket]),
+    landed: game.cascade.map(cascade => cascade.in_pocket[pocket]),
   })
 
   live columns = [

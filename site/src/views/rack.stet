@@ -29,7 +29,7 @@ pub view Rack() {
       </div>
     }
     <div class="key" style.top="{layout.tray_floor + 5.0}px" aria-hidden="true">
-      if game.drop is not none { "Landed" }
+      if game.cascade is not none { "Landed" }
       <br/>
       if not game.is_forecast_hidden { <span>"Expected"</span> }
     </div>

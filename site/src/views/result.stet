@@ -1,6 +1,6 @@
 // The button that releases the balls, and how they did beside how they were expected to.
 import ../ball { ticket_count }
-import ../drop { ball_count }
+import ../cascade { ball_count }
 import ../figures { expected_balls, percent }
 import ../forecast { Verdict, chance, judge, verdict }
 import ../game
@@ -38,7 +38,11 @@ pub view Result() {
     } else {
       <Forecast/>
     }
-    <Split label="Landed" lost={F64(game.drop?.lost else 0)} won={F64(game.drop?.won else 0)}/>
+    <Split
+      label="Landed"
+      lost={F64(game.cascade?.lost else 0)}
+      won={F64(game.cascade?.won else 0)}
+    />
     <p class="remark" role="status">{remark(@expected)}</p>
   </section>
 }
@@ -59,8 +63,8 @@ view Forecast() {
 fn remark(forecast: Verdict?) -> Text {
   if game.is_falling { return "There they go…" }
   expected = forecast else return "You'll see it once a drop on this set-up has landed."
-  drop = game.drop else return before_drop(expected)
-  seen = judge(drop.lost, drop.won)
+  cascade = game.cascade else return before_drop(expected)
+  seen = judge(cascade.lost, cascade.won)
   if game.challenge is none {
     after_drop(expected, seen)
   } else {

@@ -1,12 +1,12 @@
-// A drop is five hundred balls that fall through one board, and the count of those that have
-// landed.
+// A cascade is the five hundred balls of one drop, with their paths through its board, and the
+// count of those that have landed.
 import random
 import ./ball { Ball, ticket_count }
 import ./board { Bin, Board, bin_of, pocket_count }
 
 pub const ball_count = 500
 
-pub type Drop {
+pub type Cascade {
   pub readonly board: Board,
   // These land in order, so the first `landed` of them are in the tray.
   pub readonly balls: List<Ball>,
@@ -27,7 +27,7 @@ pub type Drop {
   // No ball goes missing, and none is counted twice.
   claim @lost + @won == @landed and @in_pocket.sum() == @landed
 
-pub fn Drop.new(board: Board, seed: u64) -> Drop {
+pub fn Cascade.new(board: Board, seed: u64) -> Cascade {
   claim result.board == board and result.landed == 0
   claim terminates
   claim never panics except ["deep recursion"]
@@ -35,23 +35,23 @@ pub fn Drop.new(board: Board, seed: u64) -> Drop {
   var luck = random.new(seed)
   var balls = List<Ball>()
   for _ in 0..ball_count { balls.push(Ball(board, luck.below(ticket_count))) }
-  Drop { board, balls, landed: 0, in_pocket: List.filled(pocket_count, 0), lost: 0, won: 0 }
+  Cascade { board, balls, landed: 0, in_pocket: List.filled(pocket_count, 0), lost: 0, won: 0 }
 }
 
-pub fn Drop.is_over(self) -> Bool {
+pub fn Cascade.is_over(self) -> Bool {
   claim result == (@lost + @won == 500)
 
   @landed == ball_count
 }
 
-pub fn Drop.in_bin(self, bin: Bin) -> Int {
+pub fn Cascade.in_bin(self, bin: Bin) -> Int {
   claim result == @balls[..@landed].count(ball => bin_of(ball.pocket) == bin)
 
   if bin == :losing { @lost } else { @won }
 }
 
 // Lands balls until `count` of them are down, or all of them are.
-pub fn Drop.land(edit self, count: Int) {
+pub fn Cascade.land(edit self, count: Int) {
   claim @landed == max(old @landed, min(count, ball_count))
   claim identical(@balls, old @balls) and identical(@board, old @board)
   claim terminates
@@ -60,7 +60,7 @@ pub fn Drop.land(edit self, count: Int) {
   while @landed < min(count, ball_count) { @land_next() }
 }
 
-fn Drop.land_next(edit self) {
+fn Cascade.land_next(edit self) {
   require @landed < ball_count
   claim @landed == old @landed + 1 and identical(@balls, old @balls)
 
