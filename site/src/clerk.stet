@@ -1,15 +1,15 @@
 // What one tab remembers in order to keep the ledger right. Storage has no lock, so another tab may
 // overwrite this one's drop or its clearing, and either is then put back. A cleared drop never is.
 import ./ledger { Ledger }
-import ./round { Round }
+import ./drop as drop { Drop }
 
 // One that this tab made, with the id of the clearing before it.
-data Clearing { id: Text, earlier_id: Text?, round_ids: Set<Text> }
+data Clearing { id: Text, earlier_id: Text?, drop_ids: Set<Text> }
 
 pub type Clerk {
   // The latest clearing that this tab has heard of.
   pub readonly clearing_id: Text? = none,
-  // How many of this tab's releases have been filed, and how many of those have been cleared.
+  // How many of this tab's drops have been filed, and how many of those have been cleared.
   pub readonly filed_count: Size = 0,
   pub readonly cleared_count: Size = 0,
   own: Clearing? = none,
@@ -19,14 +19,14 @@ pub type Clerk {
 pub fn Clerk.new() -> Clerk { Clerk {} }
 
 pub fn Clerk.clear(edit self, edit ledger: Ledger, id: Str) {
-  claim ledger.rounds.is_empty() and @cleared_count == old @filed_count
+  claim ledger.drops.is_empty() and @cleared_count == old @filed_count
   claim ledger.clearing_id == id and @clearing_id == id
   claim @own is some(clearing)
     and clearing.earlier_id == (old ledger).clearing_id
-    and every round in (old ledger).rounds { clearing.round_ids.has(round.id) }
+    and every drop in (old ledger).drops { clearing.drop_ids.has(drop.id) }
 
-  round_ids = Set.of(ledger.rounds.map(round => round.id))
-  @own = Clearing { id, earlier_id: ledger.clearing_id, round_ids }
+  drop_ids = Set.of(ledger.drops.map(drop => drop.id))
+  @own = Clearing { id, earlier_id: ledger.clearing_id, drop_ids }
   ledger.clear(id)
   @clearing_id = id
   @cleared_count = @filed_count
@@ -48,52 +48,52 @@ fn Clerk.is_news(self, ledger: Ledger) -> Bool {
 }
 
 // Whether there's anything to file, now that another tab has saved.
-pub fn Clerk.is_behind(self, ledger: Ledger, released: [Round]) -> Bool {
+pub fn Clerk.is_behind(self, ledger: Ledger, own_drops: [Drop]) -> Bool {
   // A tab never rests while a challenge has been given one of its cleared drops back.
-  claim result or every round in released[..@cleared_count] { ledger.accounts_for(round) }
+  claim result or every drop in own_drops[..@cleared_count] { ledger.accounts_for(drop) }
 
   if @is_overwritten(ledger) or @is_news(ledger) { return true }
-  if not ledger.uncounted(released[..@cleared_count]).is_empty() { return true }
-  latest = released[@cleared_count..].last() else return false
-  not ledger.rounds.any(round => round.id == latest.id)
+  if not ledger.uncounted(own_drops[..@cleared_count]).is_empty() { return true }
+  latest = own_drops[@cleared_count..].last() else return false
+  not ledger.drops.any(drop => drop.id == latest.id)
 }
 
-// Brings the ledger up to date with all of this tab's releases so far.
-pub fn Clerk.file(edit self, edit ledger: Ledger, released: [Round]) {
-  require @filed_count <= released.size
+// Brings the ledger up to date with all of this tab's drops so far.
+pub fn Clerk.file(edit self, edit ledger: Ledger, own_drops: [Drop]) {
+  require @filed_count <= own_drops.size
 
   // Whatever was filed before another tab's clearing is cleared, and stays so.
   spec found = old ledger
   spec is_undone = old @own is some(clearing) and found.clearing_id == clearing.earlier_id
   spec is_cleared = not is_undone and found.clearing_id is some(id) and old @clearing_id != id
   claim @cleared_count == if is_cleared { old @filed_count } else { old @cleared_count }
-  claim @filed_count == released.size
+  claim @filed_count == own_drops.size
 
   // No cleared drop is put back, and this tab's clearing is made again if it was overwritten.
-  claim every round in ledger.rounds {
-    released[@cleared_count..].has(round)
-      or (found.rounds.has(round)
-        and not (is_undone and old @own is some(clearing) and clearing.round_ids.has(round.id)))
+  claim every drop in ledger.drops {
+    own_drops[@cleared_count..].has(drop)
+      or (found.drops.has(drop)
+        and not (is_undone and old @own is some(clearing) and clearing.drop_ids.has(drop.id)))
   }
 
   // Otherwise no listed drop is lost, altered or renumbered.
-  claim is_undone or every at, round in found.rounds { ledger.rounds.get(at) == round }
+  claim is_undone or every at, drop in found.drops { ledger.drops.get(at) == drop }
 
   // Every later one is listed, and none is added twice.
-  claim every round in released[@cleared_count..] {
-    1 <= ledger.times_noted(round.id) <= max(1, found.times_noted(round.id))
+  claim every drop in own_drops[@cleared_count..] {
+    1 <= ledger.times_listed(drop.id) <= max(1, found.times_listed(drop.id))
   }
 
   if @is_overwritten(ledger) {
     // This is only done once, since a tab that runs an older version would undo it without end.
-    if @own.take() is some(clearing) { ledger.clear_only(clearing.round_ids, clearing.id) }
+    if @own.take() is some(clearing) { ledger.clear_only(clearing.drop_ids, clearing.id) }
   } else if @is_news(ledger) {
     @own = none
     @clearing_id = ledger.clearing_id
     @cleared_count = @filed_count
   }
 
-  ledger.keep_cleared(released[..@cleared_count])
-  ledger.keep(released[@cleared_count..])
-  @filed_count = released.size
+  ledger.keep_cleared(own_drops[..@cleared_count])
+  ledger.keep(own_drops[@cleared_count..])
+  @filed_count = own_drops.size
 }

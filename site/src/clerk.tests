@@ -6,7 +6,7 @@ const challenge = challenge_of("17-71_xxBxxxAxxxxxB")
 type Browser {
   saved: Ledger = Ledger(),
   clerks: List<Clerk> = List.filled(3, Clerk()),
-  released: List<List<Round>> = List.filled(3, []),
+  own_drops: List<List<Drop>> = List.filled(3, []),
 }
 
 type Tab = Int where 0 <= it <= 2
@@ -17,8 +17,8 @@ fn Browser.act(edit self, tab: Tab, act: Act, id: Str, take ledger: Ledger) -> L
   match act {
     :release => {
       board = stacked(zigzag, "AAB")
-      @released[tab].push(Round { id, board, won: 0, bolts: challenge.bolts })
-      @clerks[tab].file(edit ledger, @released[tab])
+      @own_drops[tab].push(Drop { id, board, won: 0, bolts: challenge.bolts })
+      @clerks[tab].file(edit ledger, @own_drops[tab])
     }
     :clear => @clerks[tab].clear(edit ledger, id)
   }
@@ -30,15 +30,15 @@ fn Browser.act(edit self, tab: Tab, act: Act, id: Str, take ledger: Ledger) -> L
 fn Browser.settle(edit self, first: Tab) {
   for turn in 0..6 {
     tab = (first + turn) % 3
-    if @clerks[tab].is_behind(@saved, @released[tab]) {
-      @clerks[tab].file(edit @saved, @released[tab])
+    if @clerks[tab].is_behind(@saved, @own_drops[tab]) {
+      @clerks[tab].file(edit @saved, @own_drops[tab])
     }
   }
 
-  for tab in 0..3 { expect not @clerks[tab].is_behind(@saved, @released[tab]) }
+  for tab in 0..3 { expect not @clerks[tab].is_behind(@saved, @own_drops[tab]) }
 }
 
-fn ids(rounds: [Round]) -> List<Text> { rounds.map(round => round.id) }
+fn ids(drops: [Drop]) -> List<Text> { drops.map(drop => drop.id) }
 
 // A rival acts in the same instant in the next tab, and its save is the one that stays.
 data Step { tab: Tab, act: Act, rival: Act?, first_to_hear: Tab }
@@ -65,7 +65,7 @@ test "tabs list just what was released since the last clearing, even if two act 
       (:clear, none) | (_, some(:clear)) => due = []
     }
 
-    expect ids(browser.saved.rounds) == due
+    expect ids(browser.saved.drops) == due
     release_count += Int(step.act is :release) + Int(step.rival is some(:release))
     counted = ids(browser.saved.drops_in(challenge))
     expect min(3, counted.size) == min(3, release_count) and Set.of(counted).size == counted.size
@@ -86,7 +86,7 @@ test "every unsaved drop counts after a clearing, however the tabs' saves overwr
   var browser = Browser {}
   for at, drop in drops {
     bolts = challenges[Int(drop.is_other_challenge)].bolts
-    browser.released[drop.tab].push(Round {
+    browser.own_drops[drop.tab].push(Drop {
       id: "{at}",
       board: stacked(zigzag, "AAB"),
       won: 0,
@@ -94,7 +94,7 @@ test "every unsaved drop counts after a clearing, however the tabs' saves overwr
     })
 
     var refused = Ledger()
-    browser.clerks[drop.tab].file(edit refused, browser.released[drop.tab])
+    browser.clerks[drop.tab].file(edit refused, browser.own_drops[drop.tab])
   }
 
   browser.saved = browser.act(clearer, :clear, "clearing", browser.saved)
@@ -104,15 +104,15 @@ test "every unsaved drop counts after a clearing, however the tabs' saves overwr
     heard = copy browser.saved
     for turn in 1..=3 {
       tab = (winner + turn) % 3
-      if browser.clerks[tab].is_behind(heard, browser.released[tab]) or pass == 0 {
+      if browser.clerks[tab].is_behind(heard, browser.own_drops[tab]) or pass == 0 {
         browser.saved = heard
-        browser.clerks[tab].file(edit browser.saved, browser.released[tab])
+        browser.clerks[tab].file(edit browser.saved, browser.own_drops[tab])
       }
     }
   }
 
   browser.settle(0)
-  expect browser.saved.rounds.is_empty()
+  expect browser.saved.drops.is_empty()
   for at, played in challenges {
     counted = ids(browser.saved.drops_in(played))
     expect counted.size == min(3, drops.count(drop => Int(drop.is_other_challenge) == at))
@@ -125,7 +125,7 @@ test "a tab that hasn't heard of a clearing lists its new drop, and none of its 
   browser.saved = browser.act(0, :release, "old", browser.saved)
   browser.saved = browser.act(1, :clear, "clearing", browser.saved)
   browser.saved = browser.act(0, :release, "new", browser.saved)
-  expect ids(browser.saved.rounds) == ["new"]
+  expect ids(browser.saved.drops) == ["new"]
   expect ids(browser.saved.drops_in(challenge)) == ["old", "new"]
 }
 
@@ -135,6 +135,6 @@ test "a tab doesn't fight for ever with one whose page is from before there was 
   _ = browser.act(1, :clear, "clearing", stubborn)
   browser.saved = stubborn
   browser.settle(1)
-  expect browser.saved.rounds.is_empty()
+  expect browser.saved.drops.is_empty()
   expect not browser.clerks[1].is_behind(stubborn, [])
 }

@@ -17,7 +17,7 @@ import ./panel { Kind, Pair }
 import ./picture/flight
 import ./prizes
 import ./progress { Progress }
-import ./round { Round }
+import ./drop { Drop }
 import ./saving { merging }
 import ./shelf { Puzzle, is_home_made, puzzle_for, puzzle_for_challenge }
 import ./stacks { Stacks }
@@ -66,7 +66,7 @@ pub live bolts = @stall.puzzle.offer.bolts
 pub live challenge = @bolts.map(bolted => Challenge { pair: @board.pair, bolts: bolted })
 pub live opened = @attempts.value.opened.map(attempt => attempt.challenge)
 pub live cascade = @stall.cascade
-pub live rounds = @ledger.value.rounds
+pub live drops = @ledger.value.drops
 pub live clearing_id = @ledger.value.clearing_id
 pub live history = @ledger.value.entries(@falling_id)
 pub live is_falling = @stall.is_falling()
@@ -96,7 +96,7 @@ pub fn has_star(pair: Pair) -> Bool {
 task notice_shared_star {
   run while @is_falling
     and @is_star_new
-    and @history.any(it => it.round.board.pair == @board.pair and it.round.earns_star())
+    and @history.any(it => it.drop.board.pair == @board.pair and it.drop.earns_star())
 
   @is_star_new = false
 }
@@ -178,13 +178,13 @@ pub fn show_best() {
   set_up(best.order, best.aim)
 }
 
-pub fn restack(round: Round) {
-  is_offered = match round.challenge() {
+pub fn restack(drop: Drop) {
+  is_offered = match drop.challenge() {
     some(wanted) => open(wanted)
-    none => choose(round.board.pair)
+    none => choose(drop.board.pair)
   }
 
-  if is_offered { set_up(round.board.order, round.board.aim) }
+  if is_offered { set_up(drop.board.order, drop.board.aim) }
 }
 
 pub fn undo() { retrace(trail => trail.undo()) }
@@ -251,10 +251,10 @@ pub fn release(pressed_at: F64) {
 }
 
 fn save_drops() {
-  (before, released) = (@clerk, @stall.released)
+  (before, own_drops) = (@clerk, @stall.drops)
   @clerk = @ledger.change(it => {
     var after = before
-    after.file(edit it, released)
+    after.file(edit it, own_drops)
     after
   })
 
@@ -276,7 +276,7 @@ fn restore_drops() {
     }
   }
 
-  if @clerk.is_behind(@ledger.value, @stall.released) { save_drops() }
+  if @clerk.is_behind(@ledger.value, @stall.drops) { save_drops() }
 }
 
 fn is_list_saved() -> Bool { Storage.keys(:local).has(drops_key) }
@@ -291,14 +291,14 @@ pub fn clear_drops() {
 
   // This tab's unsaved drops go in the same write, so they count before any other tab's.
   var with_unsaved = copy cleared
-  with_unsaved.keep_cleared(@stall.released)
+  with_unsaved.keep_cleared(@stall.drops)
   @ledger.set(with_unsaved)
 
   // Without them, what's written is shorter than what it replaces.
   if @ledger.has_failed { @ledger.set(cleared) }
 
   // A full browser may refuse even that. Removing the list mustn't give a challenge its drops back.
-  if @ledger.has_failed and cleared.spent.rounds.is_empty() {
+  if @ledger.has_failed and cleared.spent.drops.is_empty() {
     _ = Storage.set(:local, drops_key, none)
     @ledger.set(cleared)
   }
@@ -321,9 +321,9 @@ task save_again {
   prizes.save_again()
 }
 
-fn reward(round: Round) {
-  @is_star_new = round.earns_star() and not prizes.has_beaten(round.board.pair)
-  if round.earns_star() { prizes.award(round) }
+fn reward(drop: Drop) {
+  @is_star_new = drop.earns_star() and not prizes.has_beaten(drop.board.pair)
+  if drop.earns_star() { prizes.award(drop) }
 }
 
 pub fn land_all() { @stall.land(ball_count) }

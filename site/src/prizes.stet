@@ -2,7 +2,7 @@
 import json { Json }
 import storage
 import ./panel { Pair }
-import ./round { Round }
+import ./drop { Drop }
 import ./saving { Merged, merging }
 
 data Prizes { beaten: List<Text> = [] }
@@ -25,10 +25,10 @@ live saved = merging(@slot, key)
 
 pub fn has_beaten(pair: Pair) -> Bool { @saved.value.beaten.has(pair.spelling()) }
 
-pub fn award(round: Round) {
-  proved require round.earns_star()
+pub fn award(drop: Drop) {
+  proved require drop.earns_star()
 
-  spelling = round.board.pair.spelling()
+  spelling = drop.board.pair.spelling()
   @saved.change(it => if not it.beaten.has(spelling) { it.beaten.push(spelling) })
 }
 

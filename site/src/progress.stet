@@ -3,7 +3,7 @@
 import ./board { Board }
 import ./bolts { Challenge, keeps_bolts }
 import ./ledger { Entry, Ledger }
-import ./round { Round }
+import ./drop { Drop }
 import ./spent { first_three }
 
 pub const drops_allowed = 3
@@ -11,12 +11,12 @@ pub const drops_allowed = 3
 pub type Outcome = won(drop_number: Int) | lost
 
 // A challenge's drops in the order of their release, and the one that's still falling in this tab.
-pub data Progress { challenge: Challenge, drops: List<Round>, falling_id: Text? }
+pub data Progress { challenge: Challenge, drops: List<Drop>, falling_id: Text? }
 
 pub fn Progress.new(challenge: Challenge, ledger: Ledger, take falling_id: Text?) -> Progress {
   claim result.challenge == challenge and result.falling_id == falling_id
-  claim result.drops == (ledger.spent.rounds + ledger.rounds).filter(
-    round => round.bolts == challenge.bolts and round.board.pair == challenge.pair
+  claim result.drops == (ledger.spent.drops + ledger.drops).filter(
+    drop => drop.bolts == challenge.bolts and drop.board.pair == challenge.pair
   )
 
   Progress { challenge, drops: ledger.drops_in(challenge), falling_id }
@@ -44,9 +44,9 @@ pub fn Progress.outcome(self) -> Outcome? {
   }
 
   for at in 0..drops_allowed {
-    round = try @drops.get(at)
-    if round.id == @falling_id { return none }
-    if round.is_winner() { return :won(at + 1) }
+    drop = try @drops.get(at)
+    if drop.id == @falling_id { return none }
+    if drop.is_winner() { return :won(at + 1) }
   }
 
   :lost
@@ -55,8 +55,8 @@ pub fn Progress.outcome(self) -> Outcome? {
 // Whatever is dropped later, and whichever of those is falling.
 pub proof fn later_drops_undo_nothing(earlier: Progress, later: Progress) {
   require later.drops.size >= earlier.drops.size
-  require every at, round in earlier.drops {
-    later.drops[at] == round and (round.id != later.falling_id or round.id == earlier.falling_id)
+  require every at, drop in earlier.drops {
+    later.drops[at] == drop and (drop.id != later.falling_id or drop.id == earlier.falling_id)
   }
 
   claim later.drops_left() <= earlier.drops_left()
@@ -75,29 +75,29 @@ pub proof fn only_the_first_three_count(earlier: Progress, later: Progress) {
 pub fn Progress.spent(self) -> List<Entry> {
   claim every entry in result {
     entry.number <= 3
-      and @drops.get(entry.number - 1) == entry.round
-      and entry.round.id != @falling_id
+      and @drops.get(entry.number - 1) == entry.drop
+      and entry.drop.id != @falling_id
   }
 
   counted = if @outcome() is some(:won(number)) { number } else { min(@drops.size, drops_allowed) }
-  numbered = List.filled_by(counted, at => Entry { number: at + 1, round: @drops[at] })
-  numbered.filter(entry => entry.round.id != @falling_id)
+  numbered = List.filled_by(counted, at => Entry { number: at + 1, drop: @drops[at] })
+  numbered.filter(entry => entry.drop.id != @falling_id)
 }
 
 // Whether this board's forecast has to be kept from the player.
 pub fn Progress.hides(self, board: Board) -> Bool {
   spec is_set_up = board.pair == @challenge.pair and keeps_bolts(board.order, @challenge.bolts)
-  spec is_seen = any round in @drops { round.board == board and round.id != @falling_id }
+  spec is_seen = any drop in @drops { drop.board == board and drop.id != @falling_id }
   claim result == (is_set_up and @outcome() is none and not is_seen)
 
   // Nothing can be learned for free, or by a drop that hasn't landed.
-  claim if is_set_up and every round in @drops { round.id == @falling_id } { result }
+  claim if is_set_up and every drop in @drops { drop.id == @falling_id } { result }
 
   if board.pair != @challenge.pair or not keeps_bolts(board.order, copy @challenge.bolts) {
     return false
   }
 
-  if @drops.any(round => round.board == board and round.id != @falling_id) { return false }
+  if @drops.any(drop => drop.board == board and drop.id != @falling_id) { return false }
   @outcome() is none
 }
 

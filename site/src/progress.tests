@@ -10,12 +10,12 @@ import ./racing { Race }
 
 // Each letter is a drop: w wins, l loses, u is unlucky, k is lucky, o is ordinary play's and n is
 // another challenge's. A capital is still falling.
-fn after(drops: Str) -> Progress {
+fn after(letters: Str) -> Progress {
   challenge = challenge_of("17-71_xxBxxxAxxxxxB")
-  var rounds = List<Round>(), falling_id: Text? = none
-  for at, letter in drops.lower_ascii().bytes {
-    if letter != drops[at] { falling_id = "{at}" }
-    rounds.push(Round {
+  var drops = List<Drop>(), falling_id: Text? = none
+  for at, letter in letters.lower_ascii().bytes {
+    if letter != letters[at] { falling_id = "{at}" }
+    drops.push(Drop {
       id: "{at}",
       board: stacked(zigzag, if letter is 'l' | 'k' { "AABAAAAAAAAAB" } else { "BABABAAABABAB" }),
       won: if letter is 'l' | 'u' { 250 } else { 251 },
@@ -28,7 +28,7 @@ fn after(drops: Str) -> Progress {
   }
 
   var ledger = Ledger()
-  ledger.keep(rounds)
+  ledger.keep(drops)
   Progress(challenge, ledger, falling_id)
 }
 

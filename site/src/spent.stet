@@ -3,9 +3,9 @@ import json { Json }
 import ./bolts { Challenge }
 import ./link
 import ./progress { drops_allowed }
-import ./round { Round }
+import ./drop { Drop }
 
-pub type Spent { pub readonly rounds: List<Round> = [] }
+pub type Spent { pub readonly drops: List<Drop> = [] }
 
 // These are saved as links spell them. So clearing always shortens what's saved, and works when
 // storage is full, even if every drop still counts.
@@ -13,76 +13,76 @@ pub data Brief { id: Text, challenge: Text?, board: Text, won: Int }
 pub Brief is Json
 
 pub Spent is StandIn {
-  fn stand_in(self) -> List<Brief> { @rounds.map(brief_of) }
+  fn stand_in(self) -> List<Brief> { @drops.map(brief_of) }
 
   fn from_stand_in(take briefs: List<Brief>) -> Spent? {
-    var rounds = List<Round>()
-    for brief in briefs { rounds.push(try round_of(brief)) }
-    Spent { rounds }
+    var drops = List<Drop>()
+    for brief in briefs { drops.push(try drop_of(brief)) }
+    Spent { drops }
   }
 }
 
-fn brief_of(round: Round) -> Brief {
-  challenge = round.challenge().map(link.write_challenge)
-  Brief { id: round.id, challenge, board: link.write(round.board), won: round.won }
+fn brief_of(drop: Drop) -> Brief {
+  challenge = drop.challenge().map(link.write_challenge)
+  Brief { id: drop.id, challenge, board: link.write(drop.board), won: drop.won }
 }
 
-fn round_of(brief: Brief) -> Round? {
+fn drop_of(brief: Brief) -> Drop? {
   challenge = try link.parse_challenge(try brief.challenge)
-  Round { id: brief.id, board: try link.parse(brief.board), won: brief.won, bolts: challenge.bolts }
+  Drop { id: brief.id, board: try link.parse(brief.board), won: brief.won, bolts: challenge.bolts }
 }
 
 pub fn Spent.new() -> Spent { Spent {} }
 
-pub spec fn first_three(drops: [Round]) -> [Round] { drops[..min(3, drops.size)] }
+pub spec fn first_three(drops: [Drop]) -> [Drop] { drops[..min(3, drops.size)] }
 
-pub spec fn among(rounds: [Round], challenge: Challenge) -> [Round] {
-  rounds.filter(round => round.challenge() == challenge)
+pub spec fn among(drops: [Drop], challenge: Challenge) -> [Drop] {
+  drops.filter(drop => drop.challenge() == challenge)
 }
 
-pub fn Spent.has_room_for(self, cleared: Round) -> Bool {
-  claim result == (cleared.challenge() is some(challenge) and among(@rounds, challenge).size < 3)
+pub fn Spent.has_room_for(self, cleared: Drop) -> Bool {
+  claim result == (cleared.challenge() is some(challenge) and among(@drops, challenge).size < 3)
 
   challenge = cleared.challenge() else return false
-  @rounds.count(round => round.challenge() == challenge) < drops_allowed
+  @drops.count(drop => drop.challenge() == challenge) < drops_allowed
 }
 
 // Keeps those of these drops that count, which are taken to be later than any that are here.
-pub fn Spent.add(edit self, cleared: [Round]) {
+pub fn Spent.add(edit self, cleared: [Drop]) {
   claim every challenge: Challenge {
-    first_three(among(@rounds, challenge))
-      == first_three(among(old @rounds, challenge) + among(cleared, challenge))
+    first_three(among(@drops, challenge))
+      == first_three(among(old @drops, challenge) + among(cleared, challenge))
   }
 
   // None that was here is lost, and none is left out while its challenge has room.
-  claim every round in old @rounds { @rounds.has(round) }
-  claim every round in cleared { @rounds.has(round) or not @has_room_for(round) }
+  claim every drop in old @drops { @drops.has(drop) }
+  claim every drop in cleared { @drops.has(drop) or not @has_room_for(drop) }
 
   var counts = Map<Challenge, Int>()
-  for done, round in @rounds {
+  for done, drop in @drops {
     invariant every challenge: Challenge {
-      (counts.get(challenge) else 0) == among(@rounds[..done], challenge).size
+      (counts.get(challenge) else 0) == among(@drops[..done], challenge).size
     }
 
-    counts.get_or_insert(round.challenge() else continue, 0) += 1
+    counts.get_or_insert(drop.challenge() else continue, 0) += 1
   }
 
-  for done, round in cleared {
+  for done, drop in cleared {
     invariant every challenge: Challenge {
-      (counts.get(challenge) else 0) == among(@rounds, challenge).size
+      (counts.get(challenge) else 0) == among(@drops, challenge).size
     }
 
     invariant every challenge: Challenge {
-      first_three(among(@rounds, challenge))
-        == first_three(among(old @rounds, challenge) + among(cleared[..done], challenge))
+      first_three(among(@drops, challenge))
+        == first_three(among(old @drops, challenge) + among(cleared[..done], challenge))
     }
 
-    invariant every kept in old @rounds { @rounds.has(kept) }
-    invariant every seen in cleared[..done] { @rounds.has(seen) or not @has_room_for(seen) }
+    invariant every kept in old @drops { @drops.has(kept) }
+    invariant every seen in cleared[..done] { @drops.has(seen) or not @has_room_for(seen) }
 
-    edit count = counts.get_or_insert(round.challenge() else continue, 0)
+    edit count = counts.get_or_insert(drop.challenge() else continue, 0)
     if count >= drops_allowed { continue }
     count += 1
-    @rounds.push(round)
+    @drops.push(drop)
   }
 }

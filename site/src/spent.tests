@@ -12,9 +12,9 @@ type Step = release(place: Place, is_winner: Bool) | clear
 type Steps = List<Step> where it.size <= 24
 
 // The fourth place is ordinary play.
-fn round_in(place: Place, is_winner: Bool, take id: Text) -> Round {
+fn drop_in(place: Place, is_winner: Bool, take id: Text) -> Drop {
   challenge = challenges[place % 3]
-  Round {
+  Drop {
     id,
     board: stacked(challenge.pair, "BABABAAABABAB"),
     won: if is_winner { 440 } else { 250 },
@@ -23,11 +23,11 @@ fn round_in(place: Place, is_winner: Bool, take id: Text) -> Round {
 }
 
 test "each challenge stands as if the list had never been cleared" (steps: Steps) {
-  var ledger = Ledger(), uncleared = Ledger(), listed = List<Round>()
+  var ledger = Ledger(), uncleared = Ledger(), listed = List<Drop>()
   for at, step in steps {
     match step {
       :release(place, is_winner) => {
-        listed.push(round_in(place, is_winner, "{at}"))
+        listed.push(drop_in(place, is_winner, "{at}"))
         ledger.keep(listed)
         uncleared.keep(listed)
       }
@@ -37,7 +37,7 @@ test "each challenge stands as if the list had never been cleared" (steps: Steps
       }
     }
 
-    expect ledger.rounds == listed and ledger.spent.rounds.size <= 9
+    expect ledger.drops == listed and ledger.spent.drops.size <= 9
     for challenge in challenges {
       (got, due) = (Progress(challenge, ledger, "2"), Progress(challenge, uncleared, "2"))
       expect got.in_words() == due.in_words() and got.spent() == due.spent()
@@ -45,17 +45,17 @@ test "each challenge stands as if the list had never been cleared" (steps: Steps
   }
 }
 
-test "a cleared drop that still counts is read back as it was" (round: Round) {
+test "a cleared drop that still counts is read back as it was" (drop: Drop) {
   var ledger = Ledger()
-  ledger.keep([round])
+  ledger.keep([drop])
   ledger.clear("first")
-  expect ledger.spent.rounds == if round.bolts is none { [] } else { [round] }
+  expect ledger.spent.drops == if drop.bolts is none { [] } else { [drop] }
   expect json.decode<Ledger>(json.encode(ledger)) == ledger
 }
 
 test "clearing shortens even a list of one drop, that has never been cleared" {
-  round = round_in(each(0, 3), true, "")
-  text = list_of([json.encode(round)])
+  drop = drop_in(each(0, 3), true, "")
+  text = list_of([json.encode(drop)])
   var ledger = json.decode<Ledger>(text)
   ledger.clear("c".repeat(36))
   expect json.encode(ledger).size < text.size

@@ -17,14 +17,14 @@ const bolted_on_top = puzzle_for_challenge(challenge_of("17-71_Axxxxxxxxxxxx"))
 test "a stall agrees with a plain list of drops" (steps: Steps) {
   var stall = Stall(puzzles[0])
   var puzzle = puzzles[0], board = stacked(puzzles[0].offer.pair, "A")
-  var due = List<Round>(), landed: Int? = none
+  var due = List<Drop>(), landed: Int? = none
   for step in steps {
     match step {
       :release(seed) => {
         stall.release("drop {due.size + 1}", seed)
         if landed is none or landed == 500 {
           won = Cascade(board, seed).balls.count(ball => ball.pocket >= 7)
-          due.push(Round { id: "drop {due.size + 1}", board, won, bolts: puzzle.offer.bolts })
+          due.push(Drop { id: "drop {due.size + 1}", board, won, bolts: puzzle.offer.bolts })
           landed = 0
         }
       }
@@ -53,7 +53,7 @@ test "a stall agrees with a plain list of drops" (steps: Steps) {
     is_falling = (landed else 500) < 500
     expect stall.board == board and stall.cascade?.landed == landed
     expect stall.is_falling() == is_falling
-    expect stall.released == due
+    expect stall.drops == due
     expect stall.in_air() == if is_falling { due.last() } else { none }
   }
 }

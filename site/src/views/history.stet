@@ -6,7 +6,7 @@ import ../figures { column_words, expected_balls }
 import ../forecast { chance }
 import ../game
 import ../link
-import ../round { Round }
+import ../drop { Drop }
 import ../shelf { is_home_made, name_of }
 import ./clearing { ClearButton }
 
@@ -16,11 +16,11 @@ Line is fields.Fields
 pub view History() {
   live lines = game.history.map(entry => Line {
     number: entry.number,
-    pair: played_in(entry.round),
-    order: spell(entry.round.board.order),
-    aim: entry.round.board.aim,
-    won: entry.round.won,
-    expected: expected_of(entry.round.board),
+    pair: played_in(entry.drop),
+    order: spell(entry.drop.board.order),
+    aim: entry.drop.board.aim,
+    won: entry.drop.won,
+    expected: expected_of(entry.drop.board),
   })
 
   live columns = [
@@ -40,16 +40,16 @@ pub view History() {
     empty="Release some balls, and they'll be noted here."
   >
     view cell(line, field) {
-      round = game.rounds[line.number - 1]
+      drop = game.drops[line.number - 1]
       match field {
         "number" | "pair" | "won" => "{@table.cell_text(line, field)}"
-        "order" => <Letters order={round.board.order}/>
+        "order" => <Letters order={drop.board.order}/>
         "aim" => "{column_words(line.aim)}"
         "expected" => "{line.expected.map(balls => balls.to_fixed(1)) else "hidden"}"
         else => <button
           class="small"
           aria-label="Restack drop {line.number}"
-          on.click={restack(round)}
+          on.click={restack(drop)}
         >
           "Restack"
         </button>
@@ -71,16 +71,16 @@ fn expected_of(board: Board) -> F64? {
   if game.hides(board) { none } else { expected_balls(chance(board, :winning)) }
 }
 
-fn played_in(round: Round) -> Text {
-  pair = round.board.pair
-  if round.bolts is some(bolts) {
+fn played_in(drop: Drop) -> Text {
+  pair = drop.board.pair
+  if drop.bolts is some(bolts) {
     return "Challenge, {pair.spelling()} {link.spell_bolts(bolts)}"
   }
 
   if is_home_made(pair) { "{name_of(pair)}, {pair.spelling()}" } else { name_of(pair) }
 }
 
-fn restack(round: Round) {
-  game.restack(round)
+fn restack(drop: Drop) {
+  game.restack(drop)
   Window.scroll_into_view("cabinet")
 }

@@ -27,10 +27,10 @@ pub view Standing() {
     if not spent.is_empty() {
       <ol>
         for entry in spent key entry.number {
-          board = entry.round.board
+          board = entry.drop.board
           <li value={entry.number}>
             <Letters order={board.order}/> " {column_words(board.aim)}: "
-            "{entry.round.won} won, {percent(chance(board, :winning), ticket_count)} chance"
+            "{entry.drop.won} won, {percent(chance(board, :winning), ticket_count)} chance"
           </li>
         }
       </ol>

@@ -1,7 +1,7 @@
 import ./helpers { stacked, zigzag }
 import ./panel { Pair }
 
-fn earns_star(board: Board, won: Int) -> Bool { Round { id: "first", board, won }.earns_star() }
+fn earns_star(board: Board, won: Int) -> Bool { Drop { id: "first", board, won }.earns_star() }
 
 test "a stack that should win needs 251 balls for its star" {
   board = stacked(zigzag, "BA")
