@@ -6,6 +6,9 @@ import ./panel { Kind, Pair }
 
 pub const most_bolts = 6
 
+// How many drops a player has to win a challenge.
+pub const drops_allowed = 3
+
 // The panel that each row is bolted to, from the top down. A free row has none.
 pub type Bolts = List<Kind?>
   where it.size == row_count and 1 <= it.count(bolt => bolt is not none) <= most_bolts

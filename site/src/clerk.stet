@@ -1,7 +1,7 @@
 // What one tab remembers in order to keep the ledger right. Storage has no lock, so another tab may
 // overwrite this one's drop or its clearing, and either is then put back. A cleared drop never is.
+import ./drop { Drop }
 import ./ledger { Ledger }
-import ./drop as drop { Drop }
 
 // One that this tab made, with the id of the clearing before it.
 data Clearing { id: Text, earlier_id: Text?, drop_ids: Set<Text> }
@@ -93,7 +93,7 @@ pub fn Clerk.file(edit self, edit ledger: Ledger, own_drops: [Drop]) {
     @cleared_count = @filed_count
   }
 
-  ledger.keep_cleared(own_drops[..@cleared_count])
-  ledger.keep(own_drops[@cleared_count..])
+  ledger.count_cleared(own_drops[..@cleared_count])
+  ledger.add_missing(own_drops[@cleared_count..])
   @filed_count = own_drops.size
 }

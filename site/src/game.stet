@@ -7,9 +7,10 @@ import ./attempts { Attempts }
 import ./ball { ticket_count }
 import ./board { Aim, Board, Order, row_count }
 import ./bolts { Bolts, Challenge, with_panel_moved }
+import ./cascade { ball_count }
 import ./clerk { Clerk }
 import ./deck
-import ./cascade { ball_count }
+import ./drop { Drop }
 import ./figures { percent }
 import ./ledger { Ledger }
 import ./offer { Refusal }
@@ -17,7 +18,6 @@ import ./panel { Kind, Pair }
 import ./picture/flight
 import ./prizes
 import ./progress { Progress }
-import ./drop { Drop }
 import ./saving { merging }
 import ./shelf { Puzzle, is_home_made, puzzle_for, puzzle_for_challenge }
 import ./stacks { Stacks }
@@ -291,14 +291,14 @@ pub fn clear_drops() {
 
   // This tab's unsaved drops go in the same write, so they count before any other tab's.
   var with_unsaved = copy cleared
-  with_unsaved.keep_cleared(@stall.drops)
+  with_unsaved.count_cleared(@stall.drops)
   @ledger.set(with_unsaved)
 
   // Without them, what's written is shorter than what it replaces.
   if @ledger.has_failed { @ledger.set(cleared) }
 
   // A full browser may refuse even that. Removing the list mustn't give a challenge its drops back.
-  if @ledger.has_failed and cleared.spent.drops.is_empty() {
+  if @ledger.has_failed and cleared.cleared.drops.is_empty() {
     _ = Storage.set(:local, drops_key, none)
     @ledger.set(cleared)
   }

@@ -2,18 +2,18 @@
 // drop's number is its place here, and drops are added at the end, so no number is shared.
 import json { Json }
 import ./bolts { Challenge }
+import ./cleared { ClearedDrops, among, first_three }
 import ./drop { Drop }
-import ./spent { Spent, among, first_three }
 
 // Anyone can change what's saved, so these drops' pairs haven't been inspected.
 pub type Ledger {
   pub readonly drops: List<Drop> = [],
-  pub readonly spent: Spent = Spent(),
+  pub readonly cleared: ClearedDrops = ClearedDrops(),
   // The latest clearing's, by which a tab tells a cleared drop from one that was overwritten.
   pub readonly clearing_id: Text? = none,
 }
 
-pub Ledger is Json { drops as "rounds" }
+pub Ledger is Json { drops as "rounds", cleared as "spent" }
 
 pub data Entry { number: Int, drop: Drop }
 
@@ -22,17 +22,17 @@ pub fn Ledger.new() -> Ledger { Ledger {} }
 pub spec fn Ledger.times_listed(self, id: Str) -> Int { @drops.count(drop => drop.id == id) }
 
 // Whether a cleared drop has been counted in its challenge, or is too late to count.
-pub spec fn Ledger.accounts_for(self, cleared: Drop) -> Bool {
-  challenge = cleared.challenge() else return true
-  is_here = any drop in @spent.drops + @drops { drop.id == cleared.id }
-  is_here or among(@spent.drops, challenge).size >= 3
+pub spec fn Ledger.accounts_for(self, drop: Drop) -> Bool {
+  challenge = drop.challenge() else return true
+  is_here = any other in @cleared.drops + @drops { other.id == drop.id }
+  is_here or among(@cleared.drops, challenge).size >= 3
 }
 
 // Adds those of a tab's drops that aren't here yet.
-pub fn Ledger.keep(edit self, own_drops: [Drop]) {
+pub fn Ledger.add_missing(edit self, own_drops: [Drop]) {
   spec earlier = old @drops
 
-  claim @spent == old @spent and @clearing_id == old @clearing_id
+  claim @cleared == old @cleared and @clearing_id == old @clearing_id
 
   // No earlier drop is lost, altered or renumbered.
   claim @drops.size >= earlier.size and every at, drop in earlier { @drops[at] == drop }
@@ -67,7 +67,7 @@ pub fn Ledger.clear(edit self, take id: Text) {
     first_three(@drops_in(challenge)) == first_three((old self).drops_in(challenge))
   }
 
-  @spent.add(@drops)
+  @cleared.add(@drops)
   @drops = []
   @clearing_id = id
 }
@@ -77,33 +77,33 @@ pub fn Ledger.clear_only(edit self, drop_ids: Set<Text>, take id: Text) {
   claim @drops == (old @drops).filter(drop => not drop_ids.has(drop.id))
   claim @clearing_id == id
 
-  @spent.add(@drops.filter(drop => drop_ids.has(drop.id)))
+  @cleared.add(@drops.filter(drop => drop_ids.has(drop.id)))
   @drops = @drops.filter(drop => not drop_ids.has(drop.id))
   @clearing_id = id
 }
 
 // A tab's drop still counts in its challenge if it was cleared before it could be saved.
-pub fn Ledger.keep_cleared(edit self, cleared: [Drop]) {
+pub fn Ledger.count_cleared(edit self, own_cleared: [Drop]) {
   claim @drops == old @drops and @clearing_id == old @clearing_id
-  claim every drop in cleared { @accounts_for(drop) }
+  claim every drop in own_cleared { @accounts_for(drop) }
 
-  @spent.add(@uncounted(cleared))
+  @cleared.add(@uncounted(own_cleared))
 }
 
 // Those of a tab's cleared drops that should count in their challenges, but aren't here.
-pub fn Ledger.uncounted(self, cleared: [Drop]) -> List<Drop> {
-  claim every drop in cleared { result.has(drop) or @accounts_for(drop) }
-  claim every drop in result { cleared.has(drop) and not @accounts_for(drop) }
+pub fn Ledger.uncounted(self, own_cleared: [Drop]) -> List<Drop> {
+  claim every drop in own_cleared { result.has(drop) or @accounts_for(drop) }
+  claim every drop in result { own_cleared.has(drop) and not @accounts_for(drop) }
 
-  in_challenges = cleared.filter(drop => drop.bolts is not none)
+  in_challenges = own_cleared.filter(drop => drop.bolts is not none)
   if in_challenges.is_empty() { return [] }
-  ids = Set.of(@spent.drops.map(drop => drop.id) + @drops.map(drop => drop.id))
-  in_challenges.filter(drop => not ids.has(drop.id) and @spent.has_room_for(drop))
+  ids = Set.of(@cleared.drops.map(drop => drop.id) + @drops.map(drop => drop.id))
+  in_challenges.filter(drop => not ids.has(drop.id) and @cleared.has_room_for(drop))
 }
 
 // A challenge's drops in the order of their release, with the cleared ones that still count.
 pub fn Ledger.drops_in(self, challenge: Challenge) -> List<Drop> {
-  @spent.drops.filter(drop => drop.challenge() == challenge)
+  @cleared.drops.filter(drop => drop.challenge() == challenge)
     + @drops.filter(drop => drop.challenge() == challenge)
 }
 

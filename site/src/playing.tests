@@ -116,7 +116,7 @@ pub fn starred(tab: BrowserTab) -> List<Text> {
 // How the challenge stands, in the words that stand out.
 pub fn standing(tab: BrowserTab) -> Text { tab.texts(css(".standing p b")).join("") }
 
-pub fn spent_listed(tab: BrowserTab) -> List<Text> { tab.texts(css(".standing li")) }
+pub fn challenge_drops_listed(tab: BrowserTab) -> List<Text> { tab.texts(css(".standing li")) }
 
 pub fn chance_shown(tab: BrowserTab) -> Text { tab.texts(css(".chance b")).join("") }
 

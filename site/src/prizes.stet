@@ -1,8 +1,8 @@
 // The pairs that the player has beaten, which the browser remembers.
 import json { Json }
 import storage
-import ./panel { Pair }
 import ./drop { Drop }
+import ./panel { Pair }
 import ./saving { Merged, merging }
 
 data Prizes { beaten: List<Text> = [] }

@@ -1,12 +1,10 @@
 // How a challenge stands. It's worked out from the ledger, which never loses a drop that counts, so
 // there's no count of drops for anything to put back.
 import ./board { Board }
-import ./bolts { Challenge, keeps_bolts }
-import ./ledger { Entry, Ledger }
+import ./bolts { Challenge, drops_allowed, keeps_bolts }
+import ./cleared { first_three }
 import ./drop { Drop }
-import ./spent { first_three }
-
-pub const drops_allowed = 3
+import ./ledger { Entry, Ledger }
 
 pub type Outcome = won(drop_number: Int) | lost
 
@@ -15,7 +13,7 @@ pub data Progress { challenge: Challenge, drops: List<Drop>, falling_id: Text? }
 
 pub fn Progress.new(challenge: Challenge, ledger: Ledger, take falling_id: Text?) -> Progress {
   claim result.challenge == challenge and result.falling_id == falling_id
-  claim result.drops == (ledger.spent.drops + ledger.drops).filter(
+  claim result.drops == (ledger.cleared.drops + ledger.drops).filter(
     drop => drop.bolts == challenge.bolts and drop.board.pair == challenge.pair
   )
 
@@ -72,7 +70,7 @@ pub proof fn only_the_first_three_count(earlier: Progress, later: Progress) {
 }
 
 // The drops that counted and have landed, numbered within the challenge.
-pub fn Progress.spent(self) -> List<Entry> {
+pub fn Progress.landed_drops(self) -> List<Entry> {
   claim every entry in result {
     entry.number <= 3
       and @drops.get(entry.number - 1) == entry.drop

@@ -2,9 +2,9 @@ import random
 import test_tabs { css, open_tab, wait }
 import ./helpers { challenge_of, stacked, zigzag }
 import ./playing {
-  board_shown, bolted_zigzag, challenges_listed, chance_shown, clear_list, drop_and_count,
-  drops_listed, landed, order_shown, release_and_skip, repeat, says_unsaved, spent_listed, standing,
-  starred,
+  board_shown, bolted_zigzag, challenge_drops_listed, challenges_listed, chance_shown, clear_list,
+  drop_and_count, drops_listed, landed, order_shown, release_and_skip, repeat, says_unsaved,
+  standing, starred,
 }
 import ./racing { Race }
 
@@ -28,12 +28,12 @@ fn after(letters: Str) -> Progress {
   }
 
   var ledger = Ledger()
-  ledger.keep(drops)
+  ledger.add_missing(drops)
   Progress(challenge, ledger, falling_id)
 }
 
 test "the first three drops decide, once they've landed" {
-  (drops, words, spent) = each(
+  (drops, words, numbers) = each(
     ("", "3 drops left", ""),
     ("on", "3 drops left", ""),
     ("W", "2 drops left", ""),
@@ -48,7 +48,7 @@ test "the first three drops decide, once they've landed" {
     ("lllW", "lost", "123"),
   )
   expect after(drops).in_words() == words
-  expect after(drops).spent().map(entry => "{entry.number}").join("") == spent
+  expect after(drops).landed_drops().map(entry => "{entry.number}").join("") == numbers
 }
 
 test "a challenge is won at the last ball, and its pair gets nothing from it" with test_tabs {
@@ -59,12 +59,14 @@ test "a challenge is won at the last ball, and its pair gets nothing from it" wi
   expect standing(tab) == "3 drops left"
   tab.click("Release 500 balls")
   wait(7500ms)
-  expect landed(tab).1 > 250 and standing(tab) == "2 drops left" and spent_listed(tab).is_empty()
+  expect landed(tab).1 > 250
+    and standing(tab) == "2 drops left"
+    and challenge_drops_listed(tab).is_empty()
   expect tab.is_disabled("Take a hint") and tab.is_disabled("Show the best")
   expect not tab.screen().contains("81.5%") and not tab.screen().contains("407.7")
   wait(1s)
   expect standing(tab) == "Challenge won in 1." and tab.count(css(".confetti")) == 1
-  expect spent_listed(tab) == ["ABBBABABABABB 1 right: {landed(tab).1} won, 81.5% chance"]
+  expect challenge_drops_listed(tab) == ["ABBBABABABABB 1 right: {landed(tab).1} won, 81.5% chance"]
   expect chance_shown(tab) == "81.5%" and tab.has_text(css(".tally"), "407.7")
   tab.click("Show the best")
   expect board_shown(tab) == "17-71_BABABAAABABAB_0" and chance_shown(tab) == "89.0%"
@@ -89,7 +91,7 @@ test "two tabs and a reload share the three drops, and a fourth changes nothing"
   expect chance_shown(first) == "89.0%"
   release_and_skip(first)
   expect standing(first) == "Challenge lost." and first.count(css(".confetti")) == 0
-  expect drops_listed(first).size == 4 and spent_listed(first).size == 3
+  expect drops_listed(first).size == 4 and challenge_drops_listed(first).size == 3
 }
 
 test "once it's decided, hints lead to the best set-up that keeps the bolts" with test_tabs {

@@ -3,8 +3,8 @@
 import ./board { Aim, Board, Order, bin_of }
 import ./bolts { keeps_bolts, starting_board, with_bolts }
 import ./cascade { Cascade, ball_count }
-import ./forecast { verdict }
 import ./drop { Drop }
+import ./forecast { verdict }
 import ./shelf { Puzzle }
 
 pub type Stall {

@@ -2,8 +2,8 @@
 // other tabs are in clearing_for_room.tests and clearing_in_tabs.tests, one folder up.
 import test_tabs { css, open_tab, role }
 import ../playing {
-  ask_to_clear, board_shown, bolted_zigzag, challenges_listed, chance_shown, clear_list,
-  drop_on_all_a, drops_listed, landed, release_and_skip, repeat, spent_listed, standing, starred,
+  ask_to_clear, board_shown, bolted_zigzag, challenge_drops_listed, challenges_listed, chance_shown,
+  clear_list, drop_on_all_a, drops_listed, landed, release_and_skip, repeat, standing, starred,
 }
 
 with test_tabs
@@ -94,10 +94,12 @@ test "the question follows another tab's drops, and goes if that tab clears them
 test "a challenge keeps its spent drops, its forecasts and its outcome" {
   tab = open_tab(bolted_zigzag)
   for _ in 0..2 { release_and_skip(tab) }
-  spent = spent_listed(tab)
+  listed = challenge_drops_listed(tab)
   clear_list(tab)
   if each(true, false) { tab.reload() }
-  expect standing(tab) == "1 drop left" and spent_listed(tab) == spent and spent.size == 2
+  expect standing(tab) == "1 drop left"
+    and challenge_drops_listed(tab) == listed
+    and listed.size == 2
   expect chance_shown(tab) == "39.9%" and drops_listed(tab).is_empty()
   repeat(tab, "BA")
   expect chance_shown(tab) == "?"

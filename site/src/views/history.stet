@@ -2,11 +2,11 @@
 import fields
 import extra/data_table { column }
 import ../board { Board, Order, spell }
+import ../drop { Drop }
 import ../figures { column_words, expected_balls }
 import ../forecast { chance }
 import ../game
 import ../link
-import ../drop { Drop }
 import ../shelf { is_home_made, name_of }
 import ./clearing { ClearButton }
 

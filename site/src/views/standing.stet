@@ -8,7 +8,7 @@ import ./history { Letters }
 pub view Standing() {
   progress = game.standing else return
   outcome = progress.outcome()
-  spent = progress.spent()
+  landed = progress.landed_drops()
 
   <section
     class="standing"
@@ -24,9 +24,9 @@ pub view Standing() {
         }
       }
     </p>
-    if not spent.is_empty() {
+    if not landed.is_empty() {
       <ol>
-        for entry in spent key entry.number {
+        for entry in landed key entry.number {
           board = entry.drop.board
           <li value={entry.number}>
             <Letters order={board.order}/> " {column_words(board.aim)}: "

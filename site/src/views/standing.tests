@@ -1,8 +1,8 @@
 // What a challenge hides, and when it shows it.
 import test_tabs { BrowserTab, css, open_blank_tab, open_tab, role, wait }
 import ../playing {
-  bolted_zigzag, chance_shown, color_in, drops_listed, expected_color, landed, release_and_skip,
-  repeat, spent_listed, standing,
+  bolted_zigzag, challenge_drops_listed, chance_shown, color_in, drops_listed, expected_color,
+  landed, release_and_skip, repeat, standing,
 }
 
 with test_tabs
@@ -34,7 +34,7 @@ test "a set-up's forecast is hidden until a drop on it has landed" {
   release_and_skip(tab)
   expect chance_shown(tab) == "39.9%" and tab.has_text(css(".tally"), "199.3") and has_mark(tab)
   expect standing(tab) == "2 drops left"
-  expect spent_listed(tab) == ["AABAAAAAAAAAB middle: {landed(tab).1} won, 39.9% chance"]
+  expect challenge_drops_listed(tab) == ["AABAAAAAAAAAB middle: {landed(tab).1} won, 39.9% chance"]
   after = everything(tab)
   expect after.contains("Row by row") and after.contains("Exact chance")
   tab.click("Aim right")

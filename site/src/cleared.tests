@@ -28,8 +28,8 @@ test "each challenge stands as if the list had never been cleared" (steps: Steps
     match step {
       :release(place, is_winner) => {
         listed.push(drop_in(place, is_winner, "{at}"))
-        ledger.keep(listed)
-        uncleared.keep(listed)
+        ledger.add_missing(listed)
+        uncleared.add_missing(listed)
       }
       :clear => {
         listed.clear()
@@ -37,19 +37,19 @@ test "each challenge stands as if the list had never been cleared" (steps: Steps
       }
     }
 
-    expect ledger.drops == listed and ledger.spent.drops.size <= 9
+    expect ledger.drops == listed and ledger.cleared.drops.size <= 9
     for challenge in challenges {
       (got, due) = (Progress(challenge, ledger, "2"), Progress(challenge, uncleared, "2"))
-      expect got.in_words() == due.in_words() and got.spent() == due.spent()
+      expect got.in_words() == due.in_words() and got.landed_drops() == due.landed_drops()
     }
   }
 }
 
 test "a cleared drop that still counts is read back as it was" (drop: Drop) {
   var ledger = Ledger()
-  ledger.keep([drop])
+  ledger.add_missing([drop])
   ledger.clear("first")
-  expect ledger.spent.drops == if drop.bolts is none { [] } else { [drop] }
+  expect ledger.cleared.drops == if drop.bolts is none { [] } else { [drop] }
   expect json.decode<Ledger>(json.encode(ledger)) == ledger
 }
 

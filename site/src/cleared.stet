@@ -1,24 +1,23 @@
 // The cleared drops that still count, which are the first three of each challenge.
 import json { Json }
-import ./bolts { Challenge }
-import ./link
-import ./progress { drops_allowed }
+import ./bolts { Challenge, drops_allowed }
 import ./drop { Drop }
+import ./link
 
-pub type Spent { pub readonly drops: List<Drop> = [] }
+pub type ClearedDrops { pub readonly drops: List<Drop> = [] }
 
 // These are saved as links spell them. So clearing always shortens what's saved, and works when
 // storage is full, even if every drop still counts.
 pub data Brief { id: Text, challenge: Text?, board: Text, won: Int }
 pub Brief is Json
 
-pub Spent is StandIn {
+pub ClearedDrops is StandIn {
   fn stand_in(self) -> List<Brief> { @drops.map(brief_of) }
 
-  fn from_stand_in(take briefs: List<Brief>) -> Spent? {
+  fn from_stand_in(take briefs: List<Brief>) -> ClearedDrops? {
     var drops = List<Drop>()
     for brief in briefs { drops.push(try drop_of(brief)) }
-    Spent { drops }
+    ClearedDrops { drops }
   }
 }
 
@@ -32,7 +31,7 @@ fn drop_of(brief: Brief) -> Drop? {
   Drop { id: brief.id, board: try link.parse(brief.board), won: brief.won, bolts: challenge.bolts }
 }
 
-pub fn Spent.new() -> Spent { Spent {} }
+pub fn ClearedDrops.new() -> ClearedDrops { ClearedDrops {} }
 
 pub spec fn first_three(drops: [Drop]) -> [Drop] { drops[..min(3, drops.size)] }
 
@@ -40,7 +39,7 @@ pub spec fn among(drops: [Drop], challenge: Challenge) -> [Drop] {
   drops.filter(drop => drop.challenge() == challenge)
 }
 
-pub fn Spent.has_room_for(self, cleared: Drop) -> Bool {
+pub fn ClearedDrops.has_room_for(self, cleared: Drop) -> Bool {
   claim result == (cleared.challenge() is some(challenge) and among(@drops, challenge).size < 3)
 
   challenge = cleared.challenge() else return false
@@ -48,7 +47,7 @@ pub fn Spent.has_room_for(self, cleared: Drop) -> Bool {
 }
 
 // Keeps those of these drops that count, which are taken to be later than any that are here.
-pub fn Spent.add(edit self, cleared: [Drop]) {
+pub fn ClearedDrops.add(edit self, cleared: [Drop]) {
   claim every challenge: Challenge {
     first_three(among(@drops, challenge))
       == first_three(among(old @drops, challenge) + among(cleared, challenge))
