@@ -33,7 +33,7 @@ test "each challenge stands as if the list had never been cleared" (steps: Steps
       }
       :clear => {
         listed.clear()
-        ledger.clear("{at}")
+        ledger.clear(ledger.drop_ids(), "{at}")
       }
     }
 
@@ -48,7 +48,7 @@ test "each challenge stands as if the list had never been cleared" (steps: Steps
 test "a cleared drop that still counts is read back as it was" (drop: Drop) {
   var ledger = Ledger()
   ledger.add_missing([drop])
-  ledger.clear("first")
+  ledger.clear(ledger.drop_ids(), "first")
   expect ledger.cleared.drops == if drop.bolts is none { [] } else { [drop] }
   expect json.decode<Ledger>(json.encode(ledger)) == ledger
 }
@@ -57,6 +57,6 @@ test "clearing shortens even a list of one drop, that has never been cleared" {
   drop = drop_in(each(0, 3), true, "")
   text = list_of([json.encode(drop)])
   var ledger = json.decode<Ledger>(text)
-  ledger.clear("c".repeat(36))
+  ledger.clear(ledger.drop_ids(), "c".repeat(36))
   expect json.encode(ledger).size < text.size
 }

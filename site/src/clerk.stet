@@ -1,5 +1,7 @@
 // What one tab remembers in order to keep the ledger right. Storage has no lock, so another tab may
 // overwrite this one's drop or its clearing, and either is then put back. A cleared drop never is.
+import ./bolts { Challenge }
+import ./cleared { first_three }
 import ./drop { Drop }
 import ./ledger { Ledger }
 
@@ -21,13 +23,17 @@ pub fn Clerk.new() -> Clerk { Clerk {} }
 pub fn Clerk.clear(edit self, edit ledger: Ledger, id: Str) {
   claim ledger.drops.is_empty() and @cleared_count == old @filed_count
   claim ledger.clearing_id == id and @clearing_id == id
+  claim every challenge: Challenge {
+    first_three(ledger.drops_in(challenge)) == first_three((old ledger).drops_in(challenge))
+  }
+
   claim @own is some(clearing)
     and clearing.earlier_id == (old ledger).clearing_id
     and every drop in (old ledger).drops { clearing.drop_ids.has(drop.id) }
 
-  drop_ids = Set.of(ledger.drops.map(drop => drop.id))
-  @own = Clearing { id, earlier_id: ledger.clearing_id, drop_ids }
-  ledger.clear(id)
+  (drop_ids, earlier_id) = (ledger.drop_ids(), copy ledger.clearing_id)
+  ledger.clear(drop_ids, id)
+  @own = Clearing { id, earlier_id, drop_ids }
   @clearing_id = id
   @cleared_count = @filed_count
 }
@@ -85,8 +91,9 @@ pub fn Clerk.file(edit self, edit ledger: Ledger, own_drops: [Drop]) {
   }
 
   if @is_overwritten(ledger) {
-    // This is only done once, since a tab that runs an older version would undo it without end.
-    if @own.take() is some(clearing) { ledger.clear_only(clearing.drop_ids, clearing.id) }
+    // This is only done once, since a page from before there was clearing would undo it without
+    // end.
+    if @own.take() is some(clearing) { ledger.clear(clearing.drop_ids, clearing.id) }
   } else if @is_news(ledger) {
     @own = none
     @clearing_id = ledger.clearing_id

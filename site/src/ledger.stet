@@ -19,6 +19,8 @@ pub data Entry { number: Int, drop: Drop }
 
 pub fn Ledger.new() -> Ledger { Ledger {} }
 
+pub fn Ledger.drop_ids(self) -> Set<Text> { Set.of(@drops.map(drop => drop.id)) }
+
 pub spec fn Ledger.times_listed(self, id: Str) -> Int { @drops.count(drop => drop.id == id) }
 
 // Whether a cleared drop has been counted in its challenge, or is too late to count.
@@ -43,7 +45,7 @@ pub fn Ledger.add_missing(edit self, own_drops: [Drop]) {
     @times_listed(drop.id) == max(1, (old self).times_listed(drop.id))
   }
 
-  var ids = Set.of(@drops.map(drop => drop.id))
+  var ids = @drop_ids()
   for done, drop in own_drops {
     invariant every id: Text { ids.has(id) == (@times_listed(id) > 0) }
     invariant every id: Text {
@@ -59,26 +61,24 @@ pub fn Ledger.add_missing(edit self, own_drops: [Drop]) {
   }
 }
 
-pub fn Ledger.clear(edit self, take id: Text) {
-  claim @drops.is_empty() and @clearing_id == id
-
-  // Each challenge keeps its first three drops.
-  claim every challenge: Challenge {
-    first_three(@drops_in(challenge)) == first_three((old self).drops_in(challenge))
-  }
-
-  @cleared.add(@drops)
-  @drops = []
-  @clearing_id = id
-}
-
-// Makes a clearing again, and leaves the drops that it never saw.
-pub fn Ledger.clear_only(edit self, drop_ids: Set<Text>, take id: Text) {
+// Clears the drops that have these ids. That's all of them, unless a clearing is being made again
+// over drops that it never saw.
+pub fn Ledger.clear(edit self, drop_ids: Set<Text>, take id: Text) {
   claim @drops == (old @drops).filter(drop => not drop_ids.has(drop.id))
   claim @clearing_id == id
 
-  @cleared.add(@drops.filter(drop => drop_ids.has(drop.id)))
-  @drops = @drops.filter(drop => not drop_ids.has(drop.id))
+  // Clearing the whole list leaves each challenge its first three drops.
+  spec is_whole = every drop in old @drops { drop_ids.has(drop.id) }
+  claim if is_whole { @drops.is_empty() }
+  claim every challenge: Challenge {
+    not is_whole or first_three(@drops_in(challenge)) == first_three((old self).drops_in(challenge))
+  }
+
+  // Only the few that stay are copied, since the list may be very long.
+  staying = @drops.filter(drop => not drop_ids.has(drop.id))
+  if not staying.is_empty() { @drops.retain(drop => drop_ids.has(drop.id)) }
+  @cleared.add(@drops)
+  @drops = staying
   @clearing_id = id
 }
 
