@@ -9,8 +9,6 @@ import ./racing { Race }
 
 with test_tabs
 
-const key = "peg-boards.drops"
-
 test "drops outlast a reload, and the numbering goes on" {
   tab = open_tab("/")
   repeat(tab, "BA")

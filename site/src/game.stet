@@ -1,5 +1,4 @@
 // What the player has set up, and the balls that are on it.
-import json
 import page
 import storage
 import widgets/toasts
@@ -8,11 +7,10 @@ import ./ball { ticket_count }
 import ./board { Aim, Board, Order, row_count }
 import ./bolts { Bolts, Challenge, with_panel_moved }
 import ./cascade { ball_count }
-import ./clerk { Clerk }
 import ./deck
 import ./drop { Drop }
+import ./drop_list
 import ./figures { percent }
-import ./ledger { Ledger }
 import ./offer { Refusal }
 import ./panel { Kind, Pair }
 import ./picture/flight
@@ -26,13 +24,11 @@ import ./trail { Trail }
 
 const stacks_key = "peg-boards.stacks"
 const attempts_key = "peg-boards.challenges"
-const drops_key = "peg-boards.drops"
 
 // This is longer than a slow double-click, and shorter than a second.
 const double_click_ms = 750.0
 
 var stall = Stall(shelf.puzzles[0])
-var clerk = Clerk()
 var trails = Map<(Pair, Bolts?), Trail>()
 pub var seconds_falling = 0.0
 
@@ -42,20 +38,11 @@ var ready_at = 0.0
 // Whether the latest release won a star that its pair didn't have.
 var is_star_new = false
 
-// Whether storage had a list when this tab last looked, to tell if another tab has removed it.
-var was_list_saved = is_list_saved()
-
 live stacks_slot = storage.slot(stacks_key, Stacks())
 live saved = merging(@stacks_slot, stacks_key)
 
 live attempts_slot = storage.slot(attempts_key, Attempts())
 live attempts = merging(@attempts_slot, attempts_key)
-
-live ledger = storage.slot(drops_key, Ledger(), on.outside_change: restore_drops())
-
-// A slot that couldn't save doesn't tell of the other tabs.
-live other_tabs =
-  storage.watch(drops_key, on.outside_change: if @ledger.has_failed { restore_drops() })
 
 live falling_id = @stall.in_air()?.id
 live trail_key = (@board.pair, @bolts)
@@ -66,9 +53,7 @@ pub live bolts = @stall.puzzle.offer.bolts
 pub live challenge = @bolts.map(bolted => Challenge { pair: @board.pair, bolts: bolted })
 pub live opened = @attempts.value.opened.map(attempt => attempt.challenge)
 pub live cascade = @stall.cascade
-pub live drops = @ledger.value.drops
-pub live clearing_id = @ledger.value.clearing_id
-pub live history = @ledger.value.entries(@falling_id)
+pub live history = drop_list.ledger.entries(@falling_id)
 pub live is_falling = @stall.is_falling()
 pub live standing = @challenge.map(progress_in)
 pub live is_undecided = @standing is some(progress) and progress.outcome() is none
@@ -80,7 +65,9 @@ pub live can_redo = @trails.get(@trail_key)?.can_redo() else false
 // The one that was played last comes first.
 pub live home_made = @saved.value.pairs().filter(is_home_made)
 
-pub fn progress_in(played: Challenge) -> Progress { Progress(played, @ledger.value, @falling_id) }
+pub fn progress_in(played: Challenge) -> Progress {
+  Progress(played, drop_list.ledger, @falling_id)
+}
 
 pub fn hides(set: Board) -> Bool {
   @is_undecided and @standing is some(progress) and progress.hides(set)
@@ -241,7 +228,7 @@ pub fn release(pressed_at: F64) {
   is_too_soon = @cascade is not none and pressed_at < @ready_at
   if @is_falling or is_too_soon { return }
   @stall.release(page.uuid(), Random.bytes(8).load_le64(0))
-  save_drops()
+  drop_list.save(@stall.drops)
   reward(@stall.in_air() else panic("nothing was released"))
   @seconds_falling = 0.0
   if Window.matches_media("(prefers-reduced-motion: reduce)") {
@@ -250,71 +237,9 @@ pub fn release(pressed_at: F64) {
   }
 }
 
-fn save_drops() {
-  (before, own_drops) = (@clerk, @stall.drops)
-  @clerk = @ledger.change(it => {
-    var after = before
-    after.file(edit it, own_drops)
-    after
-  })
-
-  @was_list_saved = is_list_saved()
-}
-
-// Storage has no lock, so another tab that saved in the same instant may have overwritten this one.
-fn restore_drops() {
-  is_removed = @was_list_saved and not is_list_saved()
-  @was_list_saved = is_list_saved()
-  if is_removed { @clerk.count_all_as_cleared() }
-
-  // A slot that couldn't save keeps its own list, which mustn't outlast a clearing.
-  if @ledger.has_failed {
-    theirs = saved_ledger()
-    if is_removed or (theirs is some(newest) and newest.clearing_id != @ledger.value.clearing_id) {
-      @ledger.set(theirs else Ledger())
-      return save_drops()
-    }
-  }
-
-  if @clerk.is_behind(@ledger.value, @stall.drops) { save_drops() }
-}
-
-fn is_list_saved() -> Bool { Storage.keys(:local).has(drops_key) }
-
-fn saved_ledger() -> Ledger? { json.try_decode<Ledger>(try Storage.get(:local, drops_key)) }
-
-pub fn clear_drops() {
-  // Other tabs save as soon as they hear of the clearing, so all the room is made by then.
-  remove_lists_set_aside()
-  var cleared = saved_ledger() else copy @ledger.value
-  @clerk.clear(edit cleared, page.uuid())
-
-  // This tab's unsaved drops go in the same write, so they count before any other tab's.
-  var with_unsaved = copy cleared
-  with_unsaved.count_cleared(@stall.drops)
-  @ledger.set(with_unsaved)
-
-  // Without them, what's written is shorter than what it replaces.
-  if @ledger.has_failed { @ledger.set(cleared) }
-
-  // A full browser may refuse even that. Removing the list mustn't give a challenge its drops back.
-  if @ledger.has_failed and cleared.cleared.drops.is_empty() {
-    _ = Storage.set(:local, drops_key, none)
-    @ledger.set(cleared)
-  }
-
-  remove_lists_set_aside()
-  save_drops()
-}
-
-// Any save sets the old list aside under these, if the slot couldn't read all of it.
-fn remove_lists_set_aside() {
-  for suffix in ["unread", "replaced"] { _ = Storage.set(:local, "{drops_key}.{suffix}", none) }
-}
-
 // A clearing makes room for whatever else couldn't be saved.
 task save_again {
-  restart on @clearing_id
+  restart on drop_list.clearing_id
 
   @saved.put_back()
   @attempts.put_back()

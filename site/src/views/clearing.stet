@@ -1,5 +1,6 @@
 // The button that clears "Your drops", and its question.
 import widgets/dialog
+import ../drop_list
 import ../game
 
 pub view ClearButton() {
@@ -15,7 +16,7 @@ pub view ClearButton() {
   }
 
   fn clear() {
-    game.clear_drops()
+    drop_list.clear()
     @is_asking = false
 
     // The focus can't go back to the button, which is now disabled.

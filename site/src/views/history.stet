@@ -3,6 +3,7 @@ import fields
 import extra/data_table { column }
 import ../board { Board, Order, spell }
 import ../drop { Drop }
+import ../drop_list
 import ../figures { column_words, expected_balls }
 import ../forecast { chance }
 import ../game
@@ -40,7 +41,7 @@ pub view History() {
     empty="Release some balls, and they'll be noted here."
   >
     view cell(line, field) {
-      drop = game.drops[line.number - 1]
+      drop = drop_list.ledger.drops[line.number - 1]
       match field {
         "number" | "pair" | "won" => "{@table.cell_text(line, field)}"
         "order" => <Letters order={drop.board.order}/>

@@ -4,6 +4,7 @@ import json { Json }
 import storage
 import widgets/dialog
 import ../ball { ticket_count }
+import ../drop_list
 import ../figures { percent }
 import ../game
 import ../offer { Offer, Refusal, best_alone, inspect, loses_alone }
@@ -33,7 +34,7 @@ fn keep(draft: Pair?) {
 
 // A clearing of "Your drops" makes room for a draft that couldn't be saved.
 task save_again {
-  restart on game.clearing_id
+  restart on drop_list.clearing_id
 
   @bench.put_back()
 }
