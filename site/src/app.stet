@@ -2,6 +2,7 @@ import widgets/toasts
 import widgets/tooltips
 import ./attempts { Attempts }
 import ./game
+import ./saved
 import ./stacks { Stacks }
 import ./stall { Stall }
 import ./picture/lettering { CanvasLettering, Lettering }
@@ -21,8 +22,8 @@ with Lettering = CanvasLettering {}
 claim never uses Stall.set_up except [game.set_up, game.resume, game.show_linked]
 
 // Nothing else saves a board as one that the player has changed.
-claim never uses Stacks.keep except [game.save_change]
-claim never uses Attempts.keep except [game.save_change]
+claim never uses Stacks.keep except [saved.keep_change]
+claim never uses Attempts.keep except [saved.keep_change]
 
 view Page() {
   <main class="dark">

@@ -3,7 +3,7 @@
 import json { Json }
 import ./board { Aim, Board, Order }
 import ./bolts { Challenge, starting_board }
-import ./saving { Merged, Stamp, stamp_after }
+import ./merging { Merged, Stamp, stamp_after }
 
 pub data Attempt { challenge: Challenge, order: Order, aim: Aim, changed_at: Stamp = 0 }
 

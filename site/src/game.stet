@@ -1,8 +1,6 @@
 // What the player has set up, and the balls that are on it.
 import page
-import storage
 import widgets/toasts
-import ./attempts { Attempts }
 import ./ball { ticket_count }
 import ./board { Aim, Board, Order, row_count }
 import ./bolts { Bolts, Challenge, with_panel_moved }
@@ -14,16 +12,11 @@ import ./figures { percent }
 import ./offer { Refusal }
 import ./panel { Kind, Pair }
 import ./picture/flight
-import ./prizes
 import ./progress { Progress }
-import ./saving { merging }
+import ./saved
 import ./shelf { Puzzle, is_home_made, puzzle_for, puzzle_for_challenge }
-import ./stacks { Stacks }
 import ./stall { Stall }
 import ./trail { Trail }
-
-const stacks_key = "peg-boards.stacks"
-const attempts_key = "peg-boards.challenges"
 
 // This is longer than a slow double-click, and shorter than a second.
 const double_click_ms = 750.0
@@ -38,12 +31,6 @@ var ready_at = 0.0
 // Whether the latest release won a star that its pair didn't have.
 var is_star_new = false
 
-live stacks_slot = storage.slot(stacks_key, Stacks())
-live saved = merging(@stacks_slot, stacks_key)
-
-live attempts_slot = storage.slot(attempts_key, Attempts())
-live attempts = merging(@attempts_slot, attempts_key)
-
 live falling_id = @stall.in_air()?.id
 live trail_key = (@board.pair, @bolts)
 
@@ -51,7 +38,6 @@ pub live puzzle = @stall.puzzle
 pub live board = @stall.board
 pub live bolts = @stall.puzzle.offer.bolts
 pub live challenge = @bolts.map(bolted => Challenge { pair: @board.pair, bolts: bolted })
-pub live opened = @attempts.value.opened.map(attempt => attempt.challenge)
 pub live cascade = @stall.cascade
 pub live history = drop_list.ledger.entries(@falling_id)
 pub live is_falling = @stall.is_falling()
@@ -63,7 +49,7 @@ pub live can_undo = @trails.get(@trail_key)?.can_undo() else false
 pub live can_redo = @trails.get(@trail_key)?.can_redo() else false
 
 // The one that was played last comes first.
-pub live home_made = @saved.value.pairs().filter(is_home_made)
+pub live home_made = saved.pairs.filter(is_home_made)
 
 pub fn progress_in(played: Challenge) -> Progress {
   Progress(played, drop_list.ledger, @falling_id)
@@ -76,7 +62,7 @@ pub fn hides(set: Board) -> Bool {
 // A star is saved with its release, but waits for the last ball unless another drop has won it too.
 pub fn has_star(pair: Pair) -> Bool {
   is_early = @is_falling and @is_star_new and pair == @board.pair
-  not is_early and prizes.has_beaten(pair)
+  not is_early and saved.has_beaten(pair)
 }
 
 // This is remembered, so the star stays if that other drop is cleared.
@@ -97,7 +83,7 @@ pub fn choose(pair: Pair) -> ignorable Bool {
   }
 
   resume(chosen)
-  @saved.change(it => it.keep_chosen(pair))
+  saved.keep_chosen(pair)
   true
 }
 
@@ -110,13 +96,13 @@ pub fn open(wanted: Challenge) -> ignorable Bool {
   }
 
   resume(chosen)
-  @attempts.change(it => it.keep_opened(wanted))
+  saved.keep_opened(wanted)
   true
 }
 
 // Returns false if there's none left to deal.
 pub fn deal() -> Bool {
-  left = deck.left_after(@opened)
+  left = deck.left_after(saved.challenges)
   if left.is_empty() {
     toasts.show("You've had every challenge in the deck. They're all in \"Your challenges\".")
     return false
@@ -134,12 +120,7 @@ table why_refused(refusal: Refusal) -> Text {
 
 // Sets a pair or a challenge up as the player left it.
 pub fn resume(chosen: Puzzle) {
-  pair = chosen.offer.pair
-  left = match chosen.offer.bolts {
-    none => @saved.value.board_for(pair)
-    some(bolted) => @attempts.value.board_for(Challenge { pair, bolts: bolted })
-  }
-
+  left = saved.board_for(chosen.offer.pair, chosen.offer.bolts)
   show(chosen, left.order, left.aim)
   @trails.get_or_insert(@trail_key, Trail(@board)).resume_at(@board)
 }
@@ -190,33 +171,20 @@ fn retrace(move: fn(edit Trail)) {
 pub fn show_linked(take chosen: Puzzle, take kinds: Order, column: Aim) {
   resume(chosen)
   step_to(kinds, column)
-  shown = @board
-  @saved.change(it => it.keep_linked(shown))
+  saved.keep_linked(@board)
 }
 
 fn set_up(take kinds: Order, column: Aim) {
   before = @board
   step_to(kinds, column)
   after = @board
-  if after != before { save_change(before, after) }
+  if after != before { saved.keep_change(before, after, @bolts) }
 }
 
 fn step_to(take kinds: Order, column: Aim) {
   before = @board
   show(@puzzle, kinds, column)
   @trails.get_or_insert(@trail_key, Trail(before)).step_to(@board)
-}
-
-// The board on show may be a link's, so it only becomes the player's own when they change it.
-fn save_change(before: Board, after: Board) {
-  proved require after != before
-
-  now = Clock.now().ms()
-  if @challenge is some(challenge) {
-    @attempts.change(it => it.keep(challenge, after, now))
-  } else {
-    @saved.change(it => it.keep(after, now))
-  }
 }
 
 fn show(take chosen: Puzzle, take kinds: Order, column: Aim) {
@@ -237,18 +205,9 @@ pub fn release(pressed_at: F64) {
   }
 }
 
-// A clearing makes room for whatever else couldn't be saved.
-task save_again {
-  restart on drop_list.clearing_id
-
-  @saved.put_back()
-  @attempts.put_back()
-  prizes.save_again()
-}
-
 fn reward(drop: Drop) {
-  @is_star_new = drop.earns_star() and not prizes.has_beaten(drop.board.pair)
-  if drop.earns_star() { prizes.award(drop) }
+  @is_star_new = drop.earns_star() and not saved.has_beaten(drop.board.pair)
+  if drop.earns_star() { saved.award(drop) }
 }
 
 pub fn land_all() { @stall.land(ball_count) }

@@ -1,14 +1,23 @@
-// The pairs that the player has beaten, which the browser remembers.
+// The pairs that the player has beaten, which each have a star.
 import json { Json }
-import storage
 import ./drop { Drop }
+import ./merging { Merged }
 import ./panel { Pair }
-import ./saving { Merged, merging }
 
-data Prizes { beaten: List<Text> = [] }
-Prizes is Json
+pub type Prizes { beaten: List<Text> = [] }
+pub Prizes is Json
 
-Prizes is Merged {
+pub fn Prizes.new() -> Prizes { Prizes {} }
+
+pub fn Prizes.has_beaten(self, pair: Pair) -> Bool { @beaten.has(pair.spelling()) }
+
+pub fn Prizes.award(edit self, drop: Drop) {
+  proved require drop.earns_star()
+
+  @beaten.push_unique(drop.board.pair.spelling())
+}
+
+pub Prizes is Merged {
   fn merge(edit self, other: Prizes) {
     claim every pair: Text {
       @beaten.has(pair) == (old @beaten.has(pair) or other.beaten.has(pair))
@@ -17,19 +26,3 @@ Prizes is Merged {
     @beaten += other.beaten.filter(pair => not @beaten.has(pair))
   }
 }
-
-const key = "peg-boards.prizes"
-
-live slot = storage.slot(key, Prizes {})
-live saved = merging(@slot, key)
-
-pub fn has_beaten(pair: Pair) -> Bool { @saved.value.beaten.has(pair.spelling()) }
-
-pub fn award(drop: Drop) {
-  proved require drop.earns_star()
-
-  spelling = drop.board.pair.spelling()
-  @saved.change(it => if not it.beaten.has(spelling) { it.beaten.push(spelling) })
-}
-
-pub fn save_again() { @saved.put_back() }

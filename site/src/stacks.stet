@@ -1,8 +1,8 @@
 // How the player left each pair that they've played.
 import json { Json }
 import ./board { Aim, Board, Order }
+import ./merging { Merged, Stamp, stamp_after }
 import ./panel { Pair }
-import ./saving { Merged, Stamp, stamp_after }
 
 pub data Left { pair: Pair, order: Order, aim: Aim, changed_at: Stamp = 0 }
 pub Left is Json

@@ -4,13 +4,14 @@ import extra/data_table { column }
 import ../bolts { Challenge }
 import ../game
 import ../link
+import ../saved
 
 data Line { number: Int, pair: Text, bolts: Text, standing: Text }
 Line is fields.Fields
 
 pub view Challenges() {
-  live lines = List.filled_by(game.opened.size, at => {
-    challenge = game.opened[at]
+  live lines = List.filled_by(saved.challenges.size, at => {
+    challenge = saved.challenges[at]
     Line {
       number: at + 1,
       pair: challenge.pair.spelling(),
@@ -40,7 +41,7 @@ pub view Challenges() {
         else => <button
           class="small"
           aria-label="Reopen challenge {line.number}"
-          on.click={reopen(game.opened[line.number - 1])}
+          on.click={reopen(saved.challenges[line.number - 1])}
         >
           "Reopen"
         </button>

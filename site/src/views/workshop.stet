@@ -1,43 +1,13 @@
 // The player cuts a pair of their own here, and sees it inspected as they go.
 import icons { Icon }
-import json { Json }
-import storage
 import widgets/dialog
 import ../ball { ticket_count }
-import ../drop_list
 import ../figures { percent }
 import ../game
 import ../offer { Offer, Refusal, best_alone, inspect, loses_alone }
 import ../panel { Kind, Odds, Pair, Tooth, longest_tooth, shortest_tooth }
-import ../saving { Merged, Stamp, merging, stamp_after }
+import ../saved
 import ./pairs { Peg }
-
-// A draft is kept until it's played or canceled, however else the workshop is left.
-data Bench { draft: Pair? = none, changed_at: Stamp = 0 }
-Bench is Json
-
-Bench is Merged {
-  fn merge(edit self, other: Bench) {
-    if other.changed_at > @changed_at { self = other }
-  }
-}
-
-const key = "peg-boards.bench"
-
-live slot = storage.slot(key, Bench {})
-live bench = merging(@slot, key)
-
-fn keep(draft: Pair?) {
-  now = Clock.now().ms()
-  @bench.change(it => it = Bench { draft, changed_at: stamp_after(it.changed_at, now) })
-}
-
-// A clearing of "Your drops" makes room for a draft that couldn't be saved.
-task save_again {
-  restart on drop_list.clearing_id
-
-  @bench.put_back()
-}
 
 type Finding = offered(Offer) | refused(Refusal)
 
@@ -47,13 +17,13 @@ fn finding_for(pair: Pair) -> Finding {
 }
 
 pub view Workshop(on.close) {
-  live draft = @bench.value.draft else game.board.pair
+  live draft = saved.draft_pair else game.board.pair
   live finding = finding_for(@draft)
 
-  fn cut(a: Tooth, b: Tooth) { keep(Pair(a, b)) }
+  fn cut(a: Tooth, b: Tooth) { saved.keep_draft(Pair(a, b)) }
 
   fn clear_and_close() {
-    keep(none)
+    saved.keep_draft(none)
     on.close()
   }
 

@@ -4,24 +4,11 @@
 import browser
 import json { Json }
 import storage
+import ./drop_list
+import ./merging { Merged }
 
-// Two tabs' values can be made into one, which has the later of whatever they both have.
-pub trait Merged { merge(edit self, other: Self) uses nothing }
-
-// When a change was made, in milliseconds. What the player hasn't changed has 0, and so has what an
-// older version saved.
-pub type Stamp = Int
-
-// A change counts as later than the one that it replaces, even if the clock has been put back.
-pub fn stamp_after(replaced: Stamp, now: Stamp) -> Stamp {
-  claim result > replaced and result >= now
-  claim now <= replaced or result == now
-
-  max(now, replaced + 1)
-}
-
-// `key` is the slot's own, which has to be spelled out where it's made for its type to be checked.
-pub helper merging<T: Merged + Json + Equal + Copy + Owned>(slot: storage.slot<T>, key: Str) {
+// `key` is the slot's own.
+pub helper merged_slot<T: Merged + Json + Equal + Copy + Owned>(slot: storage.slot<T>, key: Str) {
   pub var value: T = slot.value
   live other_tabs = storage.watch(key, on.outside_change: put_back())
 
@@ -31,7 +18,7 @@ pub helper merging<T: Merged + Json + Equal + Copy + Owned>(slot: storage.slot<T
     slot.set(@value)
   }
 
-  pub fn put_back() {
+  fn put_back() {
     catch_up()
     if slot.has_failed or @value != slot.value { slot.set(@value) }
   }
@@ -49,6 +36,13 @@ pub helper merging<T: Merged + Json + Equal + Copy + Owned>(slot: storage.slot<T
     slot.read_again()
     seen = replace(edit @value, slot.value)
     if seen != @value and as_saved_here<T>(text) is not none { @value.merge(seen) }
+  }
+
+  // Clearing "Your drops" makes room for whatever couldn't be saved.
+  task save_after_clearing {
+    restart on drop_list.clearing_id
+
+    put_back()
   }
 
   // The tab whose save this one overwrote may have been closed since, but its event has the text.
