@@ -1,43 +1,57 @@
-// Each challenge that the player has opened, and how they left its board. Its drops are in the
-// ledger.
+// The board of each challenge that the player has opened, in the order that they were first opened.
+// Its drops are in the ledger.
 import json { Json }
-import ./board { Aim, Board, Order }
+import ./board { Board }
 import ./bolts { Challenge, starting_board }
-import ./merging { Merged, Stamp, stamp_after }
+import ./kept { Kept, Owner, is_merge_of }
+import ./merging { Merged, Stamp }
 
-pub data Attempt { challenge: Challenge, order: Order, aim: Aim, changed_at: Stamp = 0 }
+pub data ForChallenge { challenge: Challenge }
+pub ForChallenge is Json
 
-// These are in the order that they were first opened.
-pub type Attempts { pub readonly opened: List<Attempt> = [] }
+pub ForChallenge is Owner {
+  // A challenge's link has no board, which would spoil it.
+  takes_links = false
+
+  fn start(self) -> Board { starting_board(@challenge.pair, copy @challenge.bolts) }
+}
+
+pub type Attempts { opened: List<Kept<ForChallenge>> = [] }
 pub Attempts is Json
 
 pub fn Attempts.new() -> Attempts { Attempts {} }
 
-pub fn Attempts.find(self, challenge: Challenge) -> Attempt? {
-  @opened.first_where(attempt => attempt.challenge == challenge)
+spec fn Attempts.find(self, challenge: Challenge) -> Kept<ForChallenge>? {
+  kept.find(@opened, ForChallenge { challenge })
 }
 
-// Anyone can change what's saved, so this board may not keep the bolts.
-pub fn Attempts.board_for(self, challenge: Challenge) -> Board {
-  left = @find(challenge) else return starting_board(challenge.pair, copy challenge.bolts)
-  Board { pair: challenge.pair, order: left.order, aim: left.aim }
+pub fn Attempts.of(self, challenge: Challenge) -> Kept<ForChallenge> {
+  kept.find_or_start(@opened, ForChallenge { challenge })
+}
+
+pub fn Attempts.challenges(self) -> List<Challenge> { @opened.map(it => it.owner.value.challenge) }
+
+fn Attempts.put_in_place(edit self, attempt: Kept<ForChallenge>) {
+  spec challenge = attempt.owner.value.challenge
+  claim @find(challenge) == attempt
+  claim every other: Challenge { other == challenge or @find(other) == (old self).find(other) }
+
+  match @opened.find_where(it => it.is_for(attempt.owner.value)) {
+    some(at) => @opened[at] = attempt
+    none => @opened.push(attempt)
+  }
 }
 
 // Keeps a change that the player has made.
 pub fn Attempts.keep(edit self, challenge: Challenge, board: Board, now: Stamp) {
-  claim @find(challenge) is some(kept)
-    and kept.order == board.order
-    and kept.aim == board.aim
-    and kept.changed_at >= now
-    and kept.changed_at > ((old self).find(challenge)?.changed_at else 0)
+  claim @find(challenge) is some(attempt)
+    and attempt.order == board.order
+    and attempt.aim == board.aim
+    and attempt.changed_at >= now
+    and attempt.changed_at > (old self).of(challenge).changed_at
   claim every other: Challenge { other == challenge or @find(other) == (old self).find(other) }
 
-  changed_at = stamp_after(@find(challenge)?.changed_at else 0, now)
-  attempt = Attempt { challenge, order: board.order, aim: board.aim, changed_at }
-  match @opened.find_where(kept => kept.challenge == challenge) {
-    some(at) => @opened[at] = attempt
-    none => @opened.push(attempt)
-  }
+  @put_in_place(@of(challenge).changed_to(board, now))
 }
 
 // Opening a challenge lists it, and is no change to its board.
@@ -47,30 +61,13 @@ pub fn Attempts.keep_opened(edit self, challenge: Challenge) {
     (old self).find(other) is none or @find(other) == (old self).find(other)
   }
 
-  if @find(challenge) is not none { return }
-  start = @board_for(challenge)
-  @opened.push(Attempt { challenge, order: start.order, aim: start.aim })
+  @put_in_place(@of(challenge))
 }
 
 pub Attempts is Merged {
   fn merge(edit self, other: Attempts) {
-    // No challenge is lost, and each keeps the later of its two boards.
-    claim every challenge: Challenge {
-      match ((old self).find(challenge), other.find(challenge)) {
-        (some(own), some(theirs)) => @find(challenge)
-          == if theirs.changed_at > own.changed_at { theirs } else { own }
-        (own, none) => @find(challenge) == own
-        (none, theirs) => @find(challenge) == theirs
-      }
-    }
+    claim is_merge_of(@opened, old @opened, other.opened)
 
-    added = other.opened.filter(theirs => @find(theirs.challenge) is none)
-    @opened = @opened.map(own => {
-      if other.find(own.challenge) is some(theirs) and theirs.changed_at > own.changed_at {
-        theirs
-      } else {
-        own
-      }
-    }) + added
+    kept.merge(edit @opened, other.opened)
   }
 }

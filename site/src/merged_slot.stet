@@ -34,8 +34,9 @@ pub helper merged_slot<T: Merged + Json + Equal + Copy + Owned>(slot: storage.sl
     }
 
     slot.read_again()
+    if @value == slot.value { return }
     seen = replace(edit @value, slot.value)
-    if seen != @value and as_saved_here<T>(text) is not none { @value.merge(seen) }
+    if as_saved_here<T>(text) is not none { @value.merge(seen) }
   }
 
   // Clearing "Your drops" makes room for whatever couldn't be saved.

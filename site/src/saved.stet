@@ -34,15 +34,16 @@ live draft = merged_slot(@draft_slot, draft_key)
 pub live pairs = @stacks.value.pairs()
 
 // These are in the order that they were first opened.
-pub live challenges = @attempts.value.opened.map(attempt => attempt.challenge)
+pub live challenges = @attempts.value.challenges()
 
 pub live draft_pair = @draft.value.pair
 
-// How the player left a pair, or a challenge if there are bolts.
+// How the player left a pair, or a challenge if there are bolts. Only this and `keep_change` choose
+// between the two, which are saved under different keys.
 pub fn board_for(pair: Pair, bolts: Bolts?) -> Board {
   match bolts {
-    none => @stacks.value.board_for(pair)
-    some(bolted) => @attempts.value.board_for(Challenge { pair, bolts: bolted })
+    none => @stacks.value.of(pair).board()
+    some(bolted) => @attempts.value.of(Challenge { pair, bolts: bolted }).board()
   }
 }
 
