@@ -17,9 +17,13 @@ import ./views/standing { Standing }
 
 with Lettering = CanvasLettering {}
 
-// A control can only change the board through `game.set_up`, which saves it. The other two put up
-// a board that the player hasn't changed.
-claim never uses Stall.set_up except [game.set_up, game.resume, game.show_linked]
+// A control can only change the board through `game.step_and_save`. The other two put up a board
+// that the player hasn't changed.
+claim never uses Stall.set_up except [
+  game.step_and_save,
+  game.show_saved,
+  game.step_and_save_if_untouched,
+]
 
 // Nothing else saves a board as one that the player has changed.
 claim never uses Stacks.keep except [saved.keep_change]

@@ -1,4 +1,5 @@
-// What the player has set up, and the balls that are on it.
+// What the player has set up, and the balls that are on it. The browser's storage is left to
+// saved.stet and drop_list.stet.
 import page
 import widgets/toasts
 import ./ball { ticket_count }
@@ -82,7 +83,7 @@ pub fn choose(pair: Pair) -> ignorable Bool {
     return false
   }
 
-  resume(chosen)
+  show_saved(chosen)
   saved.keep_chosen(pair)
   true
 }
@@ -95,20 +96,20 @@ pub fn open(wanted: Challenge) -> ignorable Bool {
     return false
   }
 
-  resume(chosen)
+  show_saved(chosen)
   saved.keep_opened(wanted)
   true
 }
 
 // Returns false if there's none left to deal.
 pub fn deal() -> Bool {
-  left = deck.left_after(saved.challenges)
-  if left.is_empty() {
+  undealt = deck.left_after(saved.challenges)
+  if undealt.is_empty() {
     toasts.show("You've had every challenge in the deck. They're all in \"Your challenges\".")
     return false
   }
 
-  open(left[Random.below(left.size)])
+  open(undealt[Random.below(undealt.size)])
 }
 
 table why_refused(refusal: Refusal) -> Text {
@@ -118,16 +119,9 @@ table why_refused(refusal: Refusal) -> Text {
     "No set-up wins that challenge. The best reaches only {percent(best, ticket_count)}."
 }
 
-// Sets a pair or a challenge up as the player left it.
-pub fn resume(chosen: Puzzle) {
-  left = saved.board_for(chosen.offer.pair, chosen.offer.bolts)
-  show(chosen, left.order, left.aim)
-  @trails.get_or_insert(@trail_key, Trail(@board)).resume_at(@board)
-}
+pub fn stack(take kinds: Order) { step_and_save(kinds, @board.aim) }
 
-pub fn stack(take kinds: Order) { set_up(kinds, @board.aim) }
-
-pub fn aim_at(column: Int) { set_up(@board.order, Aim.of(column) else return) }
+pub fn aim_at(column: Int) { step_and_save(@board.order, Aim.of(column) else return) }
 
 pub fn swap_panel(row: Int) {
   var kinds = @board.order
@@ -143,7 +137,7 @@ pub fn stack_at_random() {
 
 pub fn show_best() {
   best = @puzzle.offer.survey.best
-  set_up(best.order, best.aim)
+  step_and_save(best.order, best.aim)
 }
 
 pub fn restack(drop: Drop) {
@@ -152,43 +146,49 @@ pub fn restack(drop: Drop) {
     none => choose(drop.board.pair)
   }
 
-  if is_offered { set_up(drop.board.order, drop.board.aim) }
+  if is_offered { step_and_save(drop.board.order, drop.board.aim) }
 }
 
 pub fn undo() { retrace(trail => trail.undo()) }
 
 pub fn redo() { retrace(trail => trail.redo()) }
 
-// This moves the trail first, so `set_up` finds no step to add.
+// This moves the trail first, so `step_and_save` finds no step to add.
 fn retrace(move: fn(edit Trail)) {
   edit trail = @trails.get(@trail_key) else return
   move(edit trail)
   reached = copy trail.board
-  set_up(reached.order, reached.aim)
+  step_and_save(reached.order, reached.aim)
 }
 
-// The link's board is one step on from the player's own.
-pub fn show_linked(take chosen: Puzzle, take kinds: Order, column: Aim) {
-  resume(chosen)
-  step_to(kinds, column)
-  saved.keep_linked(@board)
+// Puts a pair or a challenge up as the player left it, which is no Undo step and saves nothing.
+pub fn show_saved(chosen: Puzzle) {
+  own = saved.board_for(chosen.offer.pair, chosen.offer.bolts)
+  @stall.set_up(chosen, own.order, own.aim)
+  @trails.get_or_insert(@trail_key, Trail(@board)).resume_at(@board)
 }
 
-fn set_up(take kinds: Order, column: Aim) {
+// Every control changes the board by this.
+fn step_and_save(take kinds: Order, column: Aim) {
   before = @board
-  step_to(kinds, column)
+  step_without_saving(kinds, column)
   after = @board
   if after != before { saved.keep_change(before, after, @bolts) }
 }
 
-fn step_to(take kinds: Order, column: Aim) {
-  before = @board
-  show(@puzzle, kinds, column)
-  @trails.get_or_insert(@trail_key, Trail(before)).step_to(@board)
+// This is for a link's board, which is one step on from the player's own, and only replaces that if
+// it's untouched.
+pub fn step_and_save_if_untouched(chosen: Puzzle, take kinds: Order, column: Aim) {
+  show_saved(chosen)
+  step_without_saving(kinds, column)
+  saved.keep_linked(@board)
 }
 
-fn show(take chosen: Puzzle, take kinds: Order, column: Aim) {
-  @stall.set_up(chosen, kinds, column)
+// A step is what Undo takes back. There's none if this leaves the board as it was.
+fn step_without_saving(take kinds: Order, column: Aim) {
+  before = @board
+  @stall.set_up(@puzzle, kinds, column)
+  @trails.get_or_insert(@trail_key, Trail(before)).step_to(@board)
 }
 
 // `pressed_at` is the event's own time, since a long list can keep a second click waiting.

@@ -58,7 +58,7 @@ pub helper merged_slot<T: Merged + Json + Equal + Copy + Owned>(slot: storage.sl
   }
 }
 
-// What has been removed, damaged or saved by another version wasn't lost in a race, and is left so.
+// What has been removed, damaged or saved in another form wasn't lost in a race, and is left so.
 fn as_saved_here<T: Json + Copy + Owned>(text: Text?) -> T? {
   value = try json.try_decode<T>(try text)
   if json.encode(value) == text { value } else { none }

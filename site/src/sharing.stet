@@ -14,7 +14,7 @@ live query: Href = match game.challenge {
 
 task open_link {
   // This stays on show if there's no link, or it's a bad one.
-  game.resume(game.puzzle)
+  game.show_saved(game.puzzle)
 
   if router.query("challenge") is some(text) {
     open_challenge(text)
@@ -41,7 +41,7 @@ fn open_board(text: Str) {
     return
   }
 
-  game.show_linked(puzzle, board.order, board.aim)
+  game.step_and_save_if_untouched(puzzle, board.order, board.aim)
 }
 
 task update_address {

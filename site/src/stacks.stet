@@ -61,7 +61,7 @@ pub fn Stacks.keep_linked(edit self, board: Board) {
   spec earlier = (old self).of(board.pair)
   claim if earlier.changed_at > 0 { @find(board.pair) == (old self).find(board.pair) }
 
-  // Nor one from before there were stamps, or an earlier link's, unless it's how the pair starts.
+  // Nor one from before there were stamps, or an earlier link's, unless it's all A in the middle.
   spec is_free = earlier.board() == Board.alone(board.pair, :a, 0) and earlier.changed_at == 0
   claim @find(board.pair)?.board() == if is_free { board } else { earlier.board() }
   claim @of(board.pair).changed_at == earlier.changed_at
