@@ -1,9 +1,20 @@
 import test_tabs { css, open_tab, wait }
-import ./playing { release_and_skip, repeat }
+import ./playing { board_shown, chance_shown, release_and_skip, repeat, starred }
 
 with test_tabs
 
 const controls = `:is(button, input, select):enabled:not([tabindex="-1"])`
+
+test "the example in README.md wins a drop" {
+  tab = open_tab("/")
+  tab.set_frame_rate(10)
+  expect board_shown(tab) == "17-71_AAAAAAAAAAAAA_0" and chance_shown(tab) == "11.6%"
+  repeat(tab, "BA")
+  expect chance_shown(tab) == "93.8%" and tab.texts(css(".tally"))[0].ends_with(" 468.8 win")
+  tab.click("Release 500 balls")
+  wait(8500ms)
+  expect tab.is_visible("You win! Two losers have made a winner.") and starred(tab) == ["Zigzag"]
+}
 
 test "the page fits a phone, with the longest teeth and every topic" {
   set_time_limit(120s)
