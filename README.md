@@ -33,7 +33,7 @@ The proofs cover the game's calculations and records, for every input. Three thi
 - It's only tested that things are saved and read back, even when storage is full, and that tabs hear of each other's changes. Storage that can't even be read was only tried by hand.
 - A proof says what's true if the code finishes. Except where noted below, it's only tested that it does. Ranges and preconditions that couldn't be proved are checked as the page runs.
 
-**Every ball ends in exactly one bin.** It's proved that a drop has 500 balls, that each goes one column left or right in every row, and that each pocket and bin counts just the landed balls whose paths end there. Working out the paths and landing the balls always finish, and can't crash unless the call stack overflows. It's only tested that the animation follows those paths until all have landed.
+**Every ball ends in exactly one bin.** It's proved that a drop has 500 balls, that each goes one column left or right in every row, and that each pocket and bin counts just the landed balls whose paths end there, so the two bins end up with 500. It's also proved that working out the paths and landing the balls always finish, and can't crash unless the call stack overflows. It's only tested that the animation follows those paths until all have landed.
 
 **Expected results come from the odds that the balls use.** Each ball draws a random ticket with a digit for each row, and goes right where its digit is less than the peg's number. It's proved that every ball bounces as its ticket and its board's pegs say, and that the forecast for each pocket and bin is exactly how many of the 10¹³ tickets would take a ball there. It's only tested that tickets are drawn evenly, and afresh for each drop.
 
@@ -47,9 +47,9 @@ The proofs cover the game's calculations and records, for every input. Three thi
 
 **Every drop is listed once, with its own board and its true count.** It's proved that each release makes one such record, which later play never alters, and that adding a tab's records to the list adds each missing one once and nothing else. Only a clearing removes or renumbers a line. A tab shows every drop under a number of its own, except the one that's still falling there. It's only tested that two drops never share an id, which is how they're told apart.
 
-**A cleared drop never comes back, and still counts in its challenge.** It's proved that clearing empties the list and keeps each challenge's first three saved drops, which alone settle how it stands. A tab that knows of a clearing never lists its earlier drops again, makes its own clearing again if it was overwritten, and notices when a cleared drop that should count is missing. It's only tested that it clears again just once, that it saves the missing drops and later saves keep them, and that stars and stacks stay. "Limits of saving" gives the exceptions.
+**A cleared drop never comes back, and still counts in its challenge.** It's proved that clearing empties the list and keeps each challenge's first three saved drops, which alone settle how it stands. It's also proved that a tab that knows of a clearing lists all of its later drops and none of its earlier ones, makes its own clearing again if it was overwritten, and notices when a cleared drop that should count is missing. It's only tested that it clears again just once, that it saves the missing drops and later saves keep them, and that stars and stacks stay. "Limits of saving" gives the exceptions.
 
-**Each pair and challenge is found as you left it, whatever other tabs save.** It's proved that keeping one board alters no other, that choosing a pair alters none, and that a link's board replaces only an untouched one. It's also proved that merging two tabs' records keeps every pair, challenge and star of both, and the board that was changed later. The compiler checks that just three functions put a board up, and that just one saves a board as your change, which is proved to be given two different boards. It's only tested that those are the boards before and after your press, that each tab merges when it should, and that the workshop's draft is kept.
+**Each pair and challenge is found as you left it, whatever other tabs save.** It's proved that keeping one board alters no other, that choosing a pair alters none, and that a link's board replaces only an untouched one. It's also proved that merging two tabs' records keeps every pair, challenge and star of both, and the board that was changed later, and that a change counts as later than the one that it replaces. The compiler checks that just three functions put a board up, and that just one saves a board as your change, which is proved to be given two different boards. It's only tested that those are the boards before and after your press, that each tab merges when it should, and that the workshop's draft is kept.
 
 **Undo gives back what you had, and Redo what you undid.** That's proved of a single step, and so is that a new step clears Redo, and that asking for the board that you have changes nothing. It's only tested that a long run of Undos goes back in order, that each control makes one step of the right pair, and where the steps stand when you come back to a pair.
 

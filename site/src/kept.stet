@@ -50,6 +50,8 @@ pub fn find<O: Owner>(boards: [Kept<O>], owner: O) -> Kept<O>? {
 
 // What hasn't been played has its starting board.
 pub fn find_or_start<O: Owner>(boards: [Kept<O>], owner: O) -> Kept<O> {
+  claim if find(boards, owner) is some(found) { result == found } else { result.changed_at == 0 }
+
   find(boards, owner) else Kept(owner, owner.start(), 0)
 }
 
