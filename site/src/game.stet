@@ -50,7 +50,7 @@ pub live can_undo = @trails.get(@trail_key)?.can_undo() else false
 pub live can_redo = @trails.get(@trail_key)?.can_redo() else false
 
 // The one that was played last comes first.
-pub live home_made = saved.pairs.filter(is_home_made)
+pub live home_made = saved.pairs().filter(is_home_made)
 
 pub fn progress_in(played: Challenge) -> Progress {
   Progress(played, drop_list.ledger, @falling_id)

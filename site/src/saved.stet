@@ -31,7 +31,7 @@ live draft_slot = storage.slot(draft_key, Draft())
 live draft = merged_slot(@draft_slot, draft_key)
 
 // The one that was played last comes first.
-pub live pairs = @stacks.value.pairs()
+pub fn pairs() -> List<Pair> { @stacks.value.pairs() }
 
 // These are in the order that they were first opened.
 pub live challenges = @attempts.value.challenges()
